@@ -1,0 +1,27 @@
+// The names that people give to cells, batches, trays, slots and designs.
+
+pub type Label = Text
+  where not it.is_blank(), "can't be blank", is_printable(it), "can't hold control characters"
+
+fn is_printable(text: Str) -> Bool {
+  text.char_list().all(char => not char.is_unsafe_to_print() and char is not '\n' | '\t')
+}
+
+// Returns a key that sorts labels as a person would, with A2 before A10. Labels that differ only in
+// ASCII case or in leading zeros, such as a01 and A1, have the same key.
+pub fn sort_key(label: Str) -> List<Int> {
+  var key = List<Int>()
+  for run in label.bytes.chunks_by(byte => byte.is_digit()) {
+    if run[0].is_digit() {
+      // A number with more digits is larger, so its length goes before them.
+      digits = run[run.skip(0, "0")..]
+      key.push('0')
+      key.push(digits.size)
+      for digit in digits { key.push(digit) }
+    } else {
+      for byte in run { key.push(byte.lower_ascii()) }
+    }
+  }
+
+  key
+}

@@ -1,0 +1,52 @@
+// Reads the engineer's CSV files as records.
+import csv
+
+// A mistake in a file. The message says where it is.
+pub data Mistake { message: Text }
+
+pub fn mistake_on(line: Int, problem: Str) -> Mistake {
+  Mistake { message: "line {line}: {problem}" }
+}
+
+pub data Row<T> { line: Int, record: T }
+
+// Headings may be in any case and order, and columns that T doesn't have are ignored.
+pub fn read_rows<T: csv.Csv + Owned>(text: Str, optional_columns: [Str] = []) -> List<Row<T>> {
+  options = csv.RecordOptions { allow_missing: optional_columns, trim_cells: true }
+  var rows = List<Row<T>>()
+  {
+    var reader = csv.named_reader(text, ',')
+    reader.rename_columns(name => name.trim().lower_ascii())
+    for column in csv.column_names<T>() {
+      if not reader.names.has(column) and not optional_columns.has(column) {
+        fail Mistake { message: "the first line has no column called {column}" }
+      }
+    }
+
+    while reader.next() {
+      // A spreadsheet exports a row that was cleared as a line of commas.
+      if reader.row.all(field => field.is_blank()) { continue }
+      rows.push(Row { line: reader.line, record: reader.decode<T>(options) })
+    }
+  } catch e {
+    match e {
+      csv.ParseError(problem) => fail mistake_on(problem.line, "{problem.kind.message()}")
+      csv.RecordError(problem) =>
+        fail mistake_on(problem.line, "{problem.column} {problem.message}")
+      Mistake(mistake) => fail mistake
+    }
+  }
+
+  rows
+}
+
+// Fails at the first row whose key an earlier row has too. `describe` names what's repeated.
+pub fn refuse_repeats<T, K: Key + Copy>(rows: [Row<T>], key: fn(T) -> K, describe: fn(T) -> Text) {
+  var first_lines = Map<K, Int>()
+  for row in rows {
+    first_line = first_lines.get_or_insert(key(row.record), row.line)
+    if first_line != row.line {
+      fail mistake_on(row.line, "{describe(row.record)} is already on line {first_line}")
+    }
+  }
+}
