@@ -1,0 +1,143 @@
+// The rules that every issued pack has to meet. The search only proposes packs. `approve` decides,
+// and is the only way to make the Plan that's printed.
+import ./designs { Design }
+import ./stock { Cell }
+
+// A cell's position in the list of all cells.
+pub type CellIndex = Size
+
+// The groups are in series, and each group's cells are in parallel.
+pub data Pack { groups: List<List<CellIndex>> }
+
+// A design, with the packs that were made to it.
+pub data Order { design: Design, packs: List<Pack> }
+
+pub type Plan { pub readonly cells: List<Cell>, pub readonly orders: List<Order> }
+  claim no_cell_is_used_twice(@orders)
+  claim every order in @orders { follows_design(order, @cells) }
+
+spec fn no_cell_is_used_twice(orders: [Order]) -> Bool {
+  orders
+    .flat_map(order => order.packs.flat_map(pack => pack.groups.flatten()))
+    .all_distinct(index => index)
+}
+
+spec fn follows_design(order: Order, cells: [Cell]) -> Bool {
+  order.packs.size <= order.design.quantity
+    and every pack in order.packs { is_sound(pack, order.design, cells) }
+}
+
+spec fn is_sound(pack: Pack, design: Design, cells: [Cell]) -> Bool {
+  has_designed_shape(pack, design)
+    and has_only_good_cells(pack, design, cells)
+    and has_similar_cells(pack, design, cells)
+    and has_level_groups(pack, design, cells)
+}
+
+spec fn has_designed_shape(pack: Pack, design: Design) -> Bool {
+  pack.groups.size == design.series and every group in pack.groups { group.size == design.parallel }
+}
+
+spec fn has_only_good_cells(pack: Pack, design: Design, cells: [Cell]) -> Bool {
+  every group in pack.groups {
+    every index in group {
+      index < cells.size
+        and not cells[index].is_quarantined
+        and design.min_capacity <= cells[index].capacity <= design.max_capacity
+        and cells[index].resistance <= design.max_resistance
+    }
+  }
+}
+
+spec fn has_similar_cells(pack: Pack, design: Design, cells: [Cell]) -> Bool {
+  members = pack.groups.flatten()
+  every a in members {
+    every b in members {
+      a < cells.size
+        and b < cells.size
+        and cells[a].capacity.units - cells[b].capacity.units <= design.capacity_spread.units
+        and cells[a].resistance.units - cells[b].resistance.units <= design.resistance_spread.units
+    }
+  }
+}
+
+spec fn has_level_groups(pack: Pack, design: Design, cells: [Cell]) -> Bool {
+  every a in pack.groups {
+    every b in pack.groups {
+      total_of(a, cells) - total_of(b, cells) <= design.group_spread.units
+    }
+  }
+}
+
+// A spec needs a value even for a cell that doesn't exist, which `has_only_good_cells` rules out.
+spec fn total_of(group: [CellIndex], cells: [Cell]) -> Int {
+  group.sum(index => if index < cells.size { cells[index].capacity.units } else { 0 })
+}
+
+pub fn approve(take cells: List<Cell>, take orders: List<Order>) -> Plan? {
+  // Exactly the proposals that keep the rules are approved, and they're approved unchanged.
+  claim (result is not none)
+    == (no_cell_is_used_twice(old orders)
+      and every order in old orders { follows_design(order, old cells) })
+  claim if result is some(plan) { plan.cells == old cells and plan.orders == old orders }
+
+  if has_repeats(used_cells(orders)) { return none }
+  for order in orders {
+    if order.packs.size > order.design.quantity { return none }
+    if not order.packs.all(pack => pack.meets(order.design, cells)) { return none }
+  }
+
+  Plan { cells, orders }
+}
+
+pub fn used_cells(orders: [Order]) -> List<CellIndex> {
+  orders.flat_map(order => order.packs.flat_map(pack => pack.groups.flatten()))
+}
+
+fn has_repeats(indexes: [CellIndex]) -> Bool {
+  claim result == not indexes.all_distinct(index => index)
+
+  var seen = Set<CellIndex>()
+  for at, index in indexes {
+    invariant every other: CellIndex { seen.has(other) == indexes[..at].has(other) }
+    invariant indexes[..at].all_distinct(other => other)
+
+    if seen.has(index) { return true }
+    seen.add(index)
+  }
+
+  false
+}
+
+fn Pack.meets(self, design: Design, cells: [Cell]) -> Bool {
+  claim result == is_sound(self, design, cells)
+
+  if @groups.size != design.series { return false }
+  for group in @groups {
+    if group.size != design.parallel { return false }
+    if not group.all(index => index < cells.size and design.accepts(cells[index])) { return false }
+  }
+
+  members = @groups.flatten()
+  is_within(members.map(index => cells[index].capacity.units), design.capacity_spread.units)
+    and is_within(
+      members.map(index => cells[index].resistance.units),
+      design.resistance_spread.units,
+    )
+    and is_within(@groups.map(group => group_total(group, cells).units), design.group_spread.units)
+}
+
+pub fn group_total(group: [CellIndex], cells: [Cell]) -> stock.Mah {
+  claim result.units == total_of(group, cells)
+
+  group.sum(index => cells[index].capacity)
+}
+
+fn is_within(values: [Int], spread: Int) -> Bool {
+  claim result == every a in values {
+    every b in values { a - b <= spread }
+  }
+
+  lowest = values.min() else return true
+  values.all(value => value - lowest <= spread)
+}

@@ -1,0 +1,64 @@
+import ./samples { cell }
+
+// The first four cells make a pack that's right on all three spreads of the sample design.
+fn sample_cells() -> List<Cell> {
+  [
+    cell(2500, 20),
+    cell(2550, 24),
+    cell(2520),
+    cell(2520),
+    cell(2520),
+    cell(2520),
+    cell(2520),
+    cell(2520),
+  ]
+}
+
+fn is_approved(
+  packs: [List<List<CellIndex>>],
+  cells: [Cell] = sample_cells(),
+  quantity: Size = 2,
+) -> Bool {
+  order = Order {
+    design: samples.design(2, 2, quantity),
+    packs: packs.map(groups => Pack { groups }),
+  }
+
+  approve(cells, [order]) is not none
+}
+
+fn is_approved_with(index: CellIndex, replacement: Cell) -> Bool {
+  var cells = sample_cells()
+  cells[index] = replacement
+  is_approved([[[0, 1], [2, 3]]], cells)
+}
+
+test "packs right on their limits are approved, and so is an order left short" {
+  expect is_approved([[[0, 1], [2, 3]], [[4, 5], [6, 7]]])
+  expect is_approved([])
+}
+
+test "a cell used twice is refused, in one group, one pack, one order or two" {
+  expect not is_approved([[[2, 2], [3, 4]]])
+  expect not is_approved([[[2, 3], [3, 4]]])
+  expect not is_approved([[[0, 1], [2, 3]], [[4, 5], [6, 3]]])
+  order = Order { design: samples.design(1, 1), packs: [Pack { groups: [[0]] }] }
+  expect approve(sample_cells(), [order, order]) is none
+}
+
+test "a wrong shape, a missing cell or an extra pack is refused" {
+  expect not is_approved([[[2, 3]]])
+  expect not is_approved([[[2, 3, 4], [5, 6, 7]]])
+  expect not is_approved([[[2, 3], [4, 8]]])
+  expect not is_approved([[[0, 1], [2, 3]], [[4, 5], [6, 7]]], quantity: 1)
+}
+
+test "a quarantined cell is refused" {
+  expect not is_approved_with(2, Cell { ..cell(2520), is_quarantined: true })
+}
+
+test "a thousandth over any spread is refused" {
+  expect not is_approved_with(0, Cell { ..cell(2500), capacity: 2499.999 })
+  expect not is_approved_with(1, Cell { ..cell(2550), resistance: 24.001 })
+  expect not is_approved_with(2, Cell { ..cell(2520), capacity: 2519.999 })
+}
