@@ -1,0 +1,102 @@
+// Finds the largest set of cells that are similar enough to share a pack.
+import ./designs { Design }
+import ./readings { Reading }
+
+// How far apart two cells of one pack may be, in the units of a Reading.
+pub data Tolerance { capacity: Size, resistance: Size }
+
+pub fn Tolerance.of(design: Design) -> Tolerance {
+  // Where each group is one cell, the group spread limits the cells too.
+  capacity = if design.parallel == 1 {
+    min(design.capacity_spread, design.group_spread)
+  } else {
+    design.capacity_spread
+  }
+
+  Tolerance { capacity: capacity.units, resistance: design.resistance_spread.units }
+}
+
+pub fn Tolerance.allows(self, a: Reading, b: Reading) -> Bool {
+  (a.capacity - b.capacity).abs() <= @capacity
+    and (a.resistance - b.resistance).abs() <= @resistance
+}
+
+// Counts the ranges that cover each position, as a segment tree. A leaf holds the change in the
+// count at its position, node 1 is the root, and node n's children are 2n and 2n + 1.
+type Coverage { nodes: List<Span>, leaf_count: Size }
+
+// The sum of a run of changes, and the highest that their running total gets.
+data Span { sum: Int = 0, peak: Int = 0 }
+
+fn Coverage.new(position_count: Size) -> Coverage {
+  var leaf_count = 1
+  while leaf_count <= position_count { leaf_count *= 2 }
+  Coverage { nodes: List.filled(2 * leaf_count, Span {}), leaf_count }
+}
+
+fn Coverage.add(edit self, from: Size, to: Size, amount: Int) {
+  @change_at(from, amount)
+  @change_at(to, -amount)
+}
+
+fn Coverage.change_at(edit self, position: Size, amount: Int) {
+  var node = @leaf_count + position
+  sum = @nodes[node].sum + amount
+  @nodes[node] = Span { sum, peak: sum }
+  while node > 1 {
+    node /= 2
+    left = @nodes[2 * node]
+    right = @nodes[2 * node + 1]
+    @nodes[node] = Span { sum: left.sum + right.sum, peak: max(left.peak, left.sum + right.peak) }
+  }
+}
+
+fn Coverage.peak(self) -> Int { @nodes[1].peak }
+
+fn Coverage.peak_position(self) -> Size {
+  var node = 1
+  while node < @leaf_count {
+    node = if @nodes[2 * node].peak == @nodes[node].peak { 2 * node } else { 2 * node + 1 }
+  }
+
+  node - @leaf_count
+}
+
+// A cell, with the positions in the sorted resistances at which a window that holds it can start.
+data Entry { capacity: Int, from: Size, to: Size }
+
+// Returns as many of the cells as can all be within the tolerance of each other, in their order.
+//
+// A window of capacities slides up through the cells. For those inside it, the Coverage counts how
+// many each window of resistances would hold. That takes O(n log n) time.
+pub fn largest_set(cells: [Reading], tolerance: Tolerance) -> List<Reading> {
+  by_resistance = cells.sorted_by(cell => cell.resistance)
+  var entries = List<Entry>(), from = 0
+  for at, cell in by_resistance {
+    while by_resistance[from].resistance < cell.resistance - tolerance.resistance { from += 1 }
+    entries.push(Entry { capacity: cell.capacity, from, to: at + 1 })
+  }
+
+  entries.sort_by_int(entry => entry.capacity)
+
+  var coverage = Coverage.new(cells.size), first = 0
+  var most = 0, low_capacity = 0, low_resistance = 0
+  for entry in entries {
+    coverage.add(entry.from, entry.to, 1)
+    while entries[first].capacity < entry.capacity - tolerance.capacity {
+      coverage.add(entries[first].from, entries[first].to, -1)
+      first += 1
+    }
+
+    if coverage.peak() > most {
+      most = coverage.peak()
+      low_capacity = entries[first].capacity
+      low_resistance = by_resistance[coverage.peak_position()].resistance
+    }
+  }
+
+  cells.filter(cell => {
+    0 <= cell.capacity - low_capacity <= tolerance.capacity
+      and 0 <= cell.resistance - low_resistance <= tolerance.resistance
+  })
+}
