@@ -1,0 +1,49 @@
+// Decides which cells each design is offered, and in what order.
+import ./designs { Design }
+import ./matching
+import ./plans { Order, Plan }
+import ./readings { Reading }
+import ./similar { Tolerance }
+import ./stock { Cell }
+
+// Returns the cells that the design accepts and that no order has used.
+fn available_to(design: Design, cells: [Cell], orders: [Order]) -> List<Reading> {
+  used = Set.of(plans.used_cells(orders))
+  var available = List<Reading>()
+  for index, cell in cells {
+    if design.accepts(cell) and not used.has(index) {
+      available.push(readings.reading_of(index, cells))
+    }
+  }
+
+  available
+}
+
+// Unusual cells have the fewest partners, so they go first, while those partners are still free.
+// What's left at the end is then the middle of the stock, which is the easiest to match later.
+fn unusual_first(available: [Reading], design: Design) -> List<Reading> {
+  if available.is_empty() { return [] }
+  tolerance = Tolerance.of(design)
+  median_capacity = available.map(cell => cell.capacity).sorted()[available.size / 2]
+  median_resistance = available.map(cell => cell.resistance).sorted()[available.size / 2]
+  available.sorted_by(cell => {
+    x = F64(cell.capacity - median_capacity) / F64(tolerance.capacity + 1)
+    y = F64(cell.resistance - median_resistance) / F64(tolerance.resistance + 1)
+    -(x * x + y * y)
+  })
+}
+
+fn fill_order(design: Design, available: [Reading], cells: [Cell]) -> Order {
+  queue = unusual_first(available, design).sorted_by(cell => cells[cell.index].age_rank)
+  Order { design, packs: matching.make_packs(design, queue) }
+}
+
+// The designs are served in the order that they're listed.
+pub fn make_plan(cells: [Cell], wanted: [Design]) -> Plan {
+  var orders = List<Order>()
+  for design in wanted {
+    orders.push(fill_order(design, available_to(design, cells, orders), cells))
+  }
+
+  plans.approve(cells, orders) else panic("the search only proposes packs that keep the rules")
+}
