@@ -12,6 +12,8 @@ pub data Pack { groups: List<List<CellIndex>> }
 // A design, with the packs that were made to it.
 pub data Order { design: Design, packs: List<Pack> }
 
+pub fn Order.shortfall(self) -> Int { @design.quantity - @packs.size }
+
 pub type Plan { pub readonly cells: List<Cell>, pub readonly orders: List<Order> }
   claim no_cell_is_used_twice(@orders)
   claim every order in @orders { follows_design(order, @cells) }

@@ -1,0 +1,61 @@
+// These tests run the real main on a simulated machine.
+import server/scenarios { CommandResult, run_command, write_file }
+
+const example_cells: [u8] = embed "../example/cells.csv"
+const example_designs: [u8] = embed "../example/designs.csv"
+const example_plan: [u8] = embed "../example/plan.txt"
+
+// Runs a test's commands on a machine that has the example's two files.
+fn with_example(scene: fn()) {
+  scenarios.run(main, autostart: false, () => {
+    write_file("cells.csv", example_cells)
+    write_file("designs.csv", example_designs)
+    scene()
+  })
+}
+
+test "prints the example's plan" with scenarios {
+  with_example(() => {
+    expect run_command("cells.csv designs.csv")
+      == CommandResult { stdout: example_plan.utf8_lossy() }
+  })
+}
+
+test "a short order exits with 1, and the packs that were made are still printed" with scenarios {
+  with_example(() => {
+    write_file("designs.csv", example_designs.replace("torch,2", "torch,5"))
+    outcome = run_command("cells.csv designs.csv")
+    expect outcome.exit_code == 1 and outcome.stderr == "cellmatch: orders are short: torch by 3\n"
+    expect outcome.stdout.contains("Pack torch-2") and not outcome.stdout.contains("Pack torch-3")
+  })
+}
+
+test "a mistake in the input exits with 2, and prints no plan" with scenarios {
+  with_example(() => {
+    expect run_command("cells.csv").exit_code == 2
+    expect run_command("cells.csv x")
+      == CommandResult { exit_code: 2, stderr: "cellmatch: x: no such file or folder\n" }
+
+    write_file("cells.csv", example_cells.replace("C14", "C01"))
+    expect run_command("cells.csv designs.csv") == CommandResult {
+      exit_code: 2,
+      stderr: "cellmatch: cells.csv: line 15: cell C01 is already on line 2\n",
+    }
+  })
+}
+
+test "a damaged file is planned or refused, and never crashes" (
+  is_in_cells: Bool,
+  position: u16,
+  new_byte: u8?,
+) with scenarios {
+  var damaged = copy if is_in_cells { example_cells } else { example_designs }
+  at = Int(position) % damaged.size
+  if new_byte is some(byte) { damaged[at] = byte } else { damaged.truncate(at) }
+  with_example(() => {
+    write_file(if is_in_cells { "cells.csv" } else { "designs.csv" }, damaged)
+    outcome = run_command("cells.csv designs.csv")
+    expect outcome.exit_code <= 2
+    expect outcome.stdout.is_empty() == (outcome.exit_code == 2)
+  })
+}

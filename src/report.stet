@@ -1,0 +1,108 @@
+// Writes a plan out for the people who pick and assemble the packs.
+import unicode
+import ./designs { Design }
+import ./plans { Order, Pack, Plan }
+import ./stock { Cell }
+
+// A group with more cells than this goes on over several lines of its map.
+const cells_per_line = 8
+
+pub fn text_of(plan: Plan) -> Text {
+  [
+    section("ORDERS", orders_table(plan)),
+    section("BATCHES, OLDEST FIRST", batches_table(plan)),
+    section("ASSEMBLY MAPS", assembly_maps(plan)),
+  ].join("\n")
+}
+
+fn section(title: Str, body: Str) -> Text {
+  "{title}\n{if body.is_empty() { "None.\n" } else { body }}"
+}
+
+// A table with no rows is empty, without even its headings.
+fn table_of(headings: List<Text>, rows: List<List<Text>>, alignments: [unicode.Align]) -> Text {
+  if rows.is_empty() { "" } else { unicode.format_table([headings] + rows, alignments) }
+}
+
+fn number<D: Decimal>(value: D) -> Text { value.text().without_trailing_zeros() }
+
+fn layout(design: Design) -> Text { "{design.series}s{design.parallel}p" }
+
+fn pack_name(design: Design, at: Size) -> Text { "{design.name}-{at + 1}" }
+
+fn orders_table(plan: Plan) -> Text {
+  rows = plan.orders.map(order => {
+    row: List<Text> = [
+      order.design.name,
+      layout(order.design),
+      "{order.design.quantity}",
+      "{order.packs.size}",
+      "{order.shortfall()}",
+    ]
+    row
+  })
+
+  table_of(["Design", "Layout", "Ordered", "Issued", "Short"], rows, [
+    :left,
+    :left,
+    :right,
+    :right,
+    :right,
+  ])
+}
+
+fn batches_table(plan: Plan) -> Text {
+  used = Set.of(plans.used_cells(plan.orders))
+  oldest_first = plan.cells.sorted_indexes((a, b) => a.age_rank < b.age_rank)
+  var rows = List<List<Text>>()
+  for batch, indexes in oldest_first.group_by(index => plan.cells[index].batch) {
+    packed = indexes.count(index => used.has(index))
+    rows.push([batch, "{indexes.size}", "{packed}", "{indexes.size - packed}"])
+  }
+
+  table_of(["Batch", "Cells", "Packed", "Left over"], rows, [:left, :right, :right, :right])
+}
+
+fn assembly_maps(plan: Plan) -> Text {
+  var maps = List<Text>()
+  for order in plan.orders {
+    for at, pack in order.packs {
+      maps.push(
+        "Pack {pack_name(order.design, at)} ({layout(order.design)})\n"
+          + spreads(pack, order.design, plan.cells)
+          + groups_table(pack, plan.cells)
+      )
+    }
+  }
+
+  maps.join("\n")
+}
+
+fn spreads(pack: Pack, design: Design, cells: [Cell]) -> Text {
+  members = pack.groups.flatten()
+  totals = pack.groups.map(group => plans.group_total(group, cells))
+  capacities = members.map(index => stock.Mah.units(cells[index].capacity.units))
+  resistances = members.map(index => stock.Milliohms.units(cells[index].resistance.units))
+  "Group totals:     {range(totals, "mAh", design.group_spread)}\n"
+    + "Cell capacities:  {range(capacities, "mAh", design.capacity_spread)}\n"
+    + "Cell resistances: {range(resistances, "mOhm", design.resistance_spread)}\n"
+}
+
+fn range<D: Decimal>(values: [D], unit: Str, allowed: D) -> Text {
+  low = values.min() else panic("a pack has a cell")
+  high = values.max() else panic("a pack has a cell")
+  "{number(low)} to {number(high)} {unit}, spread {number(high - low)} ({number(allowed)} allowed)"
+}
+
+fn groups_table(pack: Pack, cells: [Cell]) -> Text {
+  var rows = List<List<Text>>()
+  for at, group in pack.groups {
+    var start: List<Text> = ["{at + 1}", number(plans.group_total(group, cells))]
+    for line in group.chunks(cells_per_line) {
+      rows.push(start + line.map(index => "{cells[index].id}"))
+      start = ["", ""]
+    }
+  }
+
+  table_of(["Group", "Total mAh", "Cells"], rows, [:right, :right])
+}
