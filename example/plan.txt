@@ -33,3 +33,16 @@ Cell resistances: 17.9 to 18.3 mOhm, spread 0.4 (2 allowed)
 Group  Total mAh  Cells
     1       2574  C13
     2       2568  C12
+
+PICKING ORDER
+Tray  Slot  Cell  Pack     Group
+T1    A1    C01   drill-1      1
+T1    A2    C02   drill-1      3
+T1    A3    C03   drill-1      3
+T1    A9    C05   drill-1      2
+T1    B1    C07   drill-1      2
+T2    A1    C09   torch-1      1
+T2    A2    C10   drill-1      1
+T2    A4    C12   torch-2      2
+T2    A5    C13   torch-2      1
+T2    A6    C14   torch-1      2

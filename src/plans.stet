@@ -18,10 +18,18 @@ pub type Plan { pub readonly cells: List<Cell>, pub readonly orders: List<Order>
   claim no_cell_is_used_twice(@orders)
   claim every order in @orders { follows_design(order, @cells) }
 
+pub spec fn cells_in_pack(pack: Pack) -> [CellIndex] { pack.groups.flat_map(group => group) }
+
+pub spec fn cells_in_order(order: Order) -> [CellIndex] {
+  order.packs.flat_map(pack => cells_in_pack(pack))
+}
+
+pub spec fn cells_in_orders(orders: [Order]) -> [CellIndex] {
+  orders.flat_map(order => cells_in_order(order))
+}
+
 spec fn no_cell_is_used_twice(orders: [Order]) -> Bool {
-  orders
-    .flat_map(order => order.packs.flat_map(pack => pack.groups.flatten()))
-    .all_distinct(index => index)
+  cells_in_orders(orders).all_distinct(index => index)
 }
 
 spec fn follows_design(order: Order, cells: [Cell]) -> Bool {
@@ -52,7 +60,7 @@ spec fn has_only_good_cells(pack: Pack, design: Design, cells: [Cell]) -> Bool {
 }
 
 spec fn has_similar_cells(pack: Pack, design: Design, cells: [Cell]) -> Bool {
-  members = pack.groups.flatten()
+  members = cells_in_pack(pack)
   every a in members {
     every b in members {
       a < cells.size
@@ -93,6 +101,8 @@ pub fn approve(take cells: List<Cell>, take orders: List<Order>) -> Plan? {
 }
 
 pub fn used_cells(orders: [Order]) -> List<CellIndex> {
+  claim result == cells_in_orders(orders)
+
   orders.flat_map(order => order.packs.flat_map(pack => pack.groups.flatten()))
 }
 

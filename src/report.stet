@@ -1,6 +1,7 @@
 // Writes a plan out for the people who pick and assemble the packs.
 import unicode
 import ./designs { Design }
+import ./picking
 import ./plans { Order, Pack, Plan }
 import ./stock { Cell }
 
@@ -12,6 +13,7 @@ pub fn text_of(plan: Plan) -> Text {
     section("ORDERS", orders_table(plan)),
     section("BATCHES, OLDEST FIRST", batches_table(plan)),
     section("ASSEMBLY MAPS", assembly_maps(plan)),
+    section("PICKING ORDER", picking_table(plan)),
   ].join("\n")
 }
 
@@ -105,4 +107,15 @@ fn groups_table(pack: Pack, cells: [Cell]) -> Text {
   }
 
   table_of(["Group", "Total mAh", "Cells"], rows, [:right, :right])
+}
+
+fn picking_table(plan: Plan) -> Text {
+  var rows = List<List<Text>>()
+  for pick in picking.picking_order(plan) {
+    cell = plan.cells[pick.index]
+    pack = pack_name(plan.orders[pick.order].design, pick.pack)
+    rows.push([cell.tray, cell.slot, cell.id, pack, "{pick.group + 1}"])
+  }
+
+  table_of(["Tray", "Slot", "Cell", "Pack", "Group"], rows, [:left, :left, :left, :left, :right])
 }

@@ -24,6 +24,11 @@ pub data Cell {
   is_quarantined: Bool,
 }
 
+// Returns a key that sorts cells by tray, and then by slot.
+pub fn Cell.place(self) -> (List<Int>, List<Int>) {
+  (labels.sort_key(@tray), labels.sort_key(@slot))
+}
+
 data CellRecord {
   id: Label,
   capacity_mah: Capacity,
