@@ -46,3 +46,16 @@ T2    A2    C10   drill-1      1
 T2    A4    C12   torch-2      2
 T2    A5    C13   torch-2      1
 T2    A6    C14   torch-1      2
+
+LEFT OVER
+Cells  Reason
+    1  quarantined
+    1  capacity too low
+    1  not needed
+    1  resistance too high
+
+Tray  Slot  Cell  Batch   mAh  mOhm  Reason
+T1    A4    C04   B9     2501  18.4  quarantined
+T1    A10   C06   B9     2210  21.5  capacity too low
+T1    B2    C08   B9     2640  18.1  not needed
+T2    A3    C11   B10    2516    34  resistance too high

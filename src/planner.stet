@@ -6,19 +6,6 @@ import ./readings { Reading }
 import ./similar { Tolerance }
 import ./stock { Cell }
 
-// Returns the cells that the design accepts and that no order has used.
-fn available_to(design: Design, cells: [Cell], orders: [Order]) -> List<Reading> {
-  used = Set.of(plans.used_cells(orders))
-  var available = List<Reading>()
-  for index, cell in cells {
-    if design.accepts(cell) and not used.has(index) {
-      available.push(readings.reading_of(index, cells))
-    }
-  }
-
-  available
-}
-
 // Unusual cells have the fewest partners, so they go first, while those partners are still free.
 // What's left at the end is then the middle of the stock, which is the easiest to match later.
 fn unusual_first(available: [Reading], design: Design) -> List<Reading> {
@@ -42,7 +29,8 @@ fn fill_order(design: Design, available: [Reading], cells: [Cell]) -> Order {
 pub fn make_plan(cells: [Cell], wanted: [Design]) -> Plan {
   var orders = List<Order>()
   for design in wanted {
-    orders.push(fill_order(design, available_to(design, cells, orders), cells))
+    available = readings.accepted_by(design, plans.unused_cells(cells, orders), cells)
+    orders.push(fill_order(design, available, cells))
   }
 
   plans.approve(cells, orders) else panic("the search only proposes packs that keep the rules")

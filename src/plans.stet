@@ -106,6 +106,22 @@ pub fn used_cells(orders: [Order]) -> List<CellIndex> {
   orders.flat_map(order => order.packs.flat_map(pack => pack.groups.flatten()))
 }
 
+pub fn unused_cells(cells: [Cell], orders: [Order]) -> List<CellIndex> {
+  claim every index: CellIndex {
+    result.has(index) == (index < cells.size and not cells_in_orders(orders).has(index))
+  }
+
+  claim result.all_distinct(index => index)
+
+  used = Set.of(used_cells(orders))
+  var unused = List<CellIndex>()
+  for index in 0..cells.size {
+    if not used.has(index) { unused.push(index) }
+  }
+
+  unused
+}
+
 fn has_repeats(indexes: [CellIndex]) -> Bool {
   claim result == not indexes.all_distinct(index => index)
 

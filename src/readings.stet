@@ -1,4 +1,5 @@
 // The few numbers that the search needs of a cell, in a form that's cheap to copy and sort.
+import ./designs { Design }
 import ./plans { CellIndex }
 import ./stock { Cell }
 
@@ -11,4 +12,8 @@ pub fn reading_of(index: CellIndex, cells: [Cell]) -> Reading {
     capacity: cells[index].capacity.units,
     resistance: cells[index].resistance.units,
   }
+}
+
+pub fn accepted_by(design: Design, indexes: [CellIndex], cells: [Cell]) -> List<Reading> {
+  indexes.filter(index => design.accepts(cells[index])).map(index => reading_of(index, cells))
 }

@@ -1,6 +1,7 @@
 // Writes a plan out for the people who pick and assemble the packs.
 import unicode
 import ./designs { Design }
+import ./leftovers { Leftover, Reason }
 import ./picking
 import ./plans { Order, Pack, Plan }
 import ./stock { Cell }
@@ -14,6 +15,7 @@ pub fn text_of(plan: Plan) -> Text {
     section("BATCHES, OLDEST FIRST", batches_table(plan)),
     section("ASSEMBLY MAPS", assembly_maps(plan)),
     section("PICKING ORDER", picking_table(plan)),
+    section("LEFT OVER", leftovers_tables(plan)),
   ].join("\n")
 }
 
@@ -118,4 +120,67 @@ fn picking_table(plan: Plan) -> Text {
   }
 
   table_of(["Tray", "Slot", "Cell", "Pack", "Group"], rows, [:left, :left, :left, :left, :right])
+}
+
+// A count of the cells for each explanation, and then the cells themselves.
+fn leftovers_tables(plan: Plan) -> Text {
+  var counts = Map<Text, Int>(), rows = List<List<Text>>()
+  for leftover in leftovers.leftovers_of(plan) {
+    cell = plan.cells[leftover.index]
+    why = explanation(leftover, plan)
+    counts.increment(why)
+    rows.push([
+      cell.tray,
+      cell.slot,
+      cell.id,
+      cell.batch,
+      number(cell.capacity),
+      number(cell.resistance),
+      why,
+    ])
+  }
+
+  if rows.is_empty() { return "" }
+
+  var tally = List<List<Text>>()
+  for entry in counts.entry_list().sorted_by(entry => -entry.value) {
+    tally.push(["{entry.value}", entry.key])
+  }
+
+  table_of(["Cells", "Reason"], tally, [:right])
+    + "\n"
+    + table_of(["Tray", "Slot", "Cell", "Batch", "mAh", "mOhm", "Reason"], rows, [
+      :left,
+      :left,
+      :left,
+      :left,
+      :right,
+      :right,
+    ])
+}
+
+// Designs are named only if they have different reasons.
+fn explanation(leftover: Leftover, plan: Plan) -> Text {
+  var names = Map<Text, List<Text>>()
+  for at, reason in leftover.reasons {
+    names.get_or_insert(wording(reason), []).push(plan.orders[at].design.name)
+  }
+
+  match names.keys() {
+    [] => wording(
+      if plan.cells[leftover.index].is_quarantined { :refused(:quarantined) } else { :not_needed }
+    )
+    [only] => only
+    else => names.map((words, sharing) => "{words} ({sharing.join(", ")})").join("; ")
+  }
+}
+
+table wording(reason: Reason) -> Str {
+  :refused(:quarantined)     => "quarantined"
+  :refused(:low_capacity)    => "capacity too low"
+  :refused(:high_capacity)   => "capacity too high"
+  :refused(:high_resistance) => "resistance too high"
+  :not_needed                => "not needed"
+  :too_few_similar           => "too few similar cells left"
+  :unbalanced                => "no balanced groups found"
 }

@@ -19,3 +19,23 @@ test "a long group goes on over several lines, and its total is exact" {
 test "an empty section says so" {
   expect report_on([], []).starts_with("ORDERS\nNone.\n\nBATCHES, OLDEST FIRST\nNone.\n\n")
 }
+
+test "designs are named where their reasons differ" {
+  orders = [
+    Order { design: Design { ..samples.design(1, 1, 0), name: "a" }, packs: [] },
+    Order { design: Design { ..samples.design(2, 1), name: "b" }, packs: [] },
+    Order { design: Design { ..samples.design(1, 1, 0), name: "c" }, packs: [] },
+  ]
+  expect report_on([samples.cell(2500), samples.cell(10), samples.cell(20)], orders).contains("""
+    Cells  Reason
+        2  capacity too low
+        1  not needed (a, c); too few similar cells left (b)
+    """)
+}
+
+test "a quarantined cell is called that even when nothing is on order" {
+  text = report_on([samples.cell(2500), Cell { ..samples.cell(2500), is_quarantined: true }], [])
+  expect text.ends_with(
+    "c0    B0     2500    20  not needed\nT1    2     c1    B0     2500    20  quarantined\n"
+  )
+}
