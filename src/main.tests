@@ -1,5 +1,6 @@
 // These tests run the real main on a simulated machine.
 import server/scenarios { CommandResult, run_command, write_file }
+import ./audit { TestCell, TestDesign }
 
 const example_cells: [u8] = embed "../example/cells.csv"
 const example_designs: [u8] = embed "../example/designs.csv"
@@ -58,4 +59,25 @@ test "a damaged file is planned or refused, and never crashes" (
     expect outcome.exit_code <= 2
     expect outcome.stdout.is_empty() == (outcome.exit_code == 2)
   })
+}
+
+fn run_and_audit(cells: [TestCell], wanted: [TestDesign]) {
+  scenarios.run(main, autostart: false, () => {
+    write_file("cells.csv", audit.cells_file(cells))
+    write_file("designs.csv", audit.designs_file(wanted))
+    outcome = run_command("cells.csv designs.csv")
+    audit.check_plan(outcome.stdout, outcome.exit_code, cells, wanted)
+  })
+}
+
+test "the printed plan keeps every rule" (cells: List<TestCell>, wanted: List<TestDesign>)
+    with scenarios {
+  run_and_audit(cells, wanted)
+}
+
+test "the printed plan keeps every rule when designs compete for a full tray" (
+  cells: [TestCell; 40],
+  wanted: [TestDesign; 3],
+) with scenarios {
+  run_and_audit(cells, wanted)
 }
