@@ -20,9 +20,35 @@ fn unusual_first(available: [Reading], design: Design) -> List<Reading> {
   })
 }
 
+// The orders in which a design may be offered its cells, with the preferred one first.
+type Sequence = oldest | unusual | weakest | strongest
+
+fn queue_of(
+  sequence: Sequence,
+  available: [Reading],
+  design: Design,
+  cells: [Cell],
+) -> List<Reading> {
+  match sequence {
+    :oldest => unusual_first(available, design).sorted_by(cell => cells[cell.index].age_rank)
+    :unusual => unusual_first(available, design)
+    :weakest => available.sorted_by(cell => cell.capacity)
+    :strongest => available.sorted_by(cell => -cell.capacity)
+  }
+}
+
+// Going by age can strand cells that newer ones would have matched. So if it leaves the order
+// short, other sequences are tried, and one is kept only if it makes more packs.
 fn fill_order(design: Design, available: [Reading], cells: [Cell]) -> Order {
-  queue = unusual_first(available, design).sorted_by(cell => cells[cell.index].age_rank)
-  Order { design, packs: matching.make_packs(design, queue) }
+  most_possible = min(design.quantity, available.size / design.cell_count())
+  var best = Order { design, packs: [] }
+  for sequence in Sequence.all {
+    if best.packs.size == most_possible { break }
+    packs = matching.make_packs(design, queue_of(sequence, available, design, cells))
+    if packs.size > best.packs.size { best.packs = packs }
+  }
+
+  best
 }
 
 // The designs are served in the order that they're listed.

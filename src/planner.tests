@@ -34,3 +34,33 @@ test "no cells, or no designs" {
   expect chosen([], [design(1, 1)]) == [[]]
   expect chosen([cell(2500)], []) == []
 }
+
+test "age gives way when going by it would leave the order short" {
+  cells = [cell(2510), cell(2511), cell(2500, age_rank: 1), cell(2521, age_rank: 1)]
+  expect chosen(cells, [design(2, 1)]) == [[0, 1]]
+  expect chosen(cells, [design(2, 1, quantity: 2)]) == [[0, 1, 2, 3]]
+}
+
+type Offset = Int where 0 <= it <= 60
+type AgeRank = Int where 0 <= it <= 2
+type Series = Int where 1 <= it <= 4
+
+// With one cell to a group and equal resistances, taking runs of sorted cells is known to be best.
+test "makes as many single-string packs as is possible" (
+  stock_list: List<(Offset, AgeRank)>,
+  series: Series,
+) {
+  offsets = stock_list.map(each => each.0).sorted()
+  var most = 0, at = 0
+  while at + series <= offsets.size {
+    if offsets[at + series - 1] - offsets[at] <= 10 {
+      most += 1
+      at += series
+    } else {
+      at += 1
+    }
+  }
+
+  cells = stock_list.map(((offset, age_rank)) => cell(2500 + offset, 20, age_rank))
+  expect make_plan(cells, [design(series, 1, quantity: cells.size)]).orders[0].packs.size == most
+}
