@@ -1,7 +1,7 @@
 // Decides which cells each design is offered, and in what order.
 import ./designs { Design }
 import ./matching
-import ./plans { Order, Plan }
+import ./plans { CellIndex, Order, Plan }
 import ./readings { Reading }
 import ./similar { Tolerance }
 import ./stock { Cell }
@@ -37,27 +37,82 @@ fn queue_of(
   }
 }
 
+// Which order a cell is being kept for, from the point of view of the one that's being filled.
+type Hold = this_order | nobody | later_order
+
+fn hold_of(holder: Size?, order_at: Size) -> Hold {
+  match holder {
+    some(at) if at == order_at => :this_order
+    some(at) if at > order_at => :later_order
+    else => :nobody
+  }
+}
+
 // Going by age can strand cells that newer ones would have matched. So if it leaves the order
 // short, other sequences are tried, and one is kept only if it makes more packs.
-fn fill_order(design: Design, available: [Reading], cells: [Cell]) -> Order {
+fn fill_order(
+  design: Design,
+  available: [Reading],
+  cells: [Cell],
+  hold: fn(CellIndex) -> Hold,
+) -> Order {
   most_possible = min(design.quantity, available.size / design.cell_count())
   var best = Order { design, packs: [] }
   for sequence in Sequence.all {
     if best.packs.size == most_possible { break }
-    packs = matching.make_packs(design, queue_of(sequence, available, design, cells))
+    var queue = queue_of(sequence, available, design, cells)
+    queue.sort_by_int(cell => Int(hold(cell.index)))
+    packs = matching.make_packs(design, queue)
     if packs.size > best.packs.size { best.packs = packs }
   }
 
   best
 }
 
-// The designs are served in the order that they're listed.
-pub fn make_plan(cells: [Cell], wanted: [Design]) -> Plan {
+// Serves the designs in the order that they're listed. `holders` maps a cell to the position of the
+// design that it's kept for, and the designs before that one take it only as a last resort.
+fn fill_orders(
+  cells: [Cell],
+  wanted: [Design],
+  holders: Map<CellIndex, Size> = Map(),
+) -> List<Order> {
   var orders = List<Order>()
-  for design in wanted {
+  for at, design in wanted {
     available = readings.accepted_by(design, plans.unused_cells(cells, orders), cells)
-    orders.push(fill_order(design, available, cells))
+    orders.push(fill_order(design, available, cells, index => hold_of(holders.get(index), at)))
   }
 
+  orders
+}
+
+// Finds the cells that the short orders would use if they had the stock to themselves.
+fn holds_for_short_orders(cells: [Cell], orders: [Order]) -> Map<CellIndex, Size> {
+  only_short = orders.map(order => Design {
+    ..order.design,
+    quantity: if order.shortfall() > 0 { order.design.quantity } else { 0 },
+  })
+
+  var holders = Map<CellIndex, Size>()
+  for at, order in fill_orders(cells, only_short) {
+    for index in plans.used_cells([order]) { holders[index] = at }
+  }
+
+  holders
+}
+
+// An easy design may take the only cells that a later one could use. So there's a second try, which
+// keeps cells for the short orders. It's used if the first order that it changes gains packs.
+fn share_stock(cells: [Cell], wanted: [Design]) -> List<Order> {
+  first_try = fill_orders(cells, wanted)
+  if first_try.size < 2 or first_try[1..].all(order => order.shortfall() == 0) { return first_try }
+
+  second_try = fill_orders(cells, wanted, holds_for_short_orders(cells, first_try))
+  if pack_counts(second_try) > pack_counts(first_try) { second_try } else { first_try }
+}
+
+fn pack_counts(orders: [Order]) -> List<Int> { orders.map(order => order.packs.size) }
+
+pub fn make_plan(cells: [Cell], wanted: [Design]) -> Plan {
+  orders = share_stock(cells, wanted)
   plans.approve(cells, orders) else panic("the search only proposes packs that keep the rules")
 }

@@ -1,4 +1,3 @@
-import ./plans { CellIndex }
 import ./samples { cell, design }
 
 // Returns the positions of the cells that each design gets.
@@ -63,4 +62,26 @@ test "makes as many single-string packs as is possible" (
 
   cells = stock_list.map(((offset, age_rank)) => cell(2500 + offset, 20, age_rank))
   expect make_plan(cells, [design(series, 1, quantity: cells.size)]).orders[0].packs.size == most
+}
+
+test "an easy design leaves the best cells for a demanding one" {
+  cells = [cell(2900), cell(2900), cell(2100, age_rank: 1), cell(2100, age_rank: 1)]
+  demanding = Design { ..design(2, 1), min_capacity: 2800 }
+  expect chosen(cells, [design(2, 1), demanding]) == [[2, 3], [0, 1]]
+}
+
+test "a loose design leaves the closest cells for a tight one" {
+  cells = [cell(2500), cell(2500), cell(2600, age_rank: 1), cell(2608, age_rank: 1)]
+  tight = Design { ..design(2, 1), group_spread: 1 }
+  expect chosen(cells, [design(2, 1), tight]) == [[2, 3], [0, 1]]
+}
+
+test "a design never loses packs to those listed after it" (
+  stock_list: [(Offset, AgeRank); 24],
+  shapes: [(Series, Series, Series); 3],
+) {
+  cells = stock_list.map(((offset, age_rank)) => cell(2500 + offset, 20, age_rank))
+  wanted = shapes.map(((series, parallel, quantity)) => design(series, parallel, quantity))
+  alone = make_plan(cells, wanted[..1]).orders[0]
+  expect make_plan(cells, wanted).orders[0].packs.size >= alone.packs.size
 }
