@@ -163,6 +163,18 @@ fn check_leftovers(
   }
 }
 
+// Tries each leftover cell in the place of each newer one.
+fn check_ages(left: [Int], cells: [TestCell], designs: [TestDesign], packs: [PrintedPack]) {
+  for pack in packs {
+    for newer in pack.groups.flatten() {
+      for older in left.filter(id => cells[id].batch < cells[newer].batch) {
+        swapped = pack.groups.map(group => group.map(id => if id == newer { older } else { id }))
+        expect not designs[pack.design].allows(swapped, cells)
+      }
+    }
+  }
+}
+
 pub fn check_plan(printout: Str, exit_code: Int, cells: [TestCell], designs: [TestDesign]) {
   packs = read_maps(printout, cells)
   used = packs.flat_map(pack => pack.groups.flatten())
@@ -179,4 +191,5 @@ pub fn check_plan(printout: Str, exit_code: Int, cells: [TestCell], designs: [Te
   check_picking_order(printout, packs)
   left = List.filled_by(cells.size, id => id).filter(id => not used.has(id))
   check_leftovers(printout, left, cells, designs, packs)
+  check_ages(left, cells, designs, packs)
 }

@@ -139,6 +139,13 @@ fn pack_of(groups: [Group]) -> Pack {
   Pack { groups: groups.map(group => group.cells.map(cell => cell.index)) }
 }
 
+// Makes a pack of these groups, with totals that are at least as close as they were.
+pub fn leveled(members: [List<Reading>]) -> Pack {
+  var groups = members.map(cells => Group.of(cells))
+  level(edit groups)
+  pack_of(groups)
+}
+
 // Makes a pack of the first candidates, and draws on the later ones only if it has to. Returns none
 // if it finds no arrangement within the design's group spread, though there may be one.
 pub fn arrange(candidates: [Reading], design: Design) -> Pack? {

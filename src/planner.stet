@@ -3,6 +3,7 @@ import ./designs { Design }
 import ./matching
 import ./plans { CellIndex, Order, Plan }
 import ./readings { Reading }
+import ./rotation
 import ./similar { Tolerance }
 import ./stock { Cell }
 
@@ -112,7 +113,28 @@ fn share_stock(cells: [Cell], wanted: [Design]) -> List<Order> {
 
 fn pack_counts(orders: [Order]) -> List<Int> { orders.map(order => order.packs.size) }
 
+// Adds the packs that the unused cells can make for short orders, and returns true if there are
+// any.
+fn top_up(edit orders: List<Order>, cells: [Cell]) -> Bool {
+  var has_added = false
+  for at in 0..orders.size {
+    missing = Design { ..orders[at].design, quantity: orders[at].shortfall() }
+    available = readings.accepted_by(missing, plans.unused_cells(cells, orders), cells)
+    packs = fill_order(missing, available, cells, _ => :nobody).packs
+    if not packs.is_empty() { has_added = true }
+    orders[at].packs.append(packs)
+  }
+
+  has_added
+}
+
 pub fn make_plan(cells: [Cell], wanted: [Design]) -> Plan {
-  orders = share_stock(cells, wanted)
+  var orders = share_stock(cells, wanted)
+
+  // The newer cells that are taken out may complete another pack, which may have newer cells too.
+  while rotation.use_older_cells(edit orders, cells) {
+    if not top_up(edit orders, cells) { break }
+  }
+
   plans.approve(cells, orders) else panic("the search only proposes packs that keep the rules")
 }
