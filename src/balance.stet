@@ -101,23 +101,36 @@ fn level(edit groups: List<Group>) {
   }
 }
 
+// Makes the trade with a spare that brings the group's total nearest to `target`. Returns false if
+// none brings it any nearer. There may be far more spares than cells, so they're bisected.
+fn Group.trade_toward(edit self, target: Int, edit spares: Group) -> Bool {
+  var best: (Size, Size)? = none, least_miss = (@total - target).abs()
+  for at, cell in @cells {
+    ideal = cell.capacity + target - @total
+    above = spares.cells.partition_point(spare => spare.capacity < ideal)
+    for spare_at in max(above - 1, 0)..min(above + 1, spares.cells.size) {
+      miss = (spares.cells[spare_at].capacity - ideal).abs()
+      if miss < least_miss {
+        best = (at, spare_at)
+        least_miss = miss
+      }
+    }
+  }
+
+  (at, spare_at) = best else return false
+  swap_cells(edit self, at, edit spares, spare_at)
+  true
+}
+
 // Trades a spare for a cell of the heaviest or the lightest group, if that brings the group closer
 // to the median total. Returns false if no trade does.
 fn trade_spare(edit groups: List<Group>, edit spares: Group) -> Bool {
   // With an even number of groups there are two medians, and each group aims for the farther.
   totals = groups.map(group => group.total).sorted()
-  heavy = find_heaviest(groups)
-  excess = groups[heavy].total - totals[(totals.size - 1) / 2]
-  if best_swap(groups[heavy], spares, 2 * excess) is some(swap) {
-    swap_cells(edit groups[heavy], swap.heavy_at, edit spares, swap.light_at)
-    return true
-  }
-
-  light = find_lightest(groups)
-  deficit = totals[totals.size / 2] - groups[light].total
-  swap = best_swap(spares, groups[light], 2 * deficit) else return false
-  swap_cells(edit spares, swap.heavy_at, edit groups[light], swap.light_at)
-  true
+  heaviest = find_heaviest(groups)
+  lightest = find_lightest(groups)
+  groups[heaviest].trade_toward(totals[(totals.size - 1) / 2], edit spares)
+    or groups[lightest].trade_toward(totals[totals.size / 2], edit spares)
 }
 
 // Swaps a random cell of the heaviest group, and one of the lightest, for any other cell or spare.

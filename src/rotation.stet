@@ -70,13 +70,19 @@ fn rotate_pack(edit pack: Pack, design: Design, edit spares: [Reading], cells: [
   var seats = seats_of(pack, design, cells), has_changed = false
   for edit spare in spares {
     leaving = cell_to_replace(seats, spare, cells[spare.index].age_rank, tolerance) else continue
-    pack = balance.leveled(pack.groups.map(group => group.map(index => {
-      if index == leaving { spare } else { readings.reading_of(index, cells) }
-    })))
+    for edit group in pack.groups {
+      if group.find(leaving) is some(at) { group[at] = spare.index }
+    }
 
     spare = readings.reading_of(leaving, cells)
     seats = seats_of(pack, design, cells)
     has_changed = true
+  }
+
+  if has_changed {
+    pack = balance.leveled(
+      pack.groups.map(group => group.map(index => readings.reading_of(index, cells)))
+    )
   }
 
   has_changed
