@@ -1,4 +1,5 @@
 // A bench holds the cells that are waiting for a pack of one design, and finds those that match.
+import random
 import ./designs { Design }
 import ./plans { CellIndex }
 import ./readings { Reading }
@@ -73,4 +74,12 @@ pub fn Bench.matches_for(edit self, cell: Reading) -> List<Reading>? {
 
   @squares[home].bound = similar.largest_set(nearby, @tolerance).size
   none
+}
+
+// Returns the cells in an order that suits a search for sets to cover them all. In order of
+// capacity, each set could be the last one over again with just one new cell.
+pub fn scattered(cells: [Reading]) -> List<Reading> {
+  var rng = random.new(1), shuffled = copy cells
+  rng.shuffle(edit shuffled)
+  shuffled
 }

@@ -48,7 +48,7 @@ fn matchable_cells(order: Order, unused: [CellIndex], cells: [Cell]) -> Set<Cell
   accepted = readings.accepted_by(order.design, unused, cells)
   var bench = Bench.new(order.design)
   for cell in accepted { bench.add(cell) }
-  for cell in accepted {
+  for cell in benches.scattered(accepted) {
     if not matchable.has(cell.index) and bench.matches_for(cell) is some(matches) {
       matchable.extend(matches.map(each => each.index))
     }

@@ -52,7 +52,7 @@ pub fn make_packs(design: Design, queue: [Reading]) -> List<Pack> {
 // neighbors since their try.
 fn Matcher.try_the_rest(edit self, queue: [Reading]) {
   var tried = Set<CellIndex>()
-  for cell in queue {
+  for cell in benches.scattered(queue) {
     while not @is_done() and not @packed.has(cell.index) and not tried.has(cell.index) {
       match @try_around(cell) {
         :packed => {}
