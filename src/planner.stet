@@ -118,9 +118,10 @@ fn pack_counts(orders: [Order]) -> List<Int> { orders.map(order => order.packs.s
 fn top_up(edit orders: List<Order>, cells: [Cell]) -> Bool {
   var has_added = false
   for at in 0..orders.size {
+    if orders[at].shortfall() == 0 { continue }
     missing = Design { ..orders[at].design, quantity: orders[at].shortfall() }
     available = readings.accepted_by(missing, plans.unused_cells(cells, orders), cells)
-    packs = fill_order(missing, available, cells, _ => :nobody).packs
+    packs = matching.make_packs(missing, queue_of(:oldest, available, missing, cells))
     if not packs.is_empty() { has_added = true }
     orders[at].packs.append(packs)
   }
