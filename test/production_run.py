@@ -1,0 +1,95 @@
+#!/usr/bin/env python3
+"""Runs the built program, $PROGRAM, on realistic stock, and checks the plans that it prints."""
+import collections
+import os
+import random
+import subprocess
+
+Cell = collections.namedtuple("Cell", "capacity resistance batch is_quarantined")
+Design = collections.namedtuple(
+    "Design", "quantity series parallel capacity_spread resistance_spread group_spread"
+)
+
+
+def make_stock(count):
+    """Ten batches, each with its own mean capacity. One cell in a hundred is quarantined."""
+    rng = random.Random(1)
+    means = [rng.gauss(2500, 15) for _ in range(10)]
+    batches = [at * 10 // count for at in range(count)]
+    return [
+        Cell(round(rng.gauss(means[batch], 40)), round(rng.gauss(200, 15)), batch, at % 100 == 7)
+        for at, batch in enumerate(batches)
+    ]
+
+
+def run(cells, designs):
+    with open("cells.csv", "w") as file:
+        print("id,capacity_mah,resistance_mohm,batch,tray,slot,quarantined", file=file)
+        for at, cell in enumerate(cells):
+            flag = "yes" if cell.is_quarantined else "no"
+            print(at, *cell[:3], at // 100, at % 100, flag, sep=",", file=file)
+    with open("designs.csv", "w") as file:
+        print(
+            "design,min_cell_mah,max_cell_mah,max_cell_mohm,quantity,series,parallel,"
+            "cell_spread_mah,cell_spread_mohm,group_spread_mah",
+            file=file,
+        )
+        for at, design in enumerate(designs):
+            print(at, 2000, 3000, 300, *design, sep=",", file=file)
+    command = [os.environ["PROGRAM"], "cells.csv", "designs.csv"]
+    return subprocess.run(command, capture_output=True, text=True, timeout=300)
+
+
+def spread(values):
+    return max(values) - min(values)
+
+
+def plan(cells, designs):
+    """Checks the picking order, and returns each design's number of packs and the cells used."""
+    result = run(cells, designs)
+    picks = result.stdout.split("PICKING ORDER\n")[1].split("\n\n")[0].splitlines()[1:]
+    packs = collections.defaultdict(lambda: collections.defaultdict(list))
+    used = []
+    for _, _, cell, pack, group in map(str.split, picks):
+        packs[pack][group].append(cells[int(cell)])
+        used.append(int(cell))
+    assert used == sorted(set(used))
+
+    counts = [0] * len(designs)
+    for name, groups in packs.items():
+        at = int(name.split("-")[0])
+        counts[at] += 1
+        design = designs[at]
+        members = [cell for group in groups.values() for cell in group]
+        totals = [sum(cell.capacity for cell in group) for group in groups.values()]
+        assert [len(group) for group in groups.values()] == [design.parallel] * design.series
+        assert not any(cell.is_quarantined for cell in members)
+        assert spread([cell.capacity for cell in members]) <= design.capacity_spread
+        assert spread([cell.resistance for cell in members]) <= design.resistance_spread
+        assert spread(totals) <= design.group_spread
+
+    is_filled = counts == [design.quantity for design in designs]
+    assert result.returncode == (0 if is_filled else 1), result.stderr
+    return counts, [cells[at] for at in used]
+
+
+def test_mixed_orders_are_filled_from_the_oldest_batches():
+    designs = [Design(1, 96, 74, 100, 40, 10), Design(400, 13, 4, 50, 30, 5), Design(1500, 5, 2, 20, 10, 5)]
+    counts, used = plan(make_stock(100_000), designs)
+    assert counts == [1, 400, 1500], counts
+
+    # The orders need 42,904 cells, and each batch has 9,900 good ones.
+    by_batch = collections.Counter(cell.batch for cell in used)
+    assert max(by_batch) == 4, by_batch
+    assert all(by_batch[batch] >= 9700 for batch in range(4)), by_batch
+
+
+def test_few_good_cells_are_stranded():
+    _, used = plan(make_stock(100_000), [Design(2000, 13, 4, 50, 30, 5)])
+    assert len(used) >= 98_700, len(used)
+    _, used = plan(make_stock(1000), [Design(20, 13, 4, 50, 30, 5)])
+    assert len(used) >= 17 * 52, len(used)
+
+
+test_mixed_orders_are_filled_from_the_oldest_batches()
+test_few_good_cells_are_stranded()
