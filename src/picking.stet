@@ -14,9 +14,7 @@ pub fn picking_order(plan: Plan) -> List<Pick> {
   claim every pick in result { is_as_planned(pick, plan) }
 
   var picks = picks_by_pack(plan)
-  spec unsorted = picks
   picks.sort_by(pick => plan.cells[pick.index].place())
-  proof permutation_map(picks, unsorted, pick => pick.index)
   picks
 }
 

@@ -128,7 +128,6 @@ fn has_repeats(indexes: [CellIndex]) -> Bool {
   var seen = Set<CellIndex>()
   for at, index in indexes {
     invariant every other: CellIndex { seen.has(other) == indexes[..at].has(other) }
-    invariant indexes[..at].all_distinct(other => other)
 
     if seen.has(index) { return true }
     seen.add(index)
