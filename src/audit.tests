@@ -1,195 +1,178 @@
 // Checks a printed plan against the rules in NOTES.md, as someone with only the printout and the
 // two input files could. It calls nothing of the program's.
-
-type Level = Int where 0 <= it <= 7
-type Few = Int where 1 <= it <= 3
-type Chance = Int where 1 <= it <= 6
-
-// A cell's id and its slot are both its position in the list. One in six is quarantined.
-pub data TestCell { capacity: Level, resistance: Few, batch: Few, luck: Chance }
-
-pub data TestDesign {
-  quantity: Level,
-  series: Few,
-  parallel: Few,
-  min_capacity: Few,
-  refuses_highest: Bool,
-  capacity_spread: Level,
-  resistance_spread: Few,
-  group_spread: Few,
-}
-
-pub fn cells_file(cells: [TestCell]) -> Text {
-  var text = "id,capacity_mah,resistance_mohm,batch,tray,slot,quarantined\n"
-  for at, cell in cells {
-    flag = if cell.is_quarantined() { "yes" } else { "no" }
-    text.add("{at},{cell.capacity},{cell.resistance},B{cell.batch},T,{at},{flag}\n")
-  }
-
-  text
-}
-
-pub fn designs_file(designs: [TestDesign]) -> Text {
-  var text = "design,quantity,series,parallel,min_cell_mah,max_cell_mah,max_cell_mohm,"
-    + "cell_spread_mah,cell_spread_mohm,group_spread_mah\n"
-  for at, design in designs {
-    text.add("{at},{design.quantity},{design.series},{design.parallel},{design.min_capacity},")
-    text.add(if design.refuses_highest { "6,2," } else { "7,3," })
-    text.add("{design.capacity_spread},{design.resistance_spread},{design.group_spread}\n")
-  }
-
-  text
-}
-
-fn TestCell.is_quarantined(self) -> Bool { @luck == 4 }
+import ./trials { TestCell, TestDesign, Trial, decimal }
 
 // Returns the words that the report has for a cell that the design can't use.
-fn TestDesign.refusal(self, cell: TestCell) -> Str? {
-  if cell.is_quarantined() { return "quarantined" }
-  if cell.capacity < @min_capacity { return "capacity too low" }
-  if @refuses_highest and cell.capacity == 7 { return "capacity too high" }
-  if @refuses_highest and cell.resistance == 3 { return "resistance too high" }
+fn refusal(design: TestDesign, cell: TestCell) -> Str? {
+  if cell.is_quarantined { return "quarantined" }
+  if cell.capacity < design.min_capacity { return "capacity too low" }
+  if cell.capacity > design.max_capacity { return "capacity too high" }
+  if cell.resistance > design.max_resistance { return "resistance too high" }
   none
 }
 
+fn ends_of(values: [Int]) -> (Int, Int) {
+  (values.min() else panic("no values"), values.max() else panic("no values"))
+}
+
 fn is_within(values: [Int], spread: Int) -> Bool {
-  values.all(a => values.all(b => a - b <= spread))
+  (low, high) = ends_of(values)
+  high - low <= spread
 }
 
-fn TestDesign.allows(self, groups: [List<Int>], cells: [TestCell]) -> Bool {
-  members = groups.flatten().map(id => cells[id])
-  groups.size == @series
-    and groups.all(group => group.size == @parallel)
-    and members.all(cell => @refusal(cell) is none)
-    and is_within(members.map(cell => Int(cell.capacity)), @capacity_spread)
-    and is_within(members.map(cell => Int(cell.resistance)), @resistance_spread)
-    and is_within(groups.map(group => group.sum(id => Int(cells[id].capacity))), @group_spread)
+fn total_of(group: [Int], cells: [TestCell]) -> Int { group.sum(at => cells[at].capacity) }
+
+fn allows(design: TestDesign, groups: [List<Int>], cells: [TestCell]) -> Bool {
+  members = groups.flatten()
+  groups.size == design.series
+    and groups.all(group => group.size == design.parallel)
+    and members.all(at => refusal(design, cells[at]) is none)
+    and is_within(members.map(at => cells[at].capacity), design.capacity_spread)
+    and is_within(members.map(at => cells[at].resistance), design.resistance_spread)
+    and is_within(groups.map(group => total_of(group, cells)), design.group_spread)
 }
 
-// Tries every window of capacity and resistance that holds the cell.
-fn TestDesign.has_enough_like(self, cell: TestCell, others: [TestCell]) -> Bool {
-  width = if @parallel == 1 { min(@capacity_spread, @group_spread) } else { @capacity_spread }
-  for x in cell.capacity - width..=cell.capacity {
-    for y in cell.resistance - @resistance_spread..=cell.resistance {
-      inside = others.count(other => {
-        @refusal(other) is none
-          and x <= other.capacity <= x + width
-          and y <= other.resistance <= y + @resistance_spread
-      })
+// Returns the leftovers that are among a pack's worth of similar ones, by trying every window of
+// capacity and resistance that starts at a cell.
+fn with_enough_like(design: TestDesign, left: [Int], cells: [TestCell]) -> Set<Int> {
+  width = if design.parallel == 1 {
+    min(design.capacity_spread, design.group_spread)
+  } else {
+    design.capacity_spread
+  }
 
-      if inside >= @series * @parallel { return true }
+  usable = left.filter(at => refusal(design, cells[at]) is none)
+  var found = Set<Int>()
+  for x in Set.of(usable.map(at => cells[at].capacity)) {
+    strip = usable.filter(at => x <= cells[at].capacity <= x + width)
+    for y in Set.of(strip.map(at => cells[at].resistance)) {
+      inside = strip.filter(at => y <= cells[at].resistance <= y + design.resistance_spread)
+      if inside.size >= design.series * design.parallel { found.extend(inside) }
     }
   }
 
-  false
+  found
 }
 
+// The design and the cells are given by their positions in the trial.
 data PrintedPack { name: Text, design: Int, groups: List<List<Int>> }
 
-fn number(word: Str) -> Int {
-  word.to_int() else panic("expected a number, but got {word}")
-}
-
-fn lines_between(printout: Str, start: Str, end: Str) -> List<Str> {
+// Returns the lines after `start` and before `end`, with one space between their words.
+fn lines_between(printout: Str, start: Str, end: Str) -> List<Text> {
   (_, some(rest)) = printout.cut_text("{start}\n") else return []
-  rest.cut_text(end).0.lines().filter(line => not line.is_empty() and line != "None.")
+  lines = rest.cut_text(end).0.lines().filter(line => not line.is_empty() and line != "None.")
+  lines.map(line => line.words().list().join(" "))
 }
 
-fn read_maps(printout: Str, cells: [TestCell]) -> List<PrintedPack> {
-  var packs = List<PrintedPack>()
+fn read_maps(printout: Str, trial: Trial) -> List<PrintedPack> {
+  positions = Map.of_pairs(List.filled_by(trial.cells.size, at => (trial.cells[at].id, at)))
+  var packs = List<PrintedPack>(), totals = List<Text>()
   for line in lines_between(printout, "ASSEMBLY MAPS", "PICKING ORDER") {
     words = line.words().list()
     if words[0] == "Pack" {
-      packs.push(PrintedPack { name: words[1], design: number(words[1].cut('-').0), groups: [] })
-    } else if words[0].to_int() is some(group_number) {
+      design = trial.designs.find_where(each => each.name == words[1].cut_last('-').0)
+        else panic("{line} names no design")
+      packs.push(PrintedPack { name: words[1], design, groups: [] })
+    } else if words[0] is not "Group" | "Cell" {
+      // A line that has no group number goes on with the group above it.
       edit groups = packs[packs.size - 1].groups
-      group = words[2..].map(word => number(word))
-      expect number(words[1]) == group.sum(id => Int(cells[id].capacity))
-      groups.push(group)
-      expect group_number == groups.size
+      var ids = words[..]
+      if words[0].to_int() is some(group_number) {
+        groups.push([])
+        totals.push(words[1])
+        ids = words[2..]
+        expect group_number == groups.size
+      }
+
+      groups[groups.size - 1].append(ids.map(id => positions[id]))
     }
   }
+
+  expect totals
+    == packs.flat_map(pack => pack.groups.map(group => decimal(total_of(group, trial.cells))))
 
   packs
 }
 
-fn check_picking_order(printout: Str, packs: [PrintedPack]) {
+fn check_picking_order(printout: Str, packs: [PrintedPack], cells: [TestCell]) {
   var picks = List<(Int, Text)>()
   for pack in packs {
-    for at, group in pack.groups {
-      for id in group { picks.push((id, "T {id} {id} {pack.name} {at + 1}")) }
+    for group_at, group in pack.groups {
+      for cell in group.map(at => cells[at]) {
+        picks.push((cell.place, "{cell.tray} {cell.slot} {cell.id} {pack.name} {group_at + 1}"))
+      }
     }
   }
 
-  printed =
-    lines_between(printout, "PICKING ORDER", "LEFT OVER").filter(line => line.starts_with("T "))
-  expect printed.map(line => line.words().list().join(" ")) == picks.sorted().map(pick => pick.1)
+  printed = lines_between(printout, "PICKING ORDER", "LEFT OVER")
+  expect printed.filter(line => not line.starts_with("Tray")) == picks.sorted().map(pick => pick.1)
 }
 
-// Returns the reason for one design, out of "why" or "why (0, 2); other (1)".
-fn reason_for(design: Int, explanation: Str) -> Str {
+// Returns the reason for one design, out of "why" or "why (a, c); other (b)".
+fn reason_for(design: TestDesign, explanation: Str) -> Str {
   for part in explanation.split_text("; ") {
     (words, some(names)) = part.cut_text(" (") else return part
-    if names.trim_suffix(")").split_text(", ").has("{design}") { return words }
+    if names.trim_suffix(")").split_text(", ").has(design.name) { return words }
   }
 
   "missing"
 }
 
-fn check_leftovers(
-  printout: Str,
-  left: [Int],
-  cells: [TestCell],
-  designs: [TestDesign],
-  packs: [PrintedPack],
-) {
-  rows = lines_between(printout, "LEFT OVER", "no end").filter(line => line.starts_with("T "))
-  expect rows.map(row => number(row.words().list()[2])) == left.list()
-  for at, id in left {
-    explanation = rows[at].words().list()[6..].join(" ")
-    for name, design in designs {
-      expected = design.refusal(cells[id]) else {
-        if packs.count(pack => pack.design == name) == design.quantity {
+fn check_leftovers(printout: Str, left: [Int], packs: [PrintedPack], trial: Trial) {
+  rows = lines_between(printout, "  Reason", "no end")
+    .filter(line => line.words().list()[0].to_int() is none and not line.starts_with("Tray"))
+  expect rows.map(row => "{row.words().list()[2]}") == left.map(at => "{trial.cells[at].id}")
+  for design_at, design in trial.designs {
+    is_filled = packs.count(pack => pack.design == design_at) == design.quantity
+    matchable = with_enough_like(design, left, trial.cells)
+    for row_at, at in left {
+      expected = refusal(design, trial.cells[at]) else {
+        if is_filled {
           "not needed"
-        } else if design.has_enough_like(cells[id], left.map(other => cells[other])) {
+        } else if matchable.has(at) {
           "no balanced groups found"
         } else {
           "too few similar cells left"
         }
       }
 
-      expect reason_for(name, explanation) == expected
+      expect reason_for(design, rows[row_at].words().list()[6..].join(" ")) == expected
     }
   }
 }
 
 // Tries each leftover cell in the place of each newer one.
-fn check_ages(left: [Int], cells: [TestCell], designs: [TestDesign], packs: [PrintedPack]) {
+fn check_ages(left: [Int], packs: [PrintedPack], trial: Trial) {
   for pack in packs {
+    design = trial.designs[pack.design]
+    usable = left.filter(at => refusal(design, trial.cells[at]) is none)
     for newer in pack.groups.flatten() {
-      for older in left.filter(id => cells[id].batch < cells[newer].batch) {
-        swapped = pack.groups.map(group => group.map(id => if id == newer { older } else { id }))
-        expect not designs[pack.design].allows(swapped, cells)
+      for older in usable.filter(at => trial.cells[at].age < trial.cells[newer].age) {
+        swapped = pack.groups.map(group => group.map(at => if at == newer { older } else { at }))
+        expect not allows(design, swapped, trial.cells)
       }
     }
   }
 }
 
-pub fn check_plan(printout: Str, exit_code: Int, cells: [TestCell], designs: [TestDesign]) {
-  packs = read_maps(printout, cells)
+pub fn check_plan(printout: Str, exit_code: Int, trial: Trial) {
+  packs = read_maps(printout, trial)
   used = packs.flat_map(pack => pack.groups.flatten())
   expect Set.of(used).size == used.size
-  expect packs.all(pack => designs[pack.design].allows(pack.groups, cells))
+  expect packs.all(pack => allows(trial.designs[pack.design], pack.groups, trial.cells))
 
   shortfalls = List.filled_by(
-    designs.size,
-    at => designs[at].quantity - packs.count(pack => pack.design == at),
+    trial.designs.size,
+    at => trial.designs[at].quantity - packs.count(pack => pack.design == at),
   )
   expect shortfalls.all(shortfall => shortfall >= 0)
   expect exit_code == if shortfalls.sum() == 0 { 0 } else { 1 }
 
-  check_picking_order(printout, packs)
-  left = List.filled_by(cells.size, id => id).filter(id => not used.has(id))
-  check_leftovers(printout, left, cells, designs, packs)
-  check_ages(left, cells, designs, packs)
+  check_picking_order(printout, packs, trial.cells)
+  left = List
+    .filled_by(trial.cells.size, at => at)
+    .filter(at => not used.has(at))
+    .sorted_by(at => trial.cells[at].place)
+  check_leftovers(printout, left, packs, trial)
+  check_ages(left, packs, trial)
 }

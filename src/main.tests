@@ -1,6 +1,7 @@
 // These tests run the real main on a simulated machine.
 import server/scenarios { CommandResult, run_command, write_file }
-import ./audit { TestCell, TestDesign }
+import ./audit
+import ./trials { SmallCell, SmallDesign, Trial }
 
 const example_cells: [u8] = embed "../example/cells.csv"
 const example_designs: [u8] = embed "../example/designs.csv"
@@ -61,23 +62,23 @@ test "a damaged file is planned or refused, and never crashes" (
   })
 }
 
-fn run_and_audit(cells: [TestCell], wanted: [TestDesign]) {
+fn run_and_audit(trial: Trial) {
   scenarios.run(main, autostart: false, () => {
-    write_file("cells.csv", audit.cells_file(cells))
-    write_file("designs.csv", audit.designs_file(wanted))
+    write_file("cells.csv", trial.cells_file())
+    write_file("designs.csv", trial.designs_file())
     outcome = run_command("cells.csv designs.csv")
-    audit.check_plan(outcome.stdout, outcome.exit_code, cells, wanted)
+    audit.check_plan(outcome.stdout, outcome.exit_code, trial)
   })
 }
 
-test "the printed plan keeps every rule" (cells: List<TestCell>, wanted: List<TestDesign>)
+test "the printed plan keeps every rule" (cells: List<SmallCell>, wanted: List<SmallDesign>)
     with scenarios {
-  run_and_audit(cells, wanted)
+  run_and_audit(trials.small(cells, wanted))
 }
 
 test "the printed plan keeps every rule when designs compete for a full tray" (
-  cells: [TestCell; 40],
-  wanted: [TestDesign; 3],
+  cells: [SmallCell; 40],
+  wanted: [SmallDesign; 3],
 ) with scenarios {
-  run_and_audit(cells, wanted)
+  run_and_audit(trials.small(cells, wanted))
 }
