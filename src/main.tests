@@ -62,23 +62,49 @@ test "a damaged file is planned or refused, and never crashes" (
   })
 }
 
-fn run_and_audit(trial: Trial) {
+// Returns what was printed.
+fn run_and_audit(trial: Trial) -> Text {
+  var printout = ""
   scenarios.run(main, autostart: false, () => {
     write_file("cells.csv", trial.cells_file())
     write_file("designs.csv", trial.designs_file())
     outcome = run_command("cells.csv designs.csv")
     audit.check_plan(outcome.stdout, outcome.exit_code, trial)
+    printout = outcome.stdout
   })
+
+  printout
 }
 
 test "the printed plan keeps every rule" (cells: List<SmallCell>, wanted: List<SmallDesign>)
     with scenarios {
-  run_and_audit(trials.small(cells, wanted))
+  _ = run_and_audit(trials.small(cells, wanted))
 }
 
 test "the printed plan keeps every rule when designs compete for a full tray" (
   cells: [SmallCell; 40],
   wanted: [SmallDesign; 3],
 ) with scenarios {
-  run_and_audit(trials.small(cells, wanted))
+  _ = run_and_audit(trials.small(cells, wanted))
+}
+
+test "the printed plan keeps every rule on varied stock" (seed: Int) with scenarios {
+  _ = run_and_audit(trials.varied(seed))
+}
+
+test "varied stock reaches large packs and every reason" with scenarios {
+  printouts = List.filled_by(200, seed => run_and_audit(trials.varied(seed))).join("")
+  for words in [
+    "(13s4p)",
+    "s10p)",
+    "quarantined",
+    "capacity too low",
+    "capacity too high",
+    "resistance too high",
+    "not needed",
+    "too few similar cells left",
+    "no balanced groups found",
+  ] {
+    expect printouts.contains(words)
+  }
 }

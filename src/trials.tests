@@ -1,5 +1,6 @@
 // Makes up stock and designs for the audit, and writes them as the two input files. It calls
 // nothing of the program's.
+import random { Rng }
 
 // Measurements and limits are in thousandths of their units.
 pub data TestCell {
@@ -10,6 +11,7 @@ pub data TestCell {
   tray: Text,
   slot: Text,
   is_quarantined: Bool,
+  made: Text = "",
   age: Int,    // This is lower for an older cell.
   place: Int,  // This is lower for a cell that a picker comes to sooner.
 }
@@ -36,10 +38,13 @@ pub fn decimal(thousandths: Int) -> Text {
 }
 
 pub fn Trial.cells_file(self) -> Text {
-  var text = "id,capacity_mah,resistance_mohm,batch,tray,slot,quarantined\n"
+  has_dates = @cells.any(cell => not cell.made.is_empty())
+  var text = "id,capacity_mah,resistance_mohm,batch,tray,slot,quarantined"
+  text.add(if has_dates { ",made\n" } else { "\n" })
   for cell in @cells {
     text.add("{cell.id},{decimal(cell.capacity)},{decimal(cell.resistance)},{cell.batch},")
-    text.add("{cell.tray},{cell.slot},{if cell.is_quarantined { "yes" } else { "no" }}\n")
+    text.add("{cell.tray},{cell.slot},{if cell.is_quarantined { "yes" } else { "no" }}")
+    text.add(if has_dates { ",{cell.made}\n" } else { "\n" })
   }
 
   text
@@ -109,4 +114,80 @@ pub fn small(cells: [SmallCell], designs: [SmallDesign]) -> Trial {
       group_spread: 1000 * designs[at].group_spread,
     }),
   }
+}
+
+// Oldest first. Neither their lengths nor their bytes would put them in this order.
+const batches: List<Text> = ["L2026-9", "L2026-10", "m9", "M10", "M10b", "N"]
+const dates: List<Text> = ["1999-12-31", "2026-02-28", "2026-12-01", "2027-01-01", "9999-01-01"]
+
+// In the order that a picker comes to them.
+const trays: List<Text> = ["Rack-2", "rack-10", "T1", "t2", "T09", "T10"]
+const rows_in_tray = "ABCDE"
+const slots_in_row = 12
+
+const design_names: List<Text> = ["torch", "e-bike", "drill"]
+
+fn one_of(choices: [Int], edit rng: Rng) -> Int { choices[rng.below(choices.size)] }
+
+// Measurements go up from their base in `count` steps of `size` thousandths. With few steps many
+// lie right on a limit, and with steps of 1 many miss one by a thousandth.
+data Scale { size: Int, count: Int }
+
+const base_capacity = 2_499_990
+const base_resistance = 19_995
+
+// Returns a whole number of steps, from `low` to `high` percent of the way up the scale.
+fn Scale.draw(self, low: Int, high: Int, edit rng: Rng) -> Int {
+  @size * rng.between(@count * low / 100, @count * high / 100)
+}
+
+fn varied_cell(place: Int, has_dates: Bool, scale: Scale, edit rng: Rng) -> TestCell {
+  batch = rng.below(batches.size)
+  date = rng.below(dates.size)
+  row = place / slots_in_row % rows_in_tray.size
+  TestCell {
+    id: "c{place * 7 % 1000}",
+    capacity: base_capacity + scale.draw(0, 100, edit rng),
+    resistance: base_resistance + scale.draw(0, 100, edit rng),
+    batch: batches[batch],
+    tray: trays[place / slots_in_row / rows_in_tray.size],
+    slot: "{rows_in_tray[row..row + 1]}{place % slots_in_row + 1}",
+    is_quarantined: rng.below(12) == 0,
+    made: if has_dates { dates[date] } else { "" },
+    age: if has_dates { date } else { batch },
+    place,
+  }
+}
+
+fn varied_design(name: Text, scale: Scale, edit rng: Rng) -> TestDesign {
+  TestDesign {
+    name,
+    quantity: one_of([0, 1, 2, 4, 12, 100], edit rng),
+    series: one_of([1, 2, 3, 4, 7, 13], edit rng),
+    parallel: one_of([1, 2, 2, 3, 4, 10], edit rng),
+    min_capacity: base_capacity + scale.draw(0, 20, edit rng),
+    max_capacity: base_capacity + scale.draw(80, 100, edit rng),
+    max_resistance: base_resistance + scale.draw(80, 100, edit rng),
+    capacity_spread: scale.draw(10, 100, edit rng),
+    resistance_spread: scale.draw(20, 100, edit rng),
+    group_spread: scale.draw(0, one_of([0, 2, 10, 50], edit rng), edit rng),
+  }
+}
+
+// Up to 200 cells, listed in no order from several trays, with measurements to three places and
+// sometimes dates. Up to three designs, as large as 13s10p, compete for them.
+pub fn varied(seed: Int) -> Trial {
+  var rng = random.new(seed)
+  scale = Scale {
+    size: one_of([1, 7, 250, 1000], edit rng),
+    count: one_of([10, 50, 5000], edit rng),
+  }
+
+  has_dates = rng.chance(0.5)
+  all_places = List.filled_by(trays.size * rows_in_tray.size * slots_in_row, place => place)
+  var places = rng.sample(all_places, rng.between(20, 200))
+  rng.shuffle(edit places)
+  cells = places.map(place => varied_cell(place, has_dates, scale, edit rng))
+  names = design_names[..one_of([0, 1, 1, 2, 2, 3, 3, 3], edit rng)]
+  Trial { cells, designs: names.map(name => varied_design(name, scale, edit rng)) }
 }
