@@ -1,5 +1,6 @@
 // Checks a printed plan against the rules in NOTES.md, as someone with only the printout and the
 // two input files could. It calls nothing of the program's.
+import server/scenarios { CommandResult }
 import ./trials { TestCell, TestDesign, Trial, decimal }
 
 // Returns the words that the report has for a cell that the design can't use.
@@ -64,9 +65,15 @@ fn lines_between(printout: Str, start: Str, end: Str) -> List<Text> {
   lines.map(line => line.words().list().join(" "))
 }
 
+// A table with no rows has no headings either.
+fn table_of(headings: Text, rows: List<Text>) -> List<Text> {
+  if rows.is_empty() { [] } else { [headings] + rows }
+}
+
+// Reads only which cells are in which groups. `check_maps` looks at the rest.
 fn read_maps(printout: Str, trial: Trial) -> List<PrintedPack> {
   positions = Map.of_pairs(List.filled_by(trial.cells.size, at => (trial.cells[at].id, at)))
-  var packs = List<PrintedPack>(), totals = List<Text>()
+  var packs = List<PrintedPack>()
   for line in lines_between(printout, "ASSEMBLY MAPS", "PICKING ORDER") {
     words = line.words().list()
     if words[0] == "Pack" {
@@ -76,22 +83,78 @@ fn read_maps(printout: Str, trial: Trial) -> List<PrintedPack> {
     } else if words[0] is not "Group" | "Cell" {
       // A line that has no group number goes on with the group above it.
       edit groups = packs[packs.size - 1].groups
-      var ids = words[..]
-      if words[0].to_int() is some(group_number) {
-        groups.push([])
-        totals.push(words[1])
-        ids = words[2..]
-        expect group_number == groups.size
-      }
-
-      groups[groups.size - 1].append(ids.map(id => positions[id]))
+      if words[0].to_int() is not none { groups.push([]) }
+      groups[groups.size - 1].append(words.filter_map(word => positions.get(word)))
     }
   }
 
-  expect totals
-    == packs.flat_map(pack => pack.groups.map(group => decimal(total_of(group, trial.cells))))
-
   packs
+}
+
+fn layout(design: TestDesign) -> Text { "{design.series}s{design.parallel}p" }
+
+fn check_orders(printout: Str, issued: [Int], designs: [TestDesign]) {
+  var rows = List<Text>()
+  for at, design in designs {
+    short = design.quantity - issued[at]
+    rows.push("{design.name} {layout(design)} {design.quantity} {issued[at]} {short}")
+  }
+
+  expect lines_between(printout, "ORDERS", "BATCHES")
+    == table_of("Design Layout Ordered Issued Short", rows)
+}
+
+// A batch is as old as its oldest cell, and ties go by that cell's line in the file.
+fn check_batches(printout: Str, left: [Int], cells: [TestCell]) {
+  var rows = List<((Int, Int), Text)>()
+  for batch in Set.of(cells.map(cell => cell.batch)) {
+    members = List.filled_by(cells.size, at => at).filter(at => cells[at].batch == batch)
+    oldest = members.map(at => (cells[at].age, at)).min() else panic("a batch has a cell")
+    left_count = members.count(at => left.has(at))
+    rows.push((oldest, "{batch} {members.size} {members.size - left_count} {left_count}"))
+  }
+
+  expect lines_between(printout, "BATCHES, OLDEST FIRST", "ASSEMBLY MAPS")
+    == table_of("Batch Cells Packed Left over", rows.sorted().map(row => row.1))
+}
+
+fn spread_line(title: Str, values: [Int], unit: Str, allowed: Int) -> Text {
+  (low, high) = ends_of(values)
+  "{title}: {decimal(low)} to {decimal(high)} {unit}, "
+    + "spread {decimal(high - low)} ({decimal(allowed)} allowed)"
+}
+
+fn map_of(pack: PrintedPack, number: Int, design: TestDesign, cells: [TestCell]) -> List<Text> {
+  totals = pack.groups.map(group => total_of(group, cells))
+  capacities = pack.groups.flatten().map(at => cells[at].capacity)
+  resistances = pack.groups.flatten().map(at => cells[at].resistance)
+  var lines: List<Text> = [
+    "Pack {design.name}-{number} ({layout(design)})",
+    spread_line("Group totals", totals, "mAh", design.group_spread),
+    spread_line("Cell capacities", capacities, "mAh", design.capacity_spread),
+    spread_line("Cell resistances", resistances, "mOhm", design.resistance_spread),
+    "Group Total mAh Cells",
+  ]
+  for group_at, group in pack.groups {
+    var start = "{group_at + 1} {decimal(totals[group_at])} "
+    for some_cells in group.chunks(8) {
+      lines.push(start + some_cells.map(at => cells[at].id).join(" "))
+      start = ""
+    }
+  }
+
+  lines
+}
+
+fn check_maps(printout: Str, packs: [PrintedPack], trial: Trial) {
+  var lines = List<Text>()
+  for design_at, design in trial.designs {
+    for at, pack in packs.filter(each => each.design == design_at) {
+      lines.append(map_of(pack, at + 1, design, trial.cells))
+    }
+  }
+
+  expect lines_between(printout, "ASSEMBLY MAPS", "PICKING ORDER") == lines
 }
 
 fn check_picking_order(printout: Str, packs: [PrintedPack], cells: [TestCell]) {
@@ -104,41 +167,63 @@ fn check_picking_order(printout: Str, packs: [PrintedPack], cells: [TestCell]) {
     }
   }
 
-  printed = lines_between(printout, "PICKING ORDER", "LEFT OVER")
-  expect printed.filter(line => not line.starts_with("Tray")) == picks.sorted().map(pick => pick.1)
+  expect lines_between(printout, "PICKING ORDER", "LEFT OVER")
+    == table_of("Tray Slot Cell Pack Group", picks.sorted().map(pick => pick.1))
 }
 
-// Returns the reason for one design, out of "why" or "why (a, c); other (b)".
-fn reason_for(design: TestDesign, explanation: Str) -> Str {
-  for part in explanation.split_text("; ") {
-    (words, some(names)) = part.cut_text(" (") else return part
-    if names.trim_suffix(")").split_text(", ").has(design.name) { return words }
-  }
-
-  "missing"
-}
-
-fn check_leftovers(printout: Str, left: [Int], packs: [PrintedPack], trial: Trial) {
-  rows = lines_between(printout, "  Reason", "no end")
-    .filter(line => line.words().list()[0].to_int() is none and not line.starts_with("Tray"))
-  expect rows.map(row => "{row.words().list()[2]}") == left.map(at => "{trial.cells[at].id}")
-  for design_at, design in trial.designs {
-    is_filled = packs.count(pack => pack.design == design_at) == design.quantity
-    matchable = with_enough_like(design, left, trial.cells)
-    for row_at, at in left {
-      expected = refusal(design, trial.cells[at]) else {
-        if is_filled {
-          "not needed"
-        } else if matchable.has(at) {
-          "no balanced groups found"
-        } else {
-          "too few similar cells left"
-        }
+// Returns one design's reason for each leftover.
+fn reasons_of(design: TestDesign, issued: Int, left: [Int], cells: [TestCell]) -> List<Text> {
+  matchable = with_enough_like(design, left, cells)
+  left.map(at => {
+    words = refusal(design, cells[at]) else {
+      if issued == design.quantity {
+        "not needed"
+      } else if matchable.has(at) {
+        "no balanced groups found"
+      } else {
+        "too few similar cells left"
       }
-
-      expect reason_for(design, rows[row_at].words().list()[6..].join(" ")) == expected
     }
+
+    "{words}"
+  })
+}
+
+// Puts a cell's reason for each design together, as "why" or "why (a, c); other (b)".
+fn explanation(cell: TestCell, reasons: [Text], designs: [TestDesign]) -> Text {
+  if designs.is_empty() {
+    return if cell.is_quarantined { "quarantined" } else { "not needed" }
   }
+
+  if reasons.all(reason => reason == reasons[0]) { return reasons[0] }
+
+  var parts = List<Text>()
+  for reason in reasons {
+    sharing = List.filled_by(designs.size, at => at).filter(at => reasons[at] == reason)
+    _ = parts.push_unique("{reason} ({sharing.map(at => designs[at].name).join(", ")})")
+  }
+
+  parts.join("; ")
+}
+
+fn check_leftovers(printout: Str, left: [Int], issued: [Int], trial: Trial) {
+  by_design = List.filled_by(
+    trial.designs.size,
+    at => reasons_of(trial.designs[at], issued[at], left, trial.cells),
+  )
+  var rows = List<Text>(), whys = List<Text>()
+  for at, cell in left.map(position => trial.cells[position]) {
+    why = explanation(cell, by_design.map(reasons => reasons[at]), trial.designs)
+    measured = "{decimal(cell.capacity)} {decimal(cell.resistance)}"
+    rows.push("{cell.tray} {cell.slot} {cell.id} {cell.batch} {measured} {why}")
+    whys.push(why)
+  }
+
+  // The commonest reason comes first, and ties go by the cell that a picker comes to sooner.
+  counts = Set.of(whys).keys().map(why => (whys.count(other => other == why), why))
+  tally = counts.sorted_by(each => -each.0).map(((count, why)) => "{count} {why}")
+  expect lines_between(printout, "LEFT OVER", "no end")
+    == table_of("Cells Reason", tally) + table_of("Tray Slot Cell Batch mAh mOhm Reason", rows)
 }
 
 // Tries each leftover cell in the place of each newer one.
@@ -155,24 +240,40 @@ fn check_ages(left: [Int], packs: [PrintedPack], trial: Trial) {
   }
 }
 
-pub fn check_plan(printout: Str, exit_code: Int, trial: Trial) {
-  packs = read_maps(printout, trial)
+fn check_ending(outcome: CommandResult, issued: [Int], designs: [TestDesign]) {
+  var short = List<Text>()
+  for at, design in designs {
+    expect issued[at] <= design.quantity
+    missing = design.quantity - issued[at]
+    if missing > 0 { short.push("{design.name} by {missing}") }
+  }
+
+  if short.is_empty() {
+    expect outcome.exit_code == 0 and outcome.stderr == ""
+  } else {
+    expect outcome.exit_code == 1
+    expect outcome.stderr == "cellmatch: orders are short: {short.join(", ")}\n"
+  }
+}
+
+// Which cells are in which groups is the program's choice. Every other word follows from that.
+pub fn check_plan(outcome: CommandResult, trial: Trial) {
+  packs = read_maps(outcome.stdout, trial)
   used = packs.flat_map(pack => pack.groups.flatten())
-  expect Set.of(used).size == used.size
-  expect packs.all(pack => allows(trial.designs[pack.design], pack.groups, trial.cells))
-
-  shortfalls = List.filled_by(
-    trial.designs.size,
-    at => trial.designs[at].quantity - packs.count(pack => pack.design == at),
-  )
-  expect shortfalls.all(shortfall => shortfall >= 0)
-  expect exit_code == if shortfalls.sum() == 0 { 0 } else { 1 }
-
-  check_picking_order(printout, packs, trial.cells)
   left = List
     .filled_by(trial.cells.size, at => at)
     .filter(at => not used.has(at))
     .sorted_by(at => trial.cells[at].place)
-  check_leftovers(printout, left, packs, trial)
+  issued = List.filled_by(trial.designs.size, at => packs.count(pack => pack.design == at))
+
+  expect Set.of(used).size == used.size
+  expect packs.all(pack => allows(trial.designs[pack.design], pack.groups, trial.cells))
   check_ages(left, packs, trial)
+
+  check_orders(outcome.stdout, issued, trial.designs)
+  check_batches(outcome.stdout, left, trial.cells)
+  check_maps(outcome.stdout, packs, trial)
+  check_picking_order(outcome.stdout, packs, trial.cells)
+  check_leftovers(outcome.stdout, left, issued, trial)
+  check_ending(outcome, issued, trial.designs)
 }

@@ -69,7 +69,7 @@ fn run_and_audit(trial: Trial) -> Text {
     write_file("cells.csv", trial.cells_file())
     write_file("designs.csv", trial.designs_file())
     outcome = run_command("cells.csv designs.csv")
-    audit.check_plan(outcome.stdout, outcome.exit_code, trial)
+    audit.check_plan(outcome, trial)
     printout = outcome.stdout
   })
 
