@@ -58,6 +58,16 @@ test "each sequence finds two packs where the other three find one" {
   ) == [sequence]
 }
 
+test "older cells are also offered to a pack that was made of replaced ones" {
+  capacities = [2560, 2550, 2525, 2505, 2550, 2575, 2560, 2550, 2535, 2520, 2505, 2570, 2560]
+  resistances = [25, 26, 20, 22, 23, 21, 24, 21, 20, 23, 24, 20, 22]
+  age_ranks = [2, 0, 2, 0, 2, 0, 1, 2, 2, 2, 0, 0, 2]
+  cells = List.filled_by(13, at => cell(capacities[at], resistances[at], age_ranks[at]))
+  wanted = [design(2, 2, quantity: 9)]
+  expect share_stock(cells, wanted)[0].packs.size == 2
+  expect plans.unused_cells(cells, make_plan(cells, wanted).orders).map(at => age_ranks[at]) == [2]
+}
+
 type Offset = Int where 0 <= it <= 60
 type AgeRank = Int where 0 <= it <= 2
 type Series = Int where 1 <= it <= 4
