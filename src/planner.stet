@@ -116,6 +116,8 @@ fn pack_counts(orders: [Order]) -> List<Int> { orders.map(order => order.packs.s
 // Adds the packs that the unused cells can make for short orders, and returns true if there are
 // any.
 fn top_up(edit orders: List<Order>, cells: [Cell]) -> Bool {
+  claim result or orders == old orders
+
   var has_added = false
   for at in 0..orders.size {
     if orders[at].shortfall() == 0 { continue }
@@ -130,6 +132,8 @@ fn top_up(edit orders: List<Order>, cells: [Cell]) -> Bool {
 }
 
 pub fn make_plan(cells: [Cell], wanted: [Design]) -> Plan {
+  claim rotation.leaves_no_older_cell(result.orders, result.cells)
+
   var orders = share_stock(cells, wanted)
 
   // The newer cells that are taken out may complete another pack, which may have newer cells too.

@@ -28,7 +28,7 @@ pub spec fn cells_in_orders(orders: [Order]) -> [CellIndex] {
   orders.flat_map(order => cells_in_order(order))
 }
 
-spec fn no_cell_is_used_twice(orders: [Order]) -> Bool {
+pub spec fn no_cell_is_used_twice(orders: [Order]) -> Bool {
   cells_in_orders(orders).all_distinct(index => index)
 }
 
@@ -37,7 +37,7 @@ spec fn follows_design(order: Order, cells: [Cell]) -> Bool {
     and every pack in order.packs { is_sound(pack, order.design, cells) }
 }
 
-spec fn is_sound(pack: Pack, design: Design, cells: [Cell]) -> Bool {
+pub spec fn is_sound(pack: Pack, design: Design, cells: [Cell]) -> Bool {
   has_designed_shape(pack, design)
     and has_only_good_cells(pack, design, cells)
     and has_similar_cells(pack, design, cells)
@@ -80,7 +80,7 @@ spec fn has_level_groups(pack: Pack, design: Design, cells: [Cell]) -> Bool {
 }
 
 // A spec needs a value even for a cell that doesn't exist, which `has_only_good_cells` rules out.
-spec fn total_of(group: [CellIndex], cells: [Cell]) -> Int {
+pub spec fn total_of(group: [CellIndex], cells: [Cell]) -> Int {
   group.sum(index => if index < cells.size { cells[index].capacity.units } else { 0 })
 }
 

@@ -6,6 +6,12 @@ import ./stock { Cell }
 // The capacity and the resistance are in thousandths of their units.
 pub data Reading { index: CellIndex, capacity: Int, resistance: Int }
 
+pub spec fn is_true(reading: Reading, cells: [Cell]) -> Bool {
+  reading.index < cells.size
+    and reading.capacity == cells[reading.index].capacity.units
+    and reading.resistance == cells[reading.index].resistance.units
+}
+
 pub fn reading_of(index: CellIndex, cells: [Cell]) -> Reading {
   Reading {
     index,
@@ -15,5 +21,11 @@ pub fn reading_of(index: CellIndex, cells: [Cell]) -> Reading {
 }
 
 pub fn accepted_by(design: Design, indexes: [CellIndex], cells: [Cell]) -> List<Reading> {
+  claim every reading in result { is_true(reading, cells) }
+  claim every index in indexes {
+    index < cells.size
+      and (not design.accepts(cells[index]) or any reading in result { reading.index == index })
+  }
+
   indexes.filter(index => design.accepts(cells[index])).map(index => reading_of(index, cells))
 }

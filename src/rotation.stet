@@ -1,5 +1,7 @@
 // Puts older cells that were left over in the places of newer ones. The planner gives up on age
 // when it has to, and this wins back what it can without losing a pack.
+part proofs/rotation
+
 import ./balance
 import ./designs { Design }
 import ./plans { CellIndex, Order, Pack }
@@ -7,25 +9,71 @@ import ./readings { Reading }
 import ./similar { Tolerance }
 import ./stock { Cell }
 
+// No unused cell could take a newer cell's place in any pack.
+pub spec fn leaves_no_older_cell(orders: [Order], cells: [Cell]) -> Bool {
+  every order in orders {
+    every pack in order.packs {
+      every spare in 0..cells.size {
+        plans.cells_in_orders(orders).has(spare)
+          or not could_replace_newer(spare, pack, order.design, cells)
+      }
+    }
+  }
+}
+
+spec fn could_replace_newer(spare: CellIndex, pack: Pack, design: Design, cells: [Cell]) -> Bool {
+  any group_at, group in pack.groups {
+    any at, index in group {
+      index < cells.size
+        and spare < cells.size
+        and cells[spare].age_rank < cells[index].age_rank
+        and plans.is_sound(with_cell_at(pack, group_at, at, spare), design, cells)
+    }
+  }
+}
+
+spec fn with_cell_at(pack: Pack, group_at: Size, at: Size, index: CellIndex) -> Pack {
+  require group_at < pack.groups.size, at < pack.groups[group_at].size
+
+  Pack { groups: pack.groups.with_item_at(group_at, pack.groups[group_at].with_item_at(at, index)) }
+}
+
 // A cell in a pack. Another may take its seat if the group's total stays within the spread, which
 // is so for a capacity from `lowest` to `highest`.
 data Seat { cell: Reading, age_rank: Size, lowest: Int, highest: Int }
 
+// Returns totals that begin with the lowest of the other groups', and end with the highest.
+// Leaving out this group's own total only matters if it's at one end.
+fn other_totals(totals: [Int], at: Size, rising: [Int]) -> [Int] {
+  from rising
+  proved require at < totals.size, is_permutation(rising, totals), rising.sorted((a, b) => a < b)
+  claim result.is_empty()
+    or (any other, total in totals { other != at and total <= result[0] }
+      and any other, total in totals { other != at and total >= result[result.size - 1] })
+
+  proof ends_of_others(totals, at, rising)
+  if totals[at] == rising[0] { return rising[1..] }
+  if totals[at] == rising[rising.size - 1] { return rising[..rising.size - 1] }
+  rising
+}
+
 // Returns the pack's seats, with the newest cells first.
 fn seats_of(pack: Pack, design: Design, cells: [Cell]) -> List<Seat> {
+  claim are_seats_of(result, pack, design, cells)
+
   totals = pack.groups.map(group => plans.group_total(group, cells).units)
   rising = totals.sorted()
   var seats = List<Seat>()
   for at, group in pack.groups {
-    // Leaving out this group's own total only matters if it's at one end.
-    var others = rising[..]
-    if totals[at] == rising[0] {
-      others = rising[1..]
-    } else if totals[at] == rising[rising.size - 1] {
-      others = rising[..rising.size - 1]
-    }
+    invariant seats.map(seat => seat.cell.index) == pack.groups[..at].flat_map(done => done)
+    invariant every seat in seats { is_seat_in(seat, pack, design, cells) }
 
-    for index in group {
+    others = other_totals(totals, at, rising)
+    spec before = seats.map(seat => seat.cell.index)
+    for place, index in group {
+      invariant seats.map(seat => seat.cell.index) == before + group[..place]
+      invariant every seat in seats { is_seat_in(seat, pack, design, cells) }
+
       cell = readings.reading_of(index, cells)
       rest = totals[at] - cell.capacity
       (lowest, highest) = if others.is_empty() {
@@ -38,6 +86,7 @@ fn seats_of(pack: Pack, design: Design, cells: [Cell]) -> List<Seat> {
       }
 
       seats.push(Seat { cell, age_rank: cells[index].age_rank, lowest, highest })
+      prove is_seat_in_group(seats[seats.size - 1], at, pack, design, cells)
     }
   }
 
@@ -51,6 +100,10 @@ fn cell_to_replace(
   age_rank: Size,
   tolerance: Tolerance,
 ) -> CellIndex? {
+  claim if result is none {
+    every at in 0..seats.size { not is_open(seats, at, spare, age_rank, tolerance) }
+  }
+
   // If one cell is too unlike the spare, it's the only one that can go. If two are, none can.
   var choices = seats
   if seats.find_where(seat => not tolerance.allows(seat.cell, spare)) is some(at) {
@@ -66,9 +119,25 @@ fn cell_to_replace(
 
 // Offers each spare to the pack. A cell that's replaced takes the spare's place in the list.
 fn rotate_pack(edit pack: Pack, design: Design, edit spares: [Reading], cells: [Cell]) -> Bool {
+  claim if not result { pack == old pack and spares == old spares }
+  claim if not result {
+    every spare in spares {
+      not readings.is_true(spare, cells) or is_settled(spare.index, pack, design, cells)
+    }
+  }
+
   tolerance = Tolerance.of(design)
   var seats = seats_of(pack, design, cells), has_changed = false
-  for edit spare in spares {
+  for spare_at, edit spare in spares {
+    invariant if not has_changed { pack == old pack and spares == old spares }
+    invariant if not has_changed { are_seats_of(seats, pack, design, cells) }
+    invariant if not has_changed {
+      every done in spares[..spare_at] {
+        not readings.is_true(done, cells) or is_settled(done.index, pack, design, cells)
+      }
+    }
+
+    proof no_seat_is_missed(seats, spare, pack, design, cells)
     leaving = cell_to_replace(seats, spare, cells[spare.index].age_rank, tolerance) else continue
     for edit group in pack.groups {
       if group.find(leaving) is some(at) { group[at] = spare.index }
@@ -89,12 +158,27 @@ fn rotate_pack(edit pack: Pack, design: Design, edit spares: [Reading], cells: [
 }
 
 fn rotate_order(edit order: Order, unused: [CellIndex], cells: [Cell]) -> Bool {
+  claim if not result { order == old order }
+  claim if not result {
+    every pack in order.packs {
+      every index in unused { is_settled(index, pack, order.design, cells) }
+    }
+  }
+
   var spares = readings.accepted_by(order.design, unused, cells), has_changed = false
   spares.sort_by_int(spare => cells[spare.index].age_rank)
 
   // A spare's place only ever passes to a newer cell, so these ranks stay lower bounds.
   ranks = spares.map(spare => cells[spare.index].age_rank)
-  for edit pack in order.packs {
+  spec oldest_first = spares
+  for pack_at, edit pack in order.packs {
+    invariant if not has_changed { order == old order and spares == oldest_first }
+    invariant if not has_changed {
+      every done in order.packs[..pack_at] {
+        every index in unused { is_settled(index, done, order.design, cells) }
+      }
+    }
+
     newest = pack.groups.flatten().map(index => cells[index].age_rank).max()
       else panic("a pack has a cell")
     older_count = ranks.partition_point(rank => rank < newest)
@@ -109,15 +193,24 @@ fn rotate_order(edit order: Order, unused: [CellIndex], cells: [Cell]) -> Bool {
 // Goes on until no unused cell could replace a newer one, and returns true if any did. Each swap
 // lowers the sum of the packed cells' age ranks, so this ends.
 pub fn use_older_cells(edit orders: List<Order>, cells: [Cell]) -> Bool {
+  claim if plans.no_cell_is_used_twice(orders) { leaves_no_older_cell(orders, cells) }
+
   var has_changed = false
   loop {
-    var is_settled = true
+    var is_at_rest = true
     for at in 0..orders.size {
+      invariant if is_at_rest {
+        every order in orders[..at] {
+          is_order_settled(order, plans.cells_in_orders(orders), cells)
+        }
+      }
+
       unused = plans.unused_cells(cells, orders)
-      if rotate_order(edit orders[at], unused, cells) { is_settled = false }
+      if rotate_order(edit orders[at], unused, cells) { is_at_rest = false }
     }
 
-    if is_settled { return has_changed }
+    proof all_settled(orders, cells)
+    if is_at_rest { return has_changed }
     has_changed = true
   }
 }
