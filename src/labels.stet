@@ -1,4 +1,5 @@
 // The names that people give to cells, batches, trays, slots and designs.
+import unicode
 
 pub type Label = Text
   where not it.is_blank(), "can't be blank", is_printable(it), "can't hold control characters"
@@ -8,10 +9,10 @@ fn is_printable(text: Str) -> Bool {
 }
 
 // Returns a key that sorts labels as a person would, with A2 before A10. Labels that differ only in
-// ASCII case or in leading zeros, such as a01 and A1, have the same key.
+// case, in the spaces around them or in leading zeros, such as a01 and A1, have the same key.
 pub fn sort_key(label: Str) -> List<Int> {
   var key = List<Int>()
-  for run in label.bytes.chunks_by(byte => byte.is_digit()) {
+  for run in unicode.name_key(label).bytes.chunks_by(byte => byte.is_digit()) {
     if run[0].is_digit() {
       // A number with more digits is larger, so its length goes before them.
       digits = run[run.skip(0, "0")..]
@@ -19,7 +20,7 @@ pub fn sort_key(label: Str) -> List<Int> {
       key.push(digits.size)
       for digit in digits { key.push(digit) }
     } else {
-      for byte in run { key.push(byte.lower_ascii()) }
+      for byte in run { key.push(byte) }
     }
   }
 

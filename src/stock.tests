@@ -52,6 +52,17 @@ test "one cell can't be listed twice, and two can't share a slot" {
   expect mistake_in("{text}\nc2,1,1,B,T2,A1,no") == "no mistake"
 }
 
+test "a slot is the same one whatever the case, or the spaces around it" {
+  place = each("ä,1", "Ä\u{a0},1", "Ä,\u{a0}1", "A\u{308},1")
+  expect mistake_in("{heading}\nc1,1,1,B,Ä,1,no\nc2,1,1,B,{place},no")
+    .ends_with("is already on line 2")
+}
+
+test "a stray space doesn't make a batch newer" {
+  text = "{heading}\na,1,1,\u{a0}B1,T,1,no\nb,1,1,B1,T,2,no\nc,1,1,B2,T,3,no"
+  expect read_cells(text).map(cell => cell.age_rank) == [0, 0, 1]
+}
+
 test "quarantine is never guessed" {
   expect mistake_in("{heading}\nc1,1,1,B,T,1,{each("", "y", "hold")}")
     == "line 2: quarantined must be yes or no"
