@@ -10,17 +10,17 @@ fn is_printable(text: Str) -> Bool {
 
 // Returns a key that sorts labels as a person would, with A2 before A10. Labels that differ only in
 // case, in the spaces around them or in leading zeros, such as a01 and A1, have the same key.
-pub fn sort_key(label: Str) -> List<Int> {
-  var key = List<Int>()
+pub fn sort_key(label: Str) -> List<u8> {
+  var key = List<u8>()
   for run in unicode.name_key(label).bytes.chunks_by(byte => byte.is_digit()) {
     if run[0].is_digit() {
       // A number with more digits is larger, so its length goes before them.
       digits = run[run.skip(0, "0")..]
       key.push('0')
-      key.push(digits.size)
-      for digit in digits { key.push(digit) }
+      key.put_be64(u64(digits.size))
+      key.extend(digits)
     } else {
-      for byte in run { key.push(byte) }
+      key.extend(run)
     }
   }
 

@@ -42,11 +42,21 @@ pub fn read_rows<T: csv.Csv + Owned>(text: Str, optional_columns: [Str] = []) ->
 
 // Fails at the first row whose key an earlier row has too. `describe` names what's repeated.
 pub fn refuse_repeats<T, K: Key + Copy>(rows: [Row<T>], key: fn(T) -> K, describe: fn(T) -> Text) {
+  claim succeeds == rows.all_distinct(row => key(row.record))
+
   var first_lines = Map<K, Int>()
-  for row in rows {
-    first_line = first_lines.get_or_insert(key(row.record), row.line)
-    if first_line != row.line {
+  for at, row in rows {
+    invariant every other: K {
+      first_lines.has(other) == any done in rows[..at] { key(done.record) == other }
+    }
+
+    invariant rows[..at].all_distinct(done => key(done.record))
+
+    row_key = key(row.record)
+    if first_lines.get(row_key) is some(first_line) {
       fail mistake_on(row.line, "{describe(row.record)} is already on line {first_line}")
     }
+
+    first_lines[row_key] = row.line
   }
 }

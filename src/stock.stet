@@ -25,9 +25,7 @@ pub data Cell {
 }
 
 // Returns a key that sorts cells by tray, and then by slot.
-pub fn Cell.place(self) -> (List<Int>, List<Int>) {
-  (labels.sort_key(@tray), labels.sort_key(@slot))
-}
+pub fn Cell.place(self) -> (List<u8>, List<u8>) { (labels.sort_key(@tray), labels.sort_key(@slot)) }
 
 data CellRecord {
   id: Label,
@@ -42,8 +40,58 @@ data CellRecord {
 
 CellRecord is csv.Csv
 
+// No two cells have the same id, or lie in the same slot.
+pub spec fn are_told_apart(cells: [Cell]) -> Bool {
+  every i in 0..cells.size {
+    every j in 0..i {
+      cells[i].id != cells[j].id
+        and (cells[i].tray != cells[j].tray or cells[i].slot != cells[j].slot)
+    }
+  }
+}
+
+spec fn is_as_listed(cell: Cell, record: CellRecord) -> Bool {
+  cell.id == record.id
+    and cell.capacity == record.capacity_mah
+    and cell.resistance == record.resistance_mohm
+    and cell.batch == record.batch
+    and cell.tray == record.tray
+    and cell.slot == record.slot
+    and record.quarantined.lower_ascii() == if cell.is_quarantined { "yes" } else { "no" }
+}
+
+spec fn is_older(a: CellRecord, b: CellRecord) -> Bool {
+  if a.made is some(a_made) and b.made is some(b_made) { return a_made < b_made }
+  labels.sort_key(a.batch) < labels.sort_key(b.batch)
+}
+
 pub fn read_cells(text: Str) -> List<Cell> {
-  rows = sheets.read_rows<CellRecord>(text, optional_columns: ["made"])
+  claim if succeeds { are_told_apart(result) }
+
+  cells_of(sheets.read_rows<CellRecord>(text, optional_columns: ["made"]))
+}
+
+fn cells_of(rows: [Row<CellRecord>]) -> List<Cell> {
+  claim if succeeds {
+    result.size == rows.size and every at, row in rows { is_as_listed(result[at], row.record) }
+  }
+
+  claim if succeeds {
+    every i, a in rows {
+      every j, b in rows {
+        (result[i].age_rank < result[j].age_rank) == is_older(a.record, b.record)
+      }
+    }
+  }
+
+  claim if succeeds { are_told_apart(result) }
+
+  // Nor do they differ only in how they're spelled.
+  claim if succeeds {
+    result.all_distinct(cell => unicode.name_key(cell.id))
+      and result.all_distinct(cell => (labels.sort_key(cell.tray), labels.sort_key(cell.slot)))
+  }
+
   sheets.refuse_repeats(rows, cell => unicode.name_key(cell.id), cell => "cell {cell.id}")
   sheets.refuse_repeats(
     rows,
@@ -54,6 +102,11 @@ pub fn read_cells(text: Str) -> List<Cell> {
   ranks = age_ranks(rows)
   var cells = List<Cell>()
   for at, row in rows {
+    invariant cells.size == at
+    invariant every i, cell in cells {
+      is_as_listed(cell, rows[i].record) and cell.age_rank == ranks[i]
+    }
+
     cells.push(Cell {
       id: row.record.id,
       capacity: row.record.capacity_mah,
@@ -80,6 +133,12 @@ fn is_quarantined(row: Row<CellRecord>) -> Bool {
 
 // Age goes by the dates if the file has them, and otherwise by the order of the batches' names.
 fn age_ranks(rows: [Row<CellRecord>]) -> List<Size> {
+  claim if succeeds {
+    result.size == rows.size and every i, a in rows {
+      every j, b in rows { (result[i] < result[j]) == is_older(a.record, b.record) }
+    }
+  }
+
   if rows.all(row => row.record.made is none) {
     return ranks_of(rows.map(row => labels.sort_key(row.record.batch)))
   }
@@ -94,7 +153,19 @@ fn age_ranks(rows: [Row<CellRecord>]) -> List<Size> {
 
 // Returns how many different keys are smaller than each key.
 fn ranks_of<K: Ordered + Equal + Copy>(keys: [K]) -> List<Size> {
+  claim result.size == keys.size
+  claim every i, a in keys {
+    every j, b in keys { (result[i] < result[j]) == (a < b) }
+  }
+
   var different = keys.sorted()
   different.dedup()
-  keys.map(key => different.partition_point(other => other < key))
+  ranks: List<Size> = keys.map(key => different.partition_point(other => other < key))
+  prove every i in 0..different.size {
+    every j in 0..i { different[j] < different[i] }
+  }
+
+  prove every key in keys { different.has(key) }
+  prove every at, key in keys { ranks[at] < different.size and different[ranks[at]] == key }
+  ranks
 }
