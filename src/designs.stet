@@ -34,6 +34,16 @@ Design is csv.Csv {
 }
 
 pub fn read_designs(text: Str) -> List<Design> {
+  claim if succeeds {
+    sheets.read_rows<Design>(text) returns listed and result == listed.map(row => row.record)
+  }
+
+  // Two designs with one name would give two packs one name.
+  claim if succeeds { result.all_distinct(design => unicode.name_key(design.name)) }
+  claim if succeeds {
+    every design in result { 0 < design.min_capacity <= design.max_capacity }
+  }
+
   rows = sheets.read_rows<Design>(text)
   sheets.refuse_repeats(
     rows,

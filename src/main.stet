@@ -6,7 +6,9 @@ import io
 import system
 import ./designs
 import ./planner
+import ./plans
 import ./report
+import ./rotation
 import ./sheets { Mistake }
 import ./stock
 
@@ -34,6 +36,14 @@ fn complain(exit_code: u8, message: Str) -> u8 {
 }
 
 fn main() -> u8 {
+  // The plan that's written out is for the cells and designs that were read, and keeps rule 7.
+  claim before report.text_of(shown) {
+    any stock.read_cells(_) returned listed { shown.cells == listed }
+      and any designs.read_designs(_) returned listed { plans.are_for(shown.orders, listed) }
+      and stock.are_told_apart(shown.cells)
+      and rotation.leaves_no_older_cell(shown.orders, shown.cells)
+  }
+
   options = cli.read<Options>("cellmatch") catch e { return cli.report(e) }
   cells = load(options.cells, stock.read_cells) catch e { return complain(2, e.message) }
   wanted = load(options.designs, designs.read_designs) catch e { return complain(2, e.message) }

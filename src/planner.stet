@@ -57,6 +57,8 @@ fn fill_order(
   cells: [Cell],
   hold: fn(CellIndex) -> Hold,
 ) -> Order {
+  claim result.design == design
+
   most_possible = min(design.quantity, available.size / design.cell_count())
   var best = Order { design, packs: [] }
   for sequence in Sequence.all {
@@ -77,6 +79,8 @@ fn fill_orders(
   wanted: [Design],
   holders: Map<CellIndex, Size> = Map(),
 ) -> List<Order> {
+  claim plans.are_for(result, wanted)
+
   var orders = List<Order>()
   for at, design in wanted {
     available = readings.accepted_by(design, plans.unused_cells(cells, orders), cells)
@@ -104,6 +108,8 @@ fn holds_for_short_orders(cells: [Cell], orders: [Order]) -> Map<CellIndex, Size
 // An easy design may take the only cells that a later one could use. So there's a second try, which
 // keeps cells for the short orders. It's used if the first order that it changes gains packs.
 fn share_stock(cells: [Cell], wanted: [Design]) -> List<Order> {
+  claim plans.are_for(result, wanted)
+
   first_try = fill_orders(cells, wanted)
   if first_try.size < 2 or first_try[1..].all(order => order.shortfall() == 0) { return first_try }
 
@@ -117,6 +123,7 @@ fn pack_counts(orders: [Order]) -> List<Int> { orders.map(order => order.packs.s
 // any.
 fn top_up(edit orders: List<Order>, cells: [Cell]) -> Bool {
   claim result or orders == old orders
+  claim plans.are_for(orders, (old orders).map(order => order.design))
 
   var has_added = false
   for at in 0..orders.size {
@@ -132,12 +139,16 @@ fn top_up(edit orders: List<Order>, cells: [Cell]) -> Bool {
 }
 
 pub fn make_plan(cells: [Cell], wanted: [Design]) -> Plan {
+  // The packs are judged by the cells and designs that were given, and not by altered copies.
+  claim result.cells == cells and plans.are_for(result.orders, wanted)
   claim rotation.leaves_no_older_cell(result.orders, result.cells)
 
   var orders = share_stock(cells, wanted)
 
   // The newer cells that are taken out may complete another pack, which may have newer cells too.
   while rotation.use_older_cells(edit orders, cells) {
+    invariant plans.are_for(orders, wanted)
+
     if not top_up(edit orders, cells) { break }
   }
 

@@ -18,6 +18,11 @@ pub type Plan { pub readonly cells: List<Cell>, pub readonly orders: List<Order>
   claim no_cell_is_used_twice(@orders)
   claim every order in @orders { follows_design(order, @cells) }
 
+// There's one order for each design, in the same sequence.
+pub spec fn are_for(orders: [Order], wanted: [Design]) -> Bool {
+  orders.size == wanted.size and every at, order in orders { order.design == wanted[at] }
+}
+
 pub spec fn cells_in_pack(pack: Pack) -> [CellIndex] { pack.groups.flat_map(group => group) }
 
 pub spec fn cells_in_order(order: Order) -> [CellIndex] {

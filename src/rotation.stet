@@ -158,6 +158,7 @@ fn rotate_pack(edit pack: Pack, design: Design, edit spares: [Reading], cells: [
 }
 
 fn rotate_order(edit order: Order, unused: [CellIndex], cells: [Cell]) -> Bool {
+  claim order.design == old order.design
   claim if not result { order == old order }
   claim if not result {
     every pack in order.packs {
@@ -194,6 +195,7 @@ fn rotate_order(edit order: Order, unused: [CellIndex], cells: [Cell]) -> Bool {
 // lowers the sum of the packed cells' age ranks, so this ends.
 pub fn use_older_cells(edit orders: List<Order>, cells: [Cell]) -> Bool {
   claim if plans.no_cell_is_used_twice(orders) { leaves_no_older_cell(orders, cells) }
+  claim plans.are_for(orders, (old orders).map(order => order.design))
 
   var has_changed = false
   loop {

@@ -66,6 +66,10 @@ spec fn is_older(a: CellRecord, b: CellRecord) -> Bool {
 }
 
 pub fn read_cells(text: Str) -> List<Cell> {
+  claim if succeeds {
+    sheets.read_rows<CellRecord>(text, ["made"]) returns rows and result == cells_of(rows)
+  }
+
   claim if succeeds { are_told_apart(result) }
 
   cells_of(sheets.read_rows<CellRecord>(text, optional_columns: ["made"]))
