@@ -13,6 +13,11 @@ pub fn picking_order(plan: Plan) -> List<Pick> {
   // A cell is sent to the group that the assembly map shows it in.
   claim every pick in result { is_as_planned(pick, plan) }
 
+  // A picker never has to go back to an earlier tray or slot.
+  claim every at in 1..result.size {
+    plan.cells[result[at - 1].index].place() <= plan.cells[result[at].index].place()
+  }
+
   var picks = picks_by_pack(plan)
   picks.sort_by(pick => plan.cells[pick.index].place())
   picks
