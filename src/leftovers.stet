@@ -15,11 +15,38 @@ pub type Reason =
 // There's a reason for each order in the plan.
 pub data Leftover { index: CellIndex, reasons: List<Reason> }
 
+// A reason is true only if none that's listed before it applies.
+spec fn is_true(reason: Reason, cell: Cell, order: Order) -> Bool {
+  design = order.design
+  is_in_range = design.min_capacity <= cell.capacity <= design.max_capacity
+  is_usable = not cell.is_quarantined and is_in_range and cell.resistance <= design.max_resistance
+  match reason {
+    :refused(:quarantined) => cell.is_quarantined
+    :refused(:low_capacity) => not cell.is_quarantined and cell.capacity < design.min_capacity
+    :refused(:high_capacity) => not cell.is_quarantined
+      and cell.capacity >= design.min_capacity
+      and cell.capacity > design.max_capacity
+    :refused(:high_resistance) =>
+      not cell.is_quarantined and is_in_range and cell.resistance > design.max_resistance
+    :not_needed => is_usable and order.packs.size == design.quantity
+    :too_few_similar | :unbalanced => is_usable and order.packs.size < design.quantity
+  }
+}
+
 // Returns the cells that are in no pack, in the order that they lie in their trays.
 pub fn leftovers_of(plan: Plan) -> List<Leftover> {
   // Every cell is either in a pack or listed here, and never both.
   claim every index in 0..plan.cells.size {
     result.any(each => each.index == index) != plans.cells_in_orders(plan.orders).has(index)
+  }
+
+  claim result.all_distinct(each => each.index)
+  claim every each in result {
+    each.index < plan.cells.size
+      and each.reasons.size == plan.orders.size
+      and every at, reason in each.reasons {
+        is_true(reason, plan.cells[each.index], plan.orders[at])
+      }
   }
 
   var unused = plans.unused_cells(plan.cells, plan.orders)
@@ -35,6 +62,8 @@ pub fn leftovers_of(plan: Plan) -> List<Leftover> {
 }
 
 fn reason_for(cell: Cell, order: Order, is_matchable: Bool) -> Reason {
+  claim if order.packs.size <= order.design.quantity { is_true(result, cell, order) }
+
   if order.design.objection_to(cell) is some(objection) { return :refused(objection) }
   if order.shortfall() == 0 { return :not_needed }
   if is_matchable { :unbalanced } else { :too_few_similar }
