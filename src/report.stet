@@ -1,5 +1,6 @@
 // Writes a plan out for the people who pick and assemble the packs.
 import unicode
+import ./batches
 import ./designs { Design }
 import ./leftovers { Leftover, Reason }
 import ./picking
@@ -56,12 +57,10 @@ fn orders_table(plan: Plan) -> Text {
 }
 
 fn batches_table(plan: Plan) -> Text {
-  used = Set.of(plans.used_cells(plan.orders))
-  oldest_first = plan.cells.sorted_indexes((a, b) => a.age_rank < b.age_rank)
   var rows = List<List<Text>>()
-  for batch, indexes in oldest_first.group_by(index => plan.cells[index].batch) {
-    packed = indexes.count(index => used.has(index))
-    rows.push([batch, "{indexes.size}", "{packed}", "{indexes.size - packed}"])
+  for batch in batches.oldest_first(plan) {
+    left_count = batch.cell_count - batch.packed_count
+    rows.push([batch.name, "{batch.cell_count}", "{batch.packed_count}", "{left_count}"])
   }
 
   table_of(["Batch", "Cells", "Packed", "Left over"], rows, [:left, :right, :right, :right])
