@@ -1,4 +1,6 @@
 // Finds the largest set of cells that are similar enough to share a pack.
+part proofs/coverage
+
 import ./designs { Design }
 import ./readings { Reading }
 
@@ -24,26 +26,55 @@ pub fn Tolerance.allows(self, a: Reading, b: Reading) -> Bool {
 // Counts the ranges that cover each position, as a segment tree. A leaf holds the change in the
 // count at its position, node 1 is the root, and node n's children are 2n and 2n + 1.
 type Coverage { nodes: List<Span>, leaf_count: Size }
+  claim is_tree(@nodes, @leaf_count)
 
 // The sum of a run of changes, and the highest that their running total gets.
 data Span { sum: Int = 0, peak: Int = 0 }
 
 fn Coverage.new(position_count: Size) -> Coverage {
+  claim position_count < result.leaf_count
+  claim every position in 0..result.leaf_count { result.count_at(position) == 0 }
+
   var leaf_count = 1
-  while leaf_count <= position_count { leaf_count *= 2 }
+  while leaf_count <= position_count {
+    invariant is_power_of_two(leaf_count)
+
+    leaf_count *= 2
+  }
+
   Coverage { nodes: List.filled(2 * leaf_count, Span {}), leaf_count }
 }
 
 fn Coverage.add(edit self, from: Size, to: Size, amount: Int) {
+  claim @leaf_count == old @leaf_count
+  claim if from <= to {
+    every position in 0..@leaf_count {
+      @count_at(position)
+        == (old self).count_at(position) + if from <= position < to { amount } else { 0 }
+    }
+  }
+
   @change_at(from, amount)
   @change_at(to, -amount)
 }
 
 fn Coverage.change_at(edit self, position: Size, amount: Int) {
+  claim @leaf_count == old @leaf_count
+  claim every other in 0..@leaf_count {
+    @count_at(other) == (old self).count_at(other) + if position <= other { amount } else { 0 }
+  }
+
   var node = @leaf_count + position
   sum = @nodes[node].sum + amount
   @nodes[node] = Span { sum, peak: sum }
+  spec leaves = @nodes[@leaf_count..]
+  prove leaves == (old @nodes)[@leaf_count..].with_item_at(position, Span { sum, peak: sum })
   while node > 1 {
+    invariant 1 <= node < @nodes.size
+      and @nodes.size == 2 * @leaf_count
+      and @nodes[@leaf_count..] == leaves
+    invariant every other in 1..@leaf_count { other == node / 2 or joins_children(@nodes, other) }
+
     node /= 2
     left = @nodes[2 * node]
     right = @nodes[2 * node + 1]
@@ -51,14 +82,31 @@ fn Coverage.change_at(edit self, position: Size, amount: Int) {
   }
 }
 
-fn Coverage.peak(self) -> Int { @nodes[1].peak }
+fn Coverage.peak(self) -> Int {
+  claim result == @nodes[1].peak
+  claim every position in 0..@leaf_count { @count_at(position) <= result } by {
+    below_the_peak(@nodes, @leaf_count, @leaf_count, @leaf_count + position)
+  }
+
+  @nodes[1].peak
+}
 
 fn Coverage.peak_position(self) -> Size {
+  claim result < @leaf_count and @count_at(result) == @nodes[1].peak
+
   var node = 1
+  spec var level = 1
   while node < @leaf_count {
+    invariant is_power_of_two(level) and level <= node < 2 * level and level <= @leaf_count
+    invariant sum_of(@nodes[level..node]) + @nodes[node].peak == @nodes[1].peak
+
+    proof powers_double(level, @leaf_count)
+    proof children_have_the_sum(@nodes, @leaf_count, level, node)
+    spec level *= 2
     node = if @nodes[2 * node].peak == @nodes[node].peak { 2 * node } else { 2 * node + 1 }
   }
 
+  proof powers_double(level, @leaf_count)
   node - @leaf_count
 }
 
