@@ -1,5 +1,5 @@
 // Finds the largest set of cells that are similar enough to share a pack.
-part proofs/coverage
+part proofs/coverage, proofs/sweep
 
 import ./designs { Design }
 import ./readings { Reading }
@@ -21,6 +21,19 @@ pub fn Tolerance.of(design: Design) -> Tolerance {
 pub fn Tolerance.allows(self, a: Reading, b: Reading) -> Bool {
   (a.capacity - b.capacity).abs() <= @capacity
     and (a.resistance - b.resistance).abs() <= @resistance
+}
+
+// The cells from this capacity and this resistance up to one tolerance above each. Cells are all
+// similar to each other just when some window holds them all.
+pub spec data Window { capacity: Int, resistance: Int }
+
+pub spec fn is_in(cell: Reading, window: Window, tolerance: Tolerance) -> Bool {
+  0 <= cell.capacity - window.capacity <= tolerance.capacity
+    and 0 <= cell.resistance - window.resistance <= tolerance.resistance
+}
+
+pub spec fn count_in(cells: [Reading], window: Window, tolerance: Tolerance) -> Int {
+  cells.count(cell => is_in(cell, window, tolerance))
 }
 
 // Counts the ranges that cover each position, as a segment tree. A leaf holds the change in the
@@ -113,38 +126,108 @@ fn Coverage.peak_position(self) -> Size {
 // A cell, with the positions in the sorted resistances at which a window that holds it can start.
 data Entry { capacity: Int, from: Size, to: Size }
 
+// Returns an entry for each cell, in order of capacity.
+fn entries_of(by_resistance: [Reading], tolerance: Tolerance) -> List<Entry> {
+  proved require by_resistance.sorted((a, b) => a.resistance < b.resistance)
+  claim are_entries_of(result, by_resistance, tolerance)
+
+  var entries = List<Entry>(), from = 0
+  for at, cell in by_resistance {
+    invariant 0 <= from <= at
+    invariant from == 0
+      or by_resistance[from - 1].resistance
+        < by_resistance[at - 1].resistance - tolerance.resistance
+    invariant every entry in entries { is_entry_of(entry, by_resistance, tolerance) }
+    invariant every window: Window {
+      entries_in(entries, by_resistance, window, tolerance)
+        == count_in(by_resistance[..at], window, tolerance)
+    }
+
+    while by_resistance[from].resistance < cell.resistance - tolerance.resistance {
+      invariant 0 <= from <= at
+      invariant from == 0
+        or by_resistance[from - 1].resistance < cell.resistance - tolerance.resistance
+
+      from += 1
+    }
+
+    entries.push(Entry { capacity: cell.capacity, from, to: at + 1 })
+  }
+
+  entries.sort_by_int(entry => entry.capacity)
+  entries
+}
+
 // Returns as many of the cells as can all be within the tolerance of each other, in their order.
 //
 // A window of capacities slides up through the cells. For those inside it, the Coverage counts how
 // many each window of resistances would hold. That takes O(n log n) time.
 pub fn largest_set(cells: [Reading], tolerance: Tolerance) -> List<Reading> {
-  by_resistance = cells.sorted_by(cell => cell.resistance)
-  var entries = List<Entry>(), from = 0
-  for at, cell in by_resistance {
-    while by_resistance[from].resistance < cell.resistance - tolerance.resistance { from += 1 }
-    entries.push(Entry { capacity: cell.capacity, from, to: at + 1 })
+  claim any window: Window {
+    result == cells.filter(cell => is_in(cell, window, tolerance))
   }
 
-  entries.sort_by_int(entry => entry.capacity)
+  claim every window: Window { count_in(cells, window, tolerance) <= result.size }
 
+  by_resistance = cells.sorted_by(cell => cell.resistance)
+  entries = entries_of(by_resistance, tolerance)
   var coverage = Coverage.new(cells.size), first = 0
   var most = 0, low_capacity = 0, low_resistance = 0
-  for entry in entries {
+  for at, entry in entries {
+    invariant 0 <= first <= at
+      and cells.size < coverage.leaf_count
+      and counts_these(coverage, entries[first..at])
+    invariant first == 0
+      or entries[first - 1].capacity < entries[at - 1].capacity - tolerance.capacity
+    invariant every window: Window {
+      entries_in(entries[..at], by_resistance, window, tolerance) <= most
+    }
+
+    invariant most <= entries_in(
+      entries,
+      by_resistance,
+      Window { capacity: low_capacity, resistance: low_resistance },
+      tolerance,
+    )
+
     coverage.add(entry.from, entry.to, 1)
     while entries[first].capacity < entry.capacity - tolerance.capacity {
+      invariant 0 <= first <= at
+        and cells.size < coverage.leaf_count
+        and counts_these(coverage, entries[first..at + 1])
+      invariant first == 0 or entries[first - 1].capacity < entry.capacity - tolerance.capacity
+
       coverage.add(entries[first].from, entries[first].to, -1)
       first += 1
+    }
+
+    prove every window: Window {
+      entries_in(entries[..at + 1], by_resistance, window, tolerance)
+        <= max(most, coverage.nodes[1].peak)
+    } by {
+      no_window_is_fuller(coverage, entries, first, at, by_resistance, window, tolerance)
     }
 
     if coverage.peak() > most {
       most = coverage.peak()
       low_capacity = entries[first].capacity
-      low_resistance = by_resistance[coverage.peak_position()].resistance
+      position = coverage.peak_position()
+      low_resistance = by_resistance[position].resistance
+      proof window_is_as_full(entries, first, at, position, by_resistance, tolerance)
     }
   }
 
-  cells.filter(cell => {
+  spec fullest = Window { capacity: low_capacity, resistance: low_resistance }
+  prove every window: Window {
+    count_in(cells, window, tolerance) == count_in(by_resistance, window, tolerance)
+  }
+
+  found = cells.filter(cell => {
     0 <= cell.capacity - low_capacity <= tolerance.capacity
       and 0 <= cell.resistance - low_resistance <= tolerance.resistance
   })
+
+  prove found == cells.filter(cell => is_in(cell, fullest, tolerance))
+  prove most <= found.size
+  found
 }
