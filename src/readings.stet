@@ -27,5 +27,8 @@ pub fn accepted_by(design: Design, indexes: [CellIndex], cells: [Cell]) -> List<
       and (not design.accepts(cells[index]) or any reading in result { reading.index == index })
   }
 
+  claim result.map(reading => reading.index)
+    == indexes.filter(index => index < cells.size and design.accepts(cells[index]))
+
   indexes.filter(index => design.accepts(cells[index])).map(index => reading_of(index, cells))
 }
