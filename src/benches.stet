@@ -50,10 +50,7 @@ fn Bench.square_of(self, cell: Reading) -> (Int, Int) {
 
 fn squares_around(center: (Int, Int)) -> List<(Int, Int)> {
   claim result.all_distinct(key => key)
-  claim every key: (Int, Int) { result.has(key) == is_beside(key, center) } by {
-    prove not is_beside(key, center)
-      or result[3 * (key.0 - center.0 + 1) + key.1 - center.1 + 1] == key
-  }
+  claim every key: (Int, Int) { result.has(key) == is_beside(key, center) }
 
   List.filled_by(9, at => (center.0 + at / 3 - 1, center.1 + at % 3 - 1))
 }
@@ -139,9 +136,7 @@ fn Bench.cells_around(self, home: (Int, Int)) -> List<Reading> {
       lying_in(@cells, around[..at], @tolerance),
     )
 
-    spec before = waiting.map(each => each.cell)
     if @squares.get(key) is some(square) { waiting.extend(square.cells) }
-    prove waiting.map(each => each.cell) == before + lying_in(@cells, [key], @tolerance)
     proof one_more_square(@cells, around[..at], key, @tolerance)
     prove around[..at + 1] == around[..at] + [key]
   }

@@ -91,19 +91,6 @@ pub fn leftovers_of(plan: Plan) -> List<Leftover> {
   var unused = plans.unused_cells(plan.cells, plan.orders)
   unused.sort_by(index => plan.cells[index].place())
   matchable = plan.orders.map(order => matchable_cells(order, unused, plan.cells))
-  prove every index in unused {
-    every at, order in plan.orders {
-      index < plan.cells.size
-        and is_true(
-          reason_for(plan.cells[index], order, matchable[at].has(index)),
-          plan.cells[index],
-          order,
-          unused,
-          plan.cells,
-        )
-    }
-  }
-
   listed = unused.map(index => Leftover {
     index,
     reasons: List.filled_by(

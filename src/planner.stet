@@ -147,8 +147,6 @@ pub fn make_plan(cells: [Cell], wanted: [Design]) -> Plan {
 
   // The newer cells that are taken out may complete another pack, which may have newer cells too.
   while rotation.use_older_cells(edit orders, cells) {
-    invariant plans.are_for(orders, wanted)
-
     if not top_up(edit orders, cells) { break }
   }
 

@@ -51,7 +51,6 @@ fn other_totals(totals: [Int], at: Size, rising: [Int]) -> [Int] {
     or (any other, total in totals { other != at and total <= result[0] }
       and any other, total in totals { other != at and total >= result[result.size - 1] })
 
-  proof ends_of_others(totals, at, rising)
   if totals[at] == rising[0] { return rising[1..] }
   if totals[at] == rising[rising.size - 1] { return rising[..rising.size - 1] }
   rising
@@ -86,7 +85,6 @@ fn seats_of(pack: Pack, design: Design, cells: [Cell]) -> List<Seat> {
       }
 
       seats.push(Seat { cell, age_rank: cells[index].age_rank, lowest, highest })
-      prove is_seat_in_group(seats[seats.size - 1], at, pack, design, cells)
     }
   }
 
@@ -128,14 +126,8 @@ fn rotate_pack(edit pack: Pack, design: Design, edit spares: [Reading], cells: [
 
   tolerance = Tolerance.of(design)
   var seats = seats_of(pack, design, cells), has_changed = false
-  for spare_at, edit spare in spares {
-    invariant if not has_changed { pack == old pack and spares == old spares }
+  for edit spare in spares {
     invariant if not has_changed { are_seats_of(seats, pack, design, cells) }
-    invariant if not has_changed {
-      every done in spares[..spare_at] {
-        not readings.is_true(done, cells) or is_settled(done.index, pack, design, cells)
-      }
-    }
 
     proof no_seat_is_missed(seats, spare, pack, design, cells)
     leaving = cell_to_replace(seats, spare, cells[spare.index].age_rank, tolerance) else continue

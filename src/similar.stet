@@ -49,11 +49,7 @@ fn Coverage.new(position_count: Size) -> Coverage {
   claim every position in 0..result.leaf_count { result.count_at(position) == 0 }
 
   var leaf_count = 1
-  while leaf_count <= position_count {
-    invariant is_power_of_two(leaf_count)
-
-    leaf_count *= 2
-  }
+  while leaf_count <= position_count { leaf_count *= 2 }
 
   Coverage { nodes: List.filled(2 * leaf_count, Span {}), leaf_count }
 }
@@ -80,12 +76,7 @@ fn Coverage.change_at(edit self, position: Size, amount: Int) {
   var node = @leaf_count + position
   sum = @nodes[node].sum + amount
   @nodes[node] = Span { sum, peak: sum }
-  spec leaves = @nodes[@leaf_count..]
-  prove leaves == (old @nodes)[@leaf_count..].with_item_at(position, Span { sum, peak: sum })
   while node > 1 {
-    invariant 1 <= node < @nodes.size
-      and @nodes.size == 2 * @leaf_count
-      and @nodes[@leaf_count..] == leaves
     invariant every other in 1..@leaf_count { other == node / 2 or joins_children(@nodes, other) }
 
     node /= 2
@@ -134,17 +125,12 @@ fn entries_of(by_resistance: [Reading], tolerance: Tolerance) -> List<Entry> {
   var entries = List<Entry>(), from = 0
   for at, cell in by_resistance {
     invariant 0 <= from <= at
-    invariant from == 0
-      or by_resistance[from - 1].resistance
-        < by_resistance[at - 1].resistance - tolerance.resistance
-    invariant every entry in entries { is_entry_of(entry, by_resistance, tolerance) }
     invariant every window: Window {
       entries_in(entries, by_resistance, window, tolerance)
         == count_in(by_resistance[..at], window, tolerance)
     }
 
     while by_resistance[from].resistance < cell.resistance - tolerance.resistance {
-      invariant 0 <= from <= at
       invariant from == 0
         or by_resistance[from - 1].resistance < cell.resistance - tolerance.resistance
 
@@ -195,7 +181,6 @@ pub fn largest_set(cells: [Reading], tolerance: Tolerance) -> List<Reading> {
       invariant 0 <= first <= at
         and cells.size < coverage.leaf_count
         and counts_these(coverage, entries[first..at + 1])
-      invariant first == 0 or entries[first - 1].capacity < entry.capacity - tolerance.capacity
 
       coverage.add(entries[first].from, entries[first].to, -1)
       first += 1

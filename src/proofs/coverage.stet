@@ -40,12 +40,7 @@ proof fn children_have_the_sum(nodes: [Span], leaf_count: Int, from: Int, to: In
   decreases to - from
   claim sum_of(nodes[from..to]) == sum_of(nodes[2 * from..2 * to])
 
-  if from < to {
-    children_have_the_sum(nodes, leaf_count, from, to - 1)
-    prove joins_children(nodes, to - 1)
-    prove nodes[2 * from..2 * to]
-      == nodes[2 * from..2 * to - 2] + [nodes[2 * to - 2], nodes[2 * to - 1]]
-  }
+  if from < to { children_have_the_sum(nodes, leaf_count, from, to - 1) }
 }
 
 proof fn below_the_peak(nodes: [Span], leaf_count: Int, level: Int, node: Int) {
@@ -59,7 +54,5 @@ proof fn below_the_peak(nodes: [Span], leaf_count: Int, level: Int, node: Int) {
   if level > 1 {
     below_the_peak(nodes, leaf_count, level / 2, node / 2)
     children_have_the_sum(nodes, leaf_count, level / 2, node / 2)
-    prove joins_children(nodes, node / 2)
-    cases node % 2 == 0
   }
 }

@@ -68,14 +68,6 @@ proof fn removal_keeps_bound(
   claim if is_bound(bound, cells, key, tolerance) {
     is_bound(bound, without_near(cells, indexes, home, tolerance), key, tolerance)
   }
-
-  prove every window: Window {
-    similar.count_in(
-      lying_around(without_near(cells, indexes, home, tolerance), key, tolerance),
-      window,
-      tolerance,
-    ) <= similar.count_in(lying_around(cells, key, tolerance), window, tolerance)
-  }
 }
 
 proof fn one_more_square(
@@ -89,11 +81,6 @@ proof fn one_more_square(
     lying_in(cells, keys, tolerance) + lying_in(cells, [key], tolerance),
     lying_in(cells, keys + [key], tolerance),
   )
-}
-
-proof fn quotients_are_close(a: Int, b: Int, width: Int) {
-  require width > 0
-  claim if -width < a - b < width { -1 <= a / width - b / width <= 1 }
 }
 
 proof fn windows_lie_around(cells: [Reading], cell: Reading, tolerance: Tolerance) {
@@ -111,9 +98,6 @@ proof fn windows_lie_around(cells: [Reading], cell: Reading, tolerance: Toleranc
     if is_like(other, cell, tolerance) {
       is_beside(key_of(other, tolerance), key_of(cell, tolerance))
     }
-  } by {
-    quotients_are_close(other.capacity, cell.capacity, tolerance.capacity + 1)
-    quotients_are_close(other.resistance, cell.resistance, tolerance.resistance + 1)
   }
 }
 
@@ -139,13 +123,6 @@ proof fn windows_are_close(
   }
 
   windows_lie_around(cells, cell, tolerance)
-  prove every window: Window {
-    similar.count_in(nearby, window, tolerance) == similar.count_in(
-      lying_around(cells, key_of(cell, tolerance), tolerance),
-      window,
-      tolerance,
-    )
-  }
 }
 
 // A window that left the cell out could slide to take it in, and would lose no other.
@@ -176,10 +153,6 @@ proof fn largest_has_the_cell(
       ),
     }
 
-    prove every other in close {
-      not similar.is_in(other, window, tolerance) or similar.is_in(other, slid, tolerance)
-    }
-
     prove similar.is_in(cell, window, tolerance)
       or similar.count_in(close, window, tolerance) < similar.count_in(close, slid, tolerance)
   }
@@ -206,14 +179,4 @@ proof fn matches_are_among_enough(
   }
 
   claim matches.size < count or every cell in matches { is_among(count, cells, cell, tolerance) }
-
-  prove every window: Window {
-    if matches.size >= count
-        and matches == close.filter(other => similar.is_in(other, window, tolerance)) {
-      every cell in matches { is_among(count, cells, cell, tolerance) }
-    }
-  } by {
-    prove similar.count_in(close, window, tolerance) == matches.size
-    prove every cell in matches { similar.is_in(cell, window, tolerance) }
-  }
 }

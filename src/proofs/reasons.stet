@@ -16,10 +16,6 @@ proof fn readings_tell_the_same(
 
   tolerance = Tolerance.of(design)
   indexes = accepted.map(reading => reading.index)
-  prove every at, reading in accepted { is_usable(cells[reading.index], design) } by {
-    prove indexes[at] == reading.index
-  }
-
   prove every window: Window {
     similar.is_in(cell, window, tolerance) == fits(cells[cell.index], window, design)
       and similar.count_in(accepted, window, tolerance)

@@ -61,26 +61,6 @@ spec fn is_open(
     and every other_at, other in seats { other_at == at or is_like(other.cell, spare, tolerance) }
 }
 
-proof fn ends_of_others(totals: [Int], at: Size, rising: [Int]) {
-  require at < totals.size, is_permutation(rising, totals), rising.sorted((a, b) => a < b)
-  claim rising.size == totals.size
-  claim totals.size < 2 or any other, total in totals { other != at and total <= rising[1] }
-  claim totals.size < 2
-    or any other, total in totals { other != at and total >= rising[rising.size - 2] }
-
-  permutation_size(rising, totals)
-  if totals.size >= 2 {
-    low = rising[1]
-    high = rising[rising.size - 2]
-    prove rising.count(total => total <= low) >= 2
-    prove totals.count(total => total <= low) >= 2
-    prove totals.without(at).count(total => total <= low) >= 1
-    prove rising.count(total => total >= high) >= 2
-    prove totals.count(total => total >= high) >= 2
-    prove totals.without(at).count(total => total >= high) >= 1
-  }
-}
-
 proof fn no_seat_is_missed(
   seats: [Seat],
   spare: Reading,
@@ -135,21 +115,13 @@ proof fn seat_is_open(
   leaving = pack.groups[group_at][at]
   indexes = seats.map(seat => seat.cell.index)
   prove plans.cells_in_pack(pack).has(leaving)
-  prove indexes.has(leaving)
-  prove indexes.all_distinct(index => index)
   if indexes.find(leaving) is some(seat_at) {
-    prove seats[seat_at].cell.index == leaving
     is_in_one_group(seats[seat_at], pack, group_at, at, design, cells)
-    total_fits(seats[seat_at], spare, pack, group_at, at, design, cells)
     prove every other_at, other in seats {
       if other_at != seat_at { is_like(other.cell, spare, Tolerance.of(design)) }
     } by {
-      prove indexes[other_at] != indexes[seat_at]
-      prove is_seat_in(other, pack, design, cells)
       others_are_like(other, spare, pack, group_at, at, design, cells)
     }
-
-    prove is_open(seats, seat_at, spare, cells[spare.index].age_rank, Tolerance.of(design))
   }
 }
 
@@ -188,40 +160,7 @@ proof fn groups_share_nothing(
   require groups.flat_map(group => group).all_distinct(each => each)
   claim not (groups[first].has(index) and groups[second].has(index))
 
-  front = groups[..second].flat_map(group => group)
-  back = groups[second..].flat_map(group => group)
   flat_map_join(groups[..second], groups[second..], group => group)
-  prove groups.flat_map(group => group) == front + back
-  prove not (front.has(index) and back.has(index))
-  prove if groups[first].has(index) { front.has(index) }
-  prove if groups[second].has(index) { back.has(index) }
-}
-
-proof fn total_fits(
-  seat: Seat,
-  spare: Reading,
-  pack: Pack,
-  group_at: Size,
-  at: Size,
-  design: Design,
-  cells: [Cell],
-) {
-  require group_at < pack.groups.size, at < pack.groups[group_at].size
-  require is_seat_in_group(seat, group_at, pack, design, cells)
-  require seat.cell.index == pack.groups[group_at][at], readings.is_true(spare, cells)
-  require plans.is_sound(with_cell_at(pack, group_at, at, spare.index), design, cells)
-  claim seat.lowest <= spare.capacity <= seat.highest
-
-  after = with_cell_at(pack, group_at, at, spare.index).groups
-  total = plans.total_of(pack.groups[group_at], cells) - seat.cell.capacity + spare.capacity
-  prove plans.total_of(after[group_at], cells) == total
-  prove every other_at, other in pack.groups {
-    if other_at != group_at {
-      (plans.total_of(other, cells) - total).abs() <= design.group_spread.units
-    }
-  } by {
-    prove after[other_at] == other
-  }
 }
 
 proof fn others_are_like(
@@ -240,20 +179,10 @@ proof fn others_are_like(
   claim is_like(seat.cell, spare, Tolerance.of(design))
 
   after = with_cell_at(pack, group_at, at, spare.index)
-  prove readings.is_true(seat.cell, cells)
-  prove after.groups[group_at][at] == spare.index
   prove plans.cells_in_pack(after).has(spare.index)
-  prove any group in pack.groups { group.has(seat.cell.index) }
   if pack.groups.find_where(group => group.has(seat.cell.index)) is some(other_at)
       and pack.groups[other_at].find(seat.cell.index) is some(place) {
-    prove after.groups[other_at][place] == seat.cell.index
     prove plans.cells_in_pack(after).has(seat.cell.index)
-    if design.parallel == 1 {
-      prove after.groups[other_at] == [seat.cell.index]
-      prove after.groups[group_at] == [spare.index]
-      prove plans.total_of(after.groups[other_at], cells) == seat.cell.capacity
-      prove plans.total_of(after.groups[group_at], cells) == spare.capacity
-    }
   }
 }
 
@@ -277,10 +206,4 @@ proof fn all_settled(orders: [Order], cells: [Cell]) {
 proof fn part_has_no_repeats<T: Exact>(parts: [T], cells_in: fn(T) -> List<CellIndex>, at: Size) {
   require at < parts.size, parts.flat_map(cells_in).all_distinct(index => index)
   claim cells_in(parts[at]).all_distinct(index => index)
-
-  front = parts[..at].flat_map(cells_in)
-  whole = parts.flat_map(cells_in)
-  flat_map_join(parts[..at + 1], parts[at + 1..], cells_in)
-  prove whole == front + cells_in(parts[at]) + parts[at + 1..].flat_map(cells_in)
-  prove every i, index in cells_in(parts[at]) { whole[front.size + i] == index }
 }

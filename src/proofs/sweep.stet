@@ -65,21 +65,16 @@ proof fn no_window_is_fuller(
     <= max(entries_in(entries[..last], by_resistance, window, tolerance), coverage.nodes[1].peak)
 
   if is_entry_in(entries[last], by_resistance, window, tolerance) {
-    prove by_resistance[entries[last].to - 1].resistance >= window.resistance
     if by_resistance.find_where(cell => cell.resistance >= window.resistance) is some(position) {
       inside = entries[first..last + 1]
       prove every entry in entries[..first] {
         not is_entry_in(entry, by_resistance, window, tolerance)
       }
 
-      prove entries_in(entries[..first], by_resistance, window, tolerance) == 0
-      prove entries[..last + 1] == entries[..first] + inside
       prove every entry in inside {
         if is_entry_in(entry, by_resistance, window, tolerance) {
           entry.from <= position < entry.to
         }
-      } by {
-        prove is_entry_of(entry, by_resistance, tolerance)
       }
 
       prove entries_in(inside, by_resistance, window, tolerance) <= covering(inside, position)
@@ -89,7 +84,6 @@ proof fn no_window_is_fuller(
         coverage.leaf_count,
         coverage.leaf_count + position,
       )
-      prove coverage.count_at(position) <= coverage.nodes[1].peak
     }
   }
 }
@@ -118,13 +112,5 @@ proof fn window_is_as_full(
   }
 
   inside = entries[first..last + 1]
-  prove every entry in inside {
-    if entry.from <= position < entry.to { is_entry_in(entry, by_resistance, window, tolerance) }
-  } by {
-    prove is_entry_of(entry, by_resistance, tolerance)
-    prove entries[first].capacity <= entry.capacity <= entries[last].capacity
-  }
-
   prove covering(inside, position) <= entries_in(inside, by_resistance, window, tolerance)
-  prove entries == entries[..first] + inside + entries[last + 1..]
 }
