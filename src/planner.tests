@@ -104,6 +104,25 @@ test "a loose design leaves the closest cells for a tight one" {
   expect chosen(cells, [design(2, 1), tight]) == [[2, 3], [0, 1]]
 }
 
+test "a design in the middle doesn't lose one pack to give a later one two" {
+  cells = [cell(2900), cell(2900), cell(2100, age_rank: 1), cell(2100, age_rank: 1)]
+  weak_only = Design { ..design(2, 1), max_capacity: 2200 }
+  strong_only = Design { ..design(1, 1, quantity: 2), min_capacity: 2800 }
+  expect chosen(cells, [design(2, 1), weak_only, strong_only]) == [[0, 1], [2, 3], []]
+}
+
+test "age doesn't give way to keep cells for a design that gains nothing" {
+  cells = [cell(2530, 20, 1), cell(2520, 20, 1), cell(2505), cell(2510), cell(2505, 20, 2)]
+  demanding = Design { ..design(2, 1), min_capacity: 2510 }
+  expect chosen(cells, [design(2, 1, quantity: 2), demanding]) == [[0, 1, 2, 3], []]
+}
+
+test "the design that's listed first is topped up first" {
+  var orders = List.filled(2, Order { design: design(2, 1), packs: [] })
+  expect top_up(edit orders, List.filled(3, cell(2500)))
+  expect pack_counts(orders) == [1, 0]
+}
+
 test "a design never loses packs to those listed after it" (
   stock_list: [(Offset, AgeRank); 24],
   shapes: [(Series, Series, Series); 3],

@@ -28,3 +28,12 @@ test "a cell that's no older, or is quarantined, stays out" {
   expect rotated(packed() + [cell(2520, 22, 2)]) == [0, 1, 2, 3]
   expect rotated(packed() + [Cell { ..cell(2520, 22), is_quarantined: true }]) == [0, 1, 2, 3]
 }
+
+test "a pack is leveled again after a cell is replaced" {
+  cells = [cell(2500), cell(2504, 20, 1), cell(2500), cell(2504), cell(2496)]
+  var orders: List<Order> = [
+    Order { design: samples.design(2, 2), packs: [Pack { groups: [[0, 1], [2, 3]] }] },
+  ]
+  expect use_older_cells(edit orders, cells)
+  expect orders[0].packs[0].groups.map(group => group.sorted()).sorted() == [[0, 2], [3, 4]]
+}
