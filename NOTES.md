@@ -18,10 +18,12 @@
 ## Other rules
 - The same two files always give the same plan. Neither file is changed, so remove the picked cells from the list before the next run.
 - A value that's exactly on a limit or a spread is allowed.
-- Any mistake in a file refuses the whole run, and names its line. That includes a repeated cell id or design name (in any case), two cells in one slot (A01 is a1), and a blank measurement, even for a quarantined cell. A row of only commas is skipped.
+- Any mistake in a file refuses the whole run, and names its line. That includes a repeated cell id or design name (in any case), two cells in one slot (A01 is a1), and a blank measurement, even for a quarantined cell. A row of only commas is skipped, if it has as many columns as the headings.
+- Ids, design names, trays and slots are compared without regard to case or to the spaces around them, and so are batches' names when they give the age.
 - `min_cell_mah` has to be above 0, so that dead cells can't be matched with each other.
 - Measurements and limits run from 0 to 100,000,000, and `series` and `parallel` from 1 to 1,000,000, so that no total can overflow. A quantity may be 0.
 - Packs are named after their design and numbered from 1, as in drill-1.
+- In the batch table, a batch is as old as its oldest cell, and each spelling of a name has its own row.
 - The picking order covers all the packs at once, by tray and then by slot, with A2 before A10.
 - A leftover cell has a reason for each design, and the designs are named only where their reasons differ. The reason is the first of these that applies: quarantined, capacity too low, capacity too high, resistance too high, not needed (the order is filled), too few similar cells left (no pack's worth of leftovers that includes it is within the cell spreads), no balanced groups found.
 - Where each group is a single cell, cells count as similar only if they're within the group spread too.

@@ -41,6 +41,21 @@ The search doesn't try everything, so an order may be short when some other arra
 
 If the search ever proposed anything else, the program would stop without printing a plan. That it doesn't is only tested.
 
-**Proved:** the picking order has each packed cell once, bound for the group that it's in, and no other cell. Every cell is either in a pack or among the leftovers, and never both.
+**Proved,** for every plan that's made:
+- Each cell is as its row lists it. It counts as quarantined just when it's marked `yes`, and no two cells share an id or a slot. One cell counts as older than another just when its date is earlier or, with no dates, its batch's name sorts first.
+- The plan is for the cells and the designs that were read, with none changed or left out.
+- No leftover cell could take a newer cell's place in a pack, with the pack still within its limits and spreads.
+- The picking order has each packed cell once, bound for the group that it's in, and no other cell. It goes by tray and then by slot.
+- Every cell is either in a pack or among the leftovers, and never both.
+- Each leftover has a true reason for each design. "No balanced groups found" means that enough similar cells are left, and not that they couldn't be balanced.
+- Each batch is listed once, oldest first, and its counts of cells and of packed cells are right.
 
-**Only tested:** reading the files, the printed text, the order of the trays and slots, the reasons for leftovers, that older stock goes first, and that few cells are stranded. The tests read printed plans back and audit them against the rules in [NOTES.md](NOTES.md).
+**Where the proofs stop:**
+- They begin once a file has been split into rows, and its numbers and dates have been read.
+- They take the comparison of names as given, such as that B9 is before B10, and that A01 is a1.
+- They end before the plan is written as text.
+- They don't say that a valid file is accepted, that any pack is made, or that the search ends.
+
+**Only tested:** those four, the exit codes, that the design listed first gets scarce cells, and that older stock goes first beyond the single swaps above.
+- An audit that shares no code with the program checks every printed word against the rules in [NOTES.md](NOTES.md). Its generated stock has up to 200 cells, with decimals, dates, several trays and packs up to 13s10p. A script checks the packs made from 100,000 cells.
+- That few cells are stranded is measured against the most packs possible. Single strings with equal resistances get the most. With parallel groups, 518 of 600 small trays do, and the rest get one pack fewer. When the cells of ten packs are mixed together with none to spare, 8 to 9 packs are made again on average, and at least 7 in each lot that's tried.

@@ -82,6 +82,7 @@ test "a bad value is refused with its line and column" {
     ),
     (" ,1,1,B,T,1,no", "id can't be blank"),
     ("c1,1,1,B,\"T\nU\",1,no", "tray can't hold control characters"),
+    (",,", "a row has a different number of cells than the header"),
     ("c1,1,1,B,T,1", "a row has a different number of cells than the header"),
   ] {
     expect mistake_in("{heading}\n{row}") == "line 2: {problem}"
