@@ -193,13 +193,30 @@ proof fn all_settled(orders: [Order], cells: [Cell]) {
     leaves_no_older_cell(orders, cells)
   }
 
-  if plans.no_cell_is_used_twice(orders) {
-    prove every order_at, order in orders {
-      every pack_at, pack in order.packs { plans.cells_in_pack(pack).all_distinct(index => index) }
-    } by {
-      part_has_no_repeats(orders, each => plans.cells_in_order(each), order_at)
-      part_has_no_repeats(order.packs, each => plans.cells_in_pack(each), pack_at)
-    }
+  if plans.no_cell_is_used_twice(orders) { orders_have_no_repeats(orders) }
+}
+
+spec fn has_no_repeating_pack(order: Order) -> Bool {
+  opaque
+  every pack in order.packs { plans.cells_in_pack(pack).all_distinct(index => index) }
+}
+
+proof fn orders_have_no_repeats(orders: [Order]) {
+  require plans.no_cell_is_used_twice(orders)
+  claim every at, order in orders { has_no_repeating_pack(order) } by {
+    part_has_no_repeats(orders, each => plans.cells_in_order(each), at)
+    packs_have_no_repeats(order)
+  }
+}
+
+proof fn packs_have_no_repeats(order: Order) {
+  require plans.cells_in_order(order).all_distinct(index => index)
+  claim has_no_repeating_pack(order)
+
+  prove every at, pack in order.packs {
+    plans.cells_in_pack(pack).all_distinct(index => index)
+  } by {
+    part_has_no_repeats(order.packs, each => plans.cells_in_pack(each), at)
   }
 }
 
