@@ -138,7 +138,6 @@ fn Bench.cells_around(self, home: (Int, Int)) -> List<Reading> {
 
     if @squares.get(key) is some(square) { waiting.extend(square.cells) }
     proof one_more_square(@cells, around[..at], key, @tolerance)
-    prove around[..at + 1] == around[..at] + [key]
   }
 
   prove lying_in(@cells, around, @tolerance) == lying_around(@cells, home, @tolerance)

@@ -159,8 +159,6 @@ proof fn groups_share_nothing(
   require first < second < groups.size
   require groups.flat_map(group => group).all_distinct(each => each)
   claim not (groups[first].has(index) and groups[second].has(index))
-
-  flat_map_join(groups[..second], groups[second..], group => group)
 }
 
 proof fn others_are_like(
