@@ -132,3 +132,11 @@ test "a design never loses packs to those listed after it" (
   alone = make_plan(cells, wanted[..1]).orders[0]
   expect make_plan(cells, wanted).orders[0].packs.size >= alone.packs.size
 }
+
+test "what remains of one batch doesn't strand the next" {
+  // Either batch can be used up alone, but the cells of one's remainder unbalance the other's
+  // packs.
+  cells = List.filled(82, cell(2500)) + List.filled(139, cell(2520, age_rank: 1))
+  wanted = Design { ..design(7, 2, quantity: 14), group_spread: 5 }
+  expect make_plan(cells, [wanted]).orders[0].packs.size == 14
+}
