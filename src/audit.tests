@@ -240,6 +240,17 @@ fn check_ages(left: [Int], packs: [PrintedPack], trial: Trial) {
   }
 }
 
+// Cells that are all within the group spread of each other can always be balanced, so a short order
+// has no excuse for leaving a pack's worth of them.
+fn check_none_stranded(left: [Int], issued: [Int], trial: Trial) {
+  for at, design in trial.designs {
+    if issued[at] == design.quantity { continue }
+    width = min(design.capacity_spread, design.group_spread)
+    stranded = with_enough_like(TestDesign { ..design, capacity_spread: width }, left, trial.cells)
+    expect stranded.size == 0
+  }
+}
+
 fn check_ending(outcome: CommandResult, issued: [Int], designs: [TestDesign]) {
   var short = List<Text>()
   for at, design in designs {
@@ -269,6 +280,7 @@ pub fn check_plan(outcome: CommandResult, trial: Trial) {
   expect Set.of(used).size == used.size
   expect packs.all(pack => allows(trial.designs[pack.design], pack.groups, trial.cells))
   check_ages(left, packs, trial)
+  check_none_stranded(left, issued, trial)
 
   check_orders(outcome.stdout, issued, trial.designs)
   check_batches(outcome.stdout, left, trial.cells)

@@ -92,6 +92,10 @@ test "the printed plan keeps every rule on varied stock" (seed: Int) with scenar
   _ = run_and_audit(trials.varied(seed))
 }
 
+test "the printed plan keeps every rule on even batches" with scenarios {
+  for seed in 0..200 { _ = run_and_audit(trials.even_batches(seed)) }
+}
+
 test "varied stock reaches large packs and every reason" with scenarios {
   printouts = List.filled_by(200, seed => run_and_audit(trials.varied(seed))).join("")
   for words in [

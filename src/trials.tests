@@ -191,3 +191,37 @@ pub fn varied(seed: Int) -> Trial {
   names = design_names[..one_of([0, 1, 1, 2, 2, 3, 3, 3], edit rng)]
   Trial { cells, designs: names.map(name => varied_design(name, scale, edit rng)) }
 }
+
+// Two or three batches as a steady line makes them: each batch's cells are nearly alike, and the
+// batches differ by more than the group spread. More packs are ordered than they can make.
+pub fn even_batches(seed: Int) -> Trial {
+  var rng = random.new(seed), cells = List<TestCell>()
+  scale = Scale { size: 1000, count: one_of([0, 1, 3], edit rng) }
+  for batch in 0..rng.between(2, 3) {
+    offset = one_of([0, 20_000, 40_000, 60_000], edit rng)
+    for _ in 0..rng.between(30, 120) {
+      cell = varied_cell(cells.size, false, scale, edit rng)
+      cells.push(TestCell {
+        ..cell,
+        capacity: cell.capacity + offset,
+        batch: batches[batch],
+        age: batch,
+      })
+    }
+  }
+
+  design = TestDesign {
+    name: "e-bike",
+    quantity: 100,
+    series: one_of([4, 7, 10, 13], edit rng),
+    parallel: one_of([2, 2, 3], edit rng),
+    min_capacity: 2_000_000,
+    max_capacity: 3_000_000,
+    max_resistance: 30_000,
+    capacity_spread: 50_000,
+    resistance_spread: 3000,
+    group_spread: one_of([2000, 5000, 10_000], edit rng),
+  }
+
+  Trial { cells, designs: [design] }
+}
