@@ -58,7 +58,8 @@ fn spread_of(groups: [Group]) -> Int {
   groups[find_heaviest(groups)].total - groups[find_lightest(groups)].total
 }
 
-// Deals the cells in rounds, with each round's largest going to the lightest group.
+// Deals the cells in rounds, with each round's largest going to the lightest group. The totals then
+// differ by no more than the cells do.
 fn deal(cells: [Reading], series: designs.Count) -> List<Group> {
   var groups = List.filled(series, Group.of([]))
   largest_first = cells.sorted_by(cell => -cell.capacity)

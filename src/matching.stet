@@ -4,6 +4,7 @@ import ./benches { Bench }
 import ./designs { Design }
 import ./plans { CellIndex, Pack }
 import ./readings { Reading }
+import ./stock
 
 // After a set of cells can't be balanced, the next try waits for one more arrival for each this
 // many cells in it. Otherwise a spread that can't be met would be tried again for every cell.
@@ -30,9 +31,33 @@ fn Matcher.try_around(edit self, cell: Reading) -> Outcome {
   :packed
 }
 
-// Lays the cells on a bench one at a time, and makes a pack as soon as one can be made there. So
-// the cells at the front of the queue are used first.
+// A few unlike cells, such as the last of a batch, can spoil every try that they're part of. So the
+// cells that couldn't be balanced are matched again within narrower spreads. The last is the group
+// spread, since cells that are so close always balance.
 pub fn make_packs(design: Design, queue: [Reading]) -> List<Pack> {
+  widest = design.capacity_spread.units
+  narrowest = min(widest, design.group_spread.units)
+  spreads = [widest, widest / 2, widest / 4].filter(spread => spread > narrowest) + [narrowest]
+  var packs = List<Pack>(), waiting = copy queue
+  for spread in spreads {
+    narrowed = Design {
+      ..design,
+      quantity: design.quantity - packs.size,
+      capacity_spread: stock.Mah.units(spread),
+    }
+
+    (made, unbalanced) = match_once(narrowed, waiting)
+    packs.append(made)
+    waiting = unbalanced
+  }
+
+  packs
+}
+
+// Lays the cells on a bench one at a time, and makes a pack as soon as one can be made there. So
+// the cells at the front of the queue are used first. Returns the packs, and the rest of the cells
+// that had enough similar ones.
+fn match_once(design: Design, queue: [Reading]) -> (List<Pack>, List<Reading>) {
   var matcher = Matcher { design, bench: Bench.new(design) }, tries_to_skip = 0
   for cell in queue {
     if matcher.is_done() { break }
@@ -44,13 +69,14 @@ pub fn make_packs(design: Design, queue: [Reading]) -> List<Pack> {
     }
   }
 
-  matcher.try_the_rest(queue)
-  matcher.packs
+  tried = matcher.try_the_rest(queue)
+  unbalanced = queue.filter(cell => tried.has(cell.index) and not matcher.packed.has(cell.index))
+  (matcher.packs, unbalanced)
 }
 
 // Goes back over the cells that are still waiting, since some were skipped, and others have gained
-// neighbors since their try.
-fn Matcher.try_the_rest(edit self, queue: [Reading]) {
+// neighbors since their try. Returns those that were part of a try that couldn't be balanced.
+fn Matcher.try_the_rest(edit self, queue: [Reading]) -> Set<CellIndex> {
   var tried = Set<CellIndex>()
   for cell in benches.scattered(queue) {
     while not @is_done() and not @packed.has(cell.index) and not tried.has(cell.index) {
@@ -61,4 +87,6 @@ fn Matcher.try_the_rest(edit self, queue: [Reading]) {
       }
     }
   }
+
+  tried
 }
