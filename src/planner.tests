@@ -111,6 +111,14 @@ test "a design in the middle doesn't lose one pack to give a later one two" {
   expect chosen(cells, [design(2, 1), weak_only, strong_only]) == [[0, 1], [2, 3], []]
 }
 
+test "a third design doesn't take the cells that the second would have had" {
+  cells = [cell(2900), cell(2100, age_rank: 1)]
+  strong_only = Design { ..design(1, 1), min_capacity: 2800 }
+  weak_only = Design { ..design(1, 1, quantity: 2), max_capacity: 2200 }
+  expect chosen(cells, [design(1, 1), strong_only]) == [[1], [0]]
+  expect chosen(cells, [design(1, 1), strong_only, weak_only]) == [[1], [0], []]
+}
+
 test "age doesn't give way to keep cells for a design that gains nothing" {
   cells = [cell(2530, 20, 1), cell(2520, 20, 1), cell(2505), cell(2510), cell(2505, 20, 2)]
   demanding = Design { ..design(2, 1), min_capacity: 2510 }
