@@ -1,3 +1,4 @@
+import random
 import ./samples { cell, design }
 
 // Returns the positions of the cells that each design gets.
@@ -147,4 +148,32 @@ test "what remains of one batch doesn't strand the next" {
   cells = List.filled(82, cell(2500)) + List.filled(139, cell(2520, age_rank: 1))
   wanted = Design { ..design(7, 2, quantity: 14), group_spread: 5 }
   expect make_plan(cells, [wanted]).orders[0].packs.size == 14
+}
+
+// Returns up to 60 cells, and four designs that each accept only some of them.
+fn contest(seed: Int) -> (List<Cell>, List<Design>) {
+  var rng = random.new(seed)
+  cells = List.filled_by(
+    rng.between(10, 60),
+    _ => cell(rng.between(2500, 2600), rng.between(20, 25), rng.below(3)),
+  )
+  wanted = List.filled_by(4, _ => Design {
+    ..design(rng.between(1, 3), rng.between(1, 3), quantity: rng.below(8)),
+    min_capacity: stock.Mah(rng.between(2460, 2550)),
+    max_capacity: stock.Mah(rng.between(2550, 2640)),
+    group_spread: stock.Mah(rng.below(20)),
+  })
+
+  (cells, wanted)
+}
+
+test "adding a design to the end of the list costs no other design a pack" {
+  for seed in 0..500 {
+    (cells, wanted) = contest(seed)
+    for count in 1..wanted.size {
+      before = make_plan(cells, wanted[..count]).orders
+      after = make_plan(cells, wanted[..count + 1]).orders
+      for at, order in before { expect after[at].packs.size >= order.packs.size }
+    }
+  }
 }
