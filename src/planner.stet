@@ -1,7 +1,7 @@
 // Decides which cells each design is offered, and in what order.
 import ./designs { Design }
 import ./matching
-import ./plans { CellIndex, Order, Plan }
+import ./plans { CellIndex, Order, Pack, Plan }
 import ./readings { Reading }
 import ./rotation
 import ./similar { Tolerance }
@@ -38,15 +38,8 @@ fn queue_of(
   }
 }
 
-// Which order a cell is being kept for, from the point of view of the one that's being filled.
-type Hold = this_order | nobody | later_order
-
-fn hold_of(holder: Size?, order_at: Size) -> Hold {
-  match holder {
-    some(at) if at == order_at => :this_order
-    some(at) if at > order_at => :later_order
-    else => :nobody
-  }
+fn cells_left_for(design: Design, orders: [Order], cells: [Cell]) -> List<Reading> {
+  readings.accepted_by(design, plans.unused_cells(cells, orders), cells)
 }
 
 // Going by age can strand cells that newer ones would have matched. So if it leaves the order
@@ -55,87 +48,120 @@ fn fill_order(
   design: Design,
   available: [Reading],
   cells: [Cell],
-  hold: fn(CellIndex) -> Hold,
-) -> Order {
-  claim result.design == design
-
+  is_last_resort: fn(CellIndex) -> Bool,
+) -> List<Pack> {
   most_possible = min(design.quantity, available.size / design.cell_count())
-  var best = Order { design, packs: [] }
+  var best = List<Pack>()
   for sequence in Sequence.all {
-    if best.packs.size == most_possible { break }
+    if best.size == most_possible { break }
     var queue = queue_of(sequence, available, design, cells)
-    queue.sort_by_int(cell => Int(hold(cell.index)))
+    queue.sort_by_int(cell => Int(is_last_resort(cell.index)))
     packs = matching.make_packs(design, queue)
-    if packs.size > best.packs.size { best.packs = packs }
+    if packs.size > best.size { best = packs }
   }
 
   best
 }
 
-// Serves the designs in the order that they're listed. `holders` maps a cell to the position of the
-// design that it's kept for, and the designs before that one take it only as a last resort.
-fn fill_orders(
+// Adds what it can of the packs that one order lacks, from the unused cells.
+fn add_packs(
+  edit orders: List<Order>,
+  at: Size,
   cells: [Cell],
-  wanted: [Design],
-  holders: Map<CellIndex, Size> = Map(),
-) -> List<Order> {
-  claim plans.are_for(result, wanted)
+  is_last_resort: fn(CellIndex) -> Bool,
+) {
+  claim plans.are_for(orders, (old orders).map(order => order.design))
 
-  var orders = List<Order>()
-  for at, design in wanted {
-    available = readings.accepted_by(design, plans.unused_cells(cells, orders), cells)
-    orders.push(fill_order(design, available, cells, index => hold_of(holders.get(index), at)))
+  if orders[at].shortfall() == 0 { return }
+  missing = Design { ..orders[at].design, quantity: orders[at].shortfall() }
+  packs = fill_order(missing, cells_left_for(missing, orders, cells), cells, is_last_resort)
+  orders[at].packs.append(packs)
+}
+
+// Returns the cells that the last order would use if the easy ones gave theirs back, or none if it
+// wouldn't gain by that.
+fn cells_wanted_by_last(orders: [Order], easy: [Size], cells: [Cell]) -> Set<CellIndex>? {
+  last = orders[orders.size - 1]
+  var others = copy orders[..orders.size - 1]
+  for at in easy { others[at].packs.clear() }
+  packs = fill_order(last.design, cells_left_for(last.design, others, cells), cells, _ => false)
+  if packs.size <= last.packs.size { return none }
+  Set.of(packs.flat_map(pack => pack.groups.flatten()))
+}
+
+// An easy order may have taken the only cells that the last one could use. So the packs that hold
+// them are made again, of other cells where that's possible. Returns none unless the easy orders
+// are all still filled, and the last one gains.
+fn with_room_for_last(orders: [Order], easy: [Size], cells: [Cell]) -> List<Order>? {
+  claim if result is some(changed) { plans.are_for(changed, orders.map(order => order.design)) }
+
+  if easy.is_empty() { return none }
+  kept = try cells_wanted_by_last(orders, easy, cells)
+  last = orders.size - 1
+  var changed = copy orders
+  changed[last].packs.clear()
+  for at in easy {
+    changed[at].packs.retain(pack => not pack.groups.flatten().any(index => kept.has(index)))
   }
 
-  orders
-}
-
-// Finds the cells that the short orders would use if they had the stock to themselves.
-fn holds_for_short_orders(cells: [Cell], orders: [Order]) -> Map<CellIndex, Size> {
-  only_short = orders.map(order => Design {
-    ..order.design,
-    quantity: if order.shortfall() > 0 { order.design.quantity } else { 0 },
-  })
-
-  var holders = Map<CellIndex, Size>()
-  for at, order in fill_orders(cells, only_short) {
-    for index in plans.used_cells([order]) { holders[index] = at }
+  for at in easy {
+    add_packs(edit changed, at, cells, index => kept.has(index))
+    if changed[at].shortfall() > 0 { return none }
   }
 
-  holders
+  add_packs(edit changed, last, cells, index => not kept.has(index))
+  if changed[last].packs.size > orders[last].packs.size { changed } else { none }
 }
 
-// An easy design may take the only cells that a later one could use. So there's a second try, which
-// keeps cells for the short orders. It's used if the first order that it changes gains packs.
-fn share_stock(cells: [Cell], wanted: [Design]) -> List<Order> {
-  claim plans.are_for(result, wanted)
-
-  first_try = fill_orders(cells, wanted)
-  if first_try.size < 2 or first_try[1..].all(order => order.shortfall() == 0) { return first_try }
-
-  second_try = fill_orders(cells, wanted, holds_for_short_orders(cells, first_try))
-  if pack_counts(second_try) > pack_counts(first_try) { second_try } else { first_try }
-}
-
-fn pack_counts(orders: [Order]) -> List<Int> { orders.map(order => order.packs.size) }
-
-// Adds the packs that the unused cells can make for short orders, and returns true if there are
-// any.
-fn top_up(edit orders: List<Order>, cells: [Cell]) -> Bool {
+// Adds the packs that the unused cells can make for the short orders from `first` on, and returns
+// true if there are any.
+fn top_up(edit orders: List<Order>, cells: [Cell], first: Size = 0) -> Bool {
   claim result or orders == old orders
   claim plans.are_for(orders, (old orders).map(order => order.design))
 
   var has_added = false
-  for at in 0..orders.size {
+  for at in first..orders.size {
     if orders[at].shortfall() == 0 { continue }
     missing = Design { ..orders[at].design, quantity: orders[at].shortfall() }
-    available = readings.accepted_by(missing, plans.unused_cells(cells, orders), cells)
+    available = cells_left_for(missing, orders, cells)
     packs = matching.make_packs(missing, queue_of(:oldest, available, missing, cells))
     if not packs.is_empty() { has_added = true }
     orders[at].packs.append(packs)
   }
 
   has_added
+}
+
+// The newer cells that are taken out may complete another pack, which may have newer cells too.
+fn rotate_and_top_up(edit orders: List<Order>, cells: [Cell], first: Size = 0) {
+  claim plans.are_for(orders, (old orders).map(order => order.design))
+
+  while rotation.use_older_cells(edit orders, cells, first) {
+    if not top_up(edit orders, cells, first) { break }
+  }
+}
+
+// Each design gets all the packs that it can before the next is looked at, and no step lowers an
+// order's count. So a design never loses one to those that are listed after it.
+fn share_stock(cells: [Cell], wanted: [Design]) -> List<Order> {
+  claim plans.are_for(result, wanted)
+
+  var orders = List<Order>(), easy = List<Size>()
+  for at, design in wanted {
+    orders.push(Order { design, packs: [] })
+    add_packs(edit orders, at, cells, _ => false)
+    rotate_and_top_up(edit orders, cells, first: at)
+    if orders[at].shortfall() == 0 {
+      easy.push(at)
+    } else if with_room_for_last(orders, easy, cells) is some(changed) {
+      // Only here are cells left over that the earlier orders haven't been offered.
+      orders = changed
+      _ = top_up(edit orders, cells)
+      rotate_and_top_up(edit orders, cells)
+    }
+  }
+
+  orders
 }
 
 pub fn make_plan(cells: [Cell], wanted: [Design]) -> Plan {
@@ -145,10 +171,7 @@ pub fn make_plan(cells: [Cell], wanted: [Design]) -> Plan {
 
   var orders = share_stock(cells, wanted)
 
-  // The newer cells that are taken out may complete another pack, which may have newer cells too.
-  while rotation.use_older_cells(edit orders, cells) {
-    if not top_up(edit orders, cells) { break }
-  }
-
+  // Each order was rotated in its turn. The claim rests on this pass over them all.
+  _ = rotation.use_older_cells(edit orders, cells)
   plans.approve(cells, orders) else panic("the search only proposes packs that keep the rules")
 }

@@ -65,7 +65,7 @@ test "older cells are also offered to a pack that was made of replaced ones" {
   age_ranks = [2, 0, 2, 0, 2, 0, 1, 2, 2, 2, 0, 0, 2]
   cells = List.filled_by(13, at => cell(capacities[at], resistances[at], age_ranks[at]))
   wanted = [design(2, 2, quantity: 9)]
-  expect share_stock(cells, wanted)[0].packs.size == 2
+  expect fill_order(wanted[0], cells_left_for(wanted[0], [], cells), cells, _ => false).size == 2
   expect plans.unused_cells(cells, make_plan(cells, wanted).orders).map(at => age_ranks[at]) == [2]
 }
 
@@ -129,7 +129,7 @@ test "age doesn't give way to keep cells for a design that gains nothing" {
 test "the design that's listed first is topped up first" {
   var orders = List.filled(2, Order { design: design(2, 1), packs: [] })
   expect top_up(edit orders, List.filled(3, cell(2500)))
-  expect pack_counts(orders) == [1, 0]
+  expect orders.map(order => order.packs.size) == [1, 0]
 }
 
 test "a design never loses packs to those listed after it" (

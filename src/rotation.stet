@@ -184,16 +184,20 @@ fn rotate_order(edit order: Order, unused: [CellIndex], cells: [Cell]) -> Bool {
 }
 
 // Goes on until no unused cell could replace a newer one, and returns true if any did. Each swap
-// lowers the sum of the packed cells' age ranks, so this ends.
-pub fn use_older_cells(edit orders: List<Order>, cells: [Cell]) -> Bool {
-  claim if plans.no_cell_is_used_twice(orders) { leaves_no_older_cell(orders, cells) }
+// lowers the sum of the packed cells' age ranks, so this ends. Orders before `first` are left
+// alone.
+pub fn use_older_cells(edit orders: List<Order>, cells: [Cell], first: Size = 0) -> Bool {
+  claim if first == 0 and plans.no_cell_is_used_twice(orders) {
+    leaves_no_older_cell(orders, cells)
+  }
+
   claim plans.are_for(orders, (old orders).map(order => order.design))
 
   var has_changed = false
   loop {
     var is_at_rest = true
-    for at in 0..orders.size {
-      invariant if is_at_rest {
+    for at in first..orders.size {
+      invariant if first == 0 and is_at_rest {
         every order in orders[..at] {
           is_order_settled(order, plans.cells_in_orders(orders), cells)
         }
