@@ -41,6 +41,18 @@ test "age gives way when going by it would leave the order short" {
   expect chosen(cells, [design(2, 1, quantity: 2)]) == [[0, 1, 2, 3]]
 }
 
+test "a whole pack of older cells isn't left over in favor of a newer one" {
+  // Going by age strands the newer cell at each end of these, so the order is filled another way.
+  awkward = [2100, 2900].flat_map(low => [
+    cell(low, age_rank: 1),
+    cell(low + 10),
+    cell(low + 11),
+    cell(low + 21, age_rank: 1),
+  ])
+  cells = awkward + List.filled(2, cell(2300, age_rank: 1)) + List.filled(2, cell(2500))
+  expect chosen(cells, [design(2, 1, quantity: 5)]) == [[0, 1, 2, 3, 4, 5, 6, 7, 10, 11]]
+}
+
 test "each sequence finds two packs where the other three find one" {
   (sequence, offsets, age_ranks) = each(
     (Sequence.oldest, [5, 0, 30, 40, 25, 25, 50, 0], [0, 0, 0, 0, 0, 1, 1, 1]),
