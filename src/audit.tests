@@ -240,14 +240,24 @@ fn check_ages(left: [Int], packs: [PrintedPack], trial: Trial) {
   }
 }
 
-// Cells that are all within the group spread of each other can always be balanced, so a short order
-// has no excuse for leaving a pack's worth of them.
+// Cells that are all within the group spread of each other can always be balanced.
+fn are_sure_to_make_a_pack(design: TestDesign, left: [Int], cells: [TestCell]) -> Bool {
+  width = min(design.capacity_spread, design.group_spread)
+  not with_enough_like(TestDesign { ..design, capacity_spread: width }, left, cells).is_empty()
+}
+
 fn check_none_stranded(left: [Int], issued: [Int], trial: Trial) {
   for at, design in trial.designs {
-    if issued[at] == design.quantity { continue }
-    width = min(design.capacity_spread, design.group_spread)
-    stranded = with_enough_like(TestDesign { ..design, capacity_spread: width }, left, trial.cells)
-    expect stranded.size == 0
+    expect issued[at] == design.quantity or not are_sure_to_make_a_pack(design, left, trial.cells)
+  }
+}
+
+// No pack is issued in place of one whose cells are all older.
+fn check_no_older_pack(left: [Int], packs: [PrintedPack], trial: Trial) {
+  for pack in packs {
+    (oldest, _) = ends_of(pack.groups.flatten().map(at => trial.cells[at].age))
+    older = left.filter(at => trial.cells[at].age < oldest)
+    expect not are_sure_to_make_a_pack(trial.designs[pack.design], older, trial.cells)
   }
 }
 
@@ -280,6 +290,7 @@ pub fn check_plan(outcome: CommandResult, trial: Trial) {
   expect Set.of(used).size == used.size
   expect packs.all(pack => allows(trial.designs[pack.design], pack.groups, trial.cells))
   check_ages(left, packs, trial)
+  check_no_older_pack(left, packs, trial)
   check_none_stranded(left, issued, trial)
 
   check_orders(outcome.stdout, issued, trial.designs)

@@ -96,6 +96,10 @@ test "the printed plan keeps every rule on even batches" with scenarios {
   for seed in 0..200 { _ = run_and_audit(trials.even_batches(seed)) }
 }
 
+test "the printed plan keeps every rule when there are barely enough cells" with scenarios {
+  for seed in 0..100 { _ = run_and_audit(trials.barely_enough(seed)) }
+}
+
 test "varied stock reaches large packs and every reason" with scenarios {
   printouts = List.filled_by(200, seed => run_and_audit(trials.varied(seed))).join("")
   for words in [

@@ -192,6 +192,21 @@ pub fn varied(seed: Int) -> Trial {
   Trial { cells, designs: names.map(name => varied_design(name, scale, edit rng)) }
 }
 
+fn torch(quantity: Int) -> TestDesign {
+  TestDesign {
+    name: "torch",
+    quantity,
+    series: 2,
+    parallel: 1,
+    min_capacity: 2_000_000,
+    max_capacity: 3_000_000,
+    max_resistance: 30_000,
+    capacity_spread: 50_000,
+    resistance_spread: 3000,
+    group_spread: 2000,
+  }
+}
+
 // Two or three batches as a steady line makes them: each batch's cells are nearly alike, and the
 // batches differ by more than the group spread. More packs are ordered than they can make.
 pub fn even_batches(seed: Int) -> Trial {
@@ -211,17 +226,24 @@ pub fn even_batches(seed: Int) -> Trial {
   }
 
   design = TestDesign {
+    ..torch(quantity: 100),
     name: "e-bike",
-    quantity: 100,
     series: one_of([4, 7, 10, 13], edit rng),
     parallel: one_of([2, 2, 3], edit rng),
-    min_capacity: 2_000_000,
-    max_capacity: 3_000_000,
-    max_resistance: 30_000,
-    capacity_spread: 50_000,
-    resistance_spread: 3000,
     group_spread: one_of([2000, 5000, 10_000], edit rng),
   }
 
   Trial { cells, designs: [design] }
+}
+
+// Cells with few partners each, and an order for about as many packs as they can make, so that age
+// often has to give way.
+pub fn barely_enough(seed: Int) -> Trial {
+  var rng = random.new(seed)
+  cells = List.filled_by(150, place => TestCell {
+    ..varied_cell(place, false, Scale { size: 1000, count: 150 }, edit rng),
+    resistance: base_resistance,
+  })
+
+  Trial { cells, designs: [torch(quantity: rng.between(55, 65))] }
 }
