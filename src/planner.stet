@@ -113,31 +113,57 @@ fn with_room_for_last(orders: [Order], easy: [Size], cells: [Cell]) -> List<Orde
   if changed[last].packs.size > orders[last].packs.size { changed } else { none }
 }
 
-// Adds the packs that the unused cells can make for the short orders from `first` on, and returns
-// true if there are any.
-fn top_up(edit orders: List<Order>, cells: [Cell], first: Size = 0) -> Bool {
-  claim result or orders == old orders
+// Adds the packs that the unused cells can make for the short orders from `first` on.
+fn top_up(edit orders: List<Order>, cells: [Cell], first: Size = 0) {
   claim plans.are_for(orders, (old orders).map(order => order.design))
 
-  var has_added = false
   for at in first..orders.size {
     if orders[at].shortfall() == 0 { continue }
     missing = Design { ..orders[at].design, quantity: orders[at].shortfall() }
     available = cells_left_for(missing, orders, cells)
     packs = matching.make_packs(missing, queue_of(:oldest, available, missing, cells))
-    if not packs.is_empty() { has_added = true }
     orders[at].packs.append(packs)
   }
+}
 
-  has_added
+// Returns the age ranks of the pack's oldest cell and its newest.
+fn ages_of(pack: Pack, cells: [Cell]) -> (Size, Size) {
+  ranks = pack.groups.flatten().map(index => cells[index].age_rank).sorted()
+  (ranks[0], ranks[ranks.size - 1])
+}
+
+// Older cells may be unlike every pack, and yet make one of their own. It takes the place of a pack
+// whose cells are all newer. Returns true if any did.
+fn replace_newer_packs(edit orders: List<Order>, cells: [Cell], first: Size) -> Bool {
+  claim plans.are_for(orders, (old orders).map(order => order.design))
+
+  var has_changed = false
+  for at in first..orders.size {
+    starts = orders[at].packs.map(pack => ages_of(pack, cells).0)
+    latest_start = starts.max() else continue
+    design = Design { ..orders[at].design, quantity: starts.size }
+    older = cells_left_for(design, orders, cells)
+      .filter(cell => cells[cell.index].age_rank < latest_start)
+    newest_first = List.filled_by(starts.size, place => place).sorted_by(place => -starts[place])
+    for turn, pack in matching.make_packs(design, queue_of(:oldest, older, design, cells)) {
+      place = newest_first[turn]
+      if ages_of(pack, cells).1 < starts[place] {
+        orders[at].packs[place] = pack
+        has_changed = true
+      }
+    }
+  }
+
+  has_changed
 }
 
 // The newer cells that are taken out may complete another pack, which may have newer cells too.
 fn rotate_and_top_up(edit orders: List<Order>, cells: [Cell], first: Size = 0) {
   claim plans.are_for(orders, (old orders).map(order => order.design))
 
-  while rotation.use_older_cells(edit orders, cells, first) {
-    if not top_up(edit orders, cells, first) { break }
+  while rotation.use_older_cells(edit orders, cells, first)
+      or replace_newer_packs(edit orders, cells, first) {
+    top_up(edit orders, cells, first)
   }
 }
 
@@ -156,7 +182,7 @@ fn share_stock(cells: [Cell], wanted: [Design]) -> List<Order> {
     } else if with_room_for_last(orders, easy, cells) is some(changed) {
       // Only here are cells left over that the earlier orders haven't been offered.
       orders = changed
-      _ = top_up(edit orders, cells)
+      top_up(edit orders, cells)
       rotate_and_top_up(edit orders, cells)
     }
   }

@@ -140,7 +140,7 @@ test "age doesn't give way to keep cells for a design that gains nothing" {
 
 test "the design that's listed first is topped up first" {
   var orders = List.filled(2, Order { design: design(2, 1), packs: [] })
-  expect top_up(edit orders, List.filled(3, cell(2500)))
+  top_up(edit orders, List.filled(3, cell(2500)))
   expect orders.map(order => order.packs.size) == [1, 0]
 }
 
