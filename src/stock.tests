@@ -63,6 +63,16 @@ test "a stray space doesn't make a batch newer" {
   expect read_cells(text).map(cell => cell.age_rank) == [0, 0, 1]
 }
 
+test "an invisible character doesn't get a quarantined cell listed again as a good one" {
+  text = "{heading}\nc1,1,1,B,T,1,yes\n\u{feff}c1,1,1,B,T,2,no"
+  expect mistake_in(text).ends_with("is already on line 2")
+}
+
+test "a stray space doesn't hide the column of dates" {
+  text = "{heading},made\u{a0}\na,1,1,A,T,1,no,2027-01-02\nb,1,1,B,T,2,no,2026-12-31"
+  expect read_cells(text).map(cell => cell.age_rank) == [1, 0]
+}
+
 test "quarantine is never guessed" {
   expect mistake_in("{heading}\nc1,1,1,B,T,1,{each("", "y", "hold")}")
     == "line 2: quarantined must be yes or no"
