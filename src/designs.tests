@@ -22,6 +22,13 @@ test "a design that makes no sense is refused" {
     == "line 3: design A is already on line 2"
 }
 
+test "two designs can't have names that look the same" {
+  for name in samples.look_alikes("drill") {
+    expect mistake_in("drill,1,1,1,1,2,1,0,0,0\n{name},1,1,1,1,2,1,0,0,0")
+      .ends_with("is already on line 2")
+  }
+}
+
 test "a cell that's right on a limit is accepted" {
   design = samples.design(1, 1)
   expect design.accepts(samples.cell(each(2000, 3000), 30))

@@ -29,3 +29,17 @@ pub fn design(series: designs.Count, parallel: designs.Count, quantity: Size = 1
     group_spread: 10,
   }
 }
+
+// Returns spellings that a person would take for this name.
+pub fn look_alikes(name: Str) -> List<Text> {
+  var spellings = List<Text>()
+  for space in ["\u{a0}", "\u{2009}", "\u{3000}", "\u{200b} "] {
+    spellings.append(["{space}{name}", "{name}{space}"])
+  }
+
+  for unseen in ["\u{ad}", "\u{200b}", "\u{200d}", "\u{2060}", "\u{fe0f}", "\u{feff}"] {
+    for at in 0..=name.size { spellings.push("{name[..at]}{unseen}{name[at..]}") }
+  }
+
+  spellings
+}

@@ -1,3 +1,5 @@
+import ./samples
+
 const heading = "id,capacity_mah,resistance_mohm,batch,tray,slot,quarantined"
 
 fn mistake_in(text: Str) -> Text {
@@ -71,6 +73,31 @@ test "an invisible character doesn't get a quarantined cell listed again as a go
 test "a stray space doesn't hide the column of dates" {
   text = "{heading},made\u{a0}\na,1,1,A,T,1,no,2027-01-02\nb,1,1,B,T,2,no,2026-12-31"
   expect read_cells(text).map(cell => cell.age_rank) == [1, 0]
+}
+
+test "a name means the same in any spelling that looks the same" {
+  first = "{heading}\nX10,1,1,X10,X10,X10,no"
+  for name in samples.look_alikes("X10") {
+    expect mistake_in("{first}\n{name},1,1,B,T,1,no").ends_with("is already on line 2")
+    expect mistake_in("{first}\nc,1,1,B,{name},X10,no").ends_with("is already on line 2")
+    expect mistake_in("{first}\nc,1,1,B,X10,{name},no").ends_with("is already on line 2")
+    expect read_cells("{first}\nc,1,1,{name},T,1,no").map(cell => cell.age_rank) == [0, 0]
+  }
+
+  for nothing in samples.look_alikes("") {
+    expect mistake_in("{heading}\n{nothing},1,1,B,T,1,no") == "line 2: id can't be blank"
+  }
+}
+
+test "a heading means the same in any spelling that looks the same" {
+  headings = "{heading},made"
+  rows = "a,1,1,A,T,1,no,2027-01-02\nb,1,1,B,T,2,yes,2026-12-31"
+  for column in headings.split(',') {
+    for spelling in samples.look_alikes(column) {
+      respelled = headings.split(',').map(each => if each == column { spelling } else { "{each}" })
+      expect read_cells("{respelled.join(",")}\n{rows}") == read_cells("{headings}\n{rows}")
+    }
+  }
 }
 
 test "quarantine is never guessed" {
