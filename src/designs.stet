@@ -1,6 +1,5 @@
 // The pack designs on order, and how they're read from the engineer's file.
 import csv
-import unicode
 import ./labels { Label }
 import ./sheets { mistake_on }
 import ./stock { Capacity, Cell, Resistance }
@@ -39,7 +38,7 @@ pub fn read_designs(text: Str) -> List<Design> {
   }
 
   // Two designs with one name would give two packs one name.
-  claim if succeeds { result.all_distinct(design => unicode.name_key(design.name)) }
+  claim if succeeds { result.all_distinct(design => labels.key_of(design.name)) }
   claim if succeeds {
     every design in result { 0 < design.min_capacity <= design.max_capacity }
   }
@@ -47,7 +46,7 @@ pub fn read_designs(text: Str) -> List<Design> {
   rows = sheets.read_rows<Design>(text)
   sheets.refuse_repeats(
     rows,
-    design => unicode.name_key(design.name),
+    design => labels.key_of(design.name),
     design => "design {design.name}",
   )
   for row in rows {

@@ -2,17 +2,29 @@
 import unicode
 
 pub type Label = Text
-  where not it.is_blank(), "can't be blank", is_printable(it), "can't hold control characters"
+  where not key_of(it).is_empty(), "can't be blank",
+    is_printable(it), "can't hold control characters"
 
 fn is_printable(text: Str) -> Bool {
   text.char_list().all(char => not char.is_unsafe_to_print() and char is not '\n' | '\t')
 }
 
-// Returns a key that sorts labels as a person would, with A2 before A10. Labels that differ only in
-// case, in the spaces around them or in leading zeros, such as a01 and A1, have the same key.
+// Names have the same key if they differ only in case, in the spaces around them, or in characters
+// that can't be seen, such as a zero-width space that was pasted in with one.
+pub fn key_of(name: Str) -> Text {
+  var visible = ""
+  for char in name.chars {
+    if not unicode.is_default_ignorable(char) { visible.push_char(char) }
+  }
+
+  unicode.name_key(visible)
+}
+
+// Returns a key that sorts labels as a person would, with A2 before A10. It's the same for labels
+// that `key_of` doesn't tell apart, or that differ in leading zeros, such as a01 and A1.
 pub fn sort_key(label: Str) -> List<u8> {
   var key = List<u8>()
-  for run in unicode.name_key(label).bytes.chunks_by(byte => byte.is_digit()) {
+  for run in key_of(label).bytes.chunks_by(byte => byte.is_digit()) {
     if run[0].is_digit() {
       // A number with more digits is larger, so its length goes before them.
       digits = run[run.skip(0, "0")..]

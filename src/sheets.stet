@@ -1,5 +1,6 @@
 // Reads the engineer's CSV files as records.
 import csv
+import ./labels
 
 // A mistake in a file. The message says where it is.
 pub data Mistake { message: Text }
@@ -16,7 +17,7 @@ pub fn read_rows<T: csv.Csv + Owned>(text: Str, optional_columns: [Str] = []) ->
   var rows = List<Row<T>>()
   {
     var reader = csv.named_reader(text, ',')
-    reader.rename_columns(name => name.trim().lower_ascii())
+    reader.rename_columns(name => labels.key_of(name))
     for column in csv.column_names<T>() {
       if not reader.names.has(column) and not optional_columns.has(column) {
         fail Mistake { message: "the first line has no column called {column}" }
