@@ -46,6 +46,17 @@ test "a mistake in the input exits with 2, and prints no plan" with scenarios {
   })
 }
 
+test "text that isn't UTF-8 is refused with its line" with scenarios {
+  with_example(() => {
+    // This is how a spreadsheet on Windows may save the Ä in TÄ.
+    write_file("cells.csv", example_cells.replace("T2,A1", [u8('T'), 0xc4, ',', 'A', '1']))
+    expect run_command("cells.csv designs.csv") == CommandResult {
+      exit_code: 2,
+      stderr: "cellmatch: cells.csv: line 10: the text isn't UTF-8\n",
+    }
+  })
+}
+
 test "a damaged file is planned or refused, and never crashes" (
   is_in_cells: Bool,
   position: u16,
