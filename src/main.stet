@@ -27,8 +27,8 @@ data Options { cells: cli.File, designs: cli.File }
 Options is cli.Cli { cells as "CELLS", designs as "DESIGNS" }
 
 fn load<T: Owned>(file: cli.File, read: fn(Str) -> T fails Mistake) -> T {
-  text = io.read_text(file.path()) catch e { fail Mistake { message: "{e.unquoted()}" } }
-  read(text) catch e { fail Mistake { message: "{file.path()}: {e.message}" } }
+  bytes = io.read(file.path()) catch e { fail Mistake { message: "{e.unquoted()}" } }
+  read(sheets.text_of(bytes)) catch e { fail Mistake { message: "{file.path()}: {e.message}" } }
 }
 
 fn complain(exit_code: u8, message: Str) -> u8 {

@@ -9,6 +9,13 @@ pub fn mistake_on(line: Int, problem: Str) -> Mistake {
   Mistake { message: "line {line}: {problem}" }
 }
 
+pub fn text_of(bytes: [u8]) -> Str {
+  bytes.utf8() else {
+    at = bytes.find_invalid_utf8() else panic("bytes that aren't UTF-8 go wrong somewhere")
+    fail mistake_on(1 + bytes[..at].count(byte => byte == '\n'), "the text isn't UTF-8")
+  }
+}
+
 pub data Row<T> { line: Int, record: T }
 
 // Headings may be in any case and order, and columns that T doesn't have are ignored.
