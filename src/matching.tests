@@ -28,3 +28,11 @@ test "a pack isn't missed when its last cell's try was skipped" {
   cells = [cell(2540)] + List.filled(64, cell(2500))
   expect packed(design(32, 2), cells) == [List.filled_by(64, at => at + 1)]
 }
+
+test "cells that are too few for a pack don't spoil a pack of the rest" {
+  // The first of these is found within half the cell spread, and the second within the group
+  // spread.
+  rest = each(List.filled_by(40, at => cell(2530 + at / 2)), List.filled(40, cell(2510)))
+  wanted = Design { ..design(20, 2), group_spread: 2 }
+  expect packed(wanted, List.filled(39, cell(2500)) + rest).size == 1
+}

@@ -189,3 +189,15 @@ test "adding a design to the end of the list costs no other design a pack" {
     }
   }
 }
+
+test "sharing the stock leaves no cell to rotate, and no single string to make" {
+  for seed in 0..3000 {
+    (cells, wanted) = contest(seed)
+    var orders = share_stock(cells, wanted)
+    expect not rotation.use_older_cells(edit orders, cells)
+    for order in orders.filter(each => each.design.parallel == 1 and each.shortfall() > 0) {
+      left = cells_left_for(order.design, orders, cells)
+      expect matching.make_packs(order.design, left).is_empty()
+    }
+  }
+}
