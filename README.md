@@ -8,7 +8,7 @@ Sorts measured battery cells into packs whose parallel groups have nearly equal 
 That prints [example/plan.txt](example/plan.txt). The exit code is 0 if every order is filled, 1 if any is short (the packs that could be made are still printed), 2 for a mistake in the input, and 3 if the plan couldn't be written.
 
 ## The two files
-Both are comma-separated UTF-8, with a line of headings. Columns may be in any order, and others are ignored. Measurements have up to three decimal places.
+Both are comma-separated UTF-8, with a line of headings. Columns may be in any order, and others are ignored, but no two may have the same heading. Measurements have up to three decimal places.
 
 | Cells | |
 |-|-|
@@ -28,9 +28,11 @@ Both are comma-separated UTF-8, with a line of headings. Columns may be in any o
 | `group_spread_mah` | the most that two groups' total capacities may differ by |
 
 ## How it chooses
-Cells are laid out oldest first, and a pack is made as soon as enough similar ones are there and swapping has brought its groups' totals within the spread. Within one age the unusual cells go first, since they're the hardest to place later. If that leaves an order short, it tries again without regard to age, and with cells kept back for demanding designs. Last, older leftovers replace newer cells wherever they fit.
+The designs are served one at a time, in the order that they're listed. Cells are laid out oldest first, and a pack is made as soon as enough similar ones are there and swapping has brought its groups' totals within the spread. Within one age the unusual cells go first, since they're the hardest to place later. Cells that couldn't be balanced are tried again in sets that are more alike.
 
-The search doesn't try everything, so an order may be short when some other arrangement would have filled it. 100,000 cells usually take a few seconds. A group spread that can hardly be met, such as 0 with measurements to three places, can make that many minutes.
+If that leaves the order short, it tries again without regard to age, and then with cells that the earlier orders can do without. Older leftovers replace newer cells wherever they fit, singly or as a whole pack.
+
+The search doesn't try everything, so an order may be short when some other arrangement would have filled it. 100,000 cells usually take a few seconds, and up to half a minute for long packs of pairs such as 200s2p. A group spread that can hardly be met, such as 0 with measurements to three places, can make that minutes, and leave most cells unused.
 
 ## What's proved, and what's tested
 **Checked on every run, by a check that's proved** to accept exactly the plans in which:
@@ -56,6 +58,7 @@ If the search ever proposed anything else, the program would stop without printi
 - They end before the plan is written as text.
 - They don't say that a valid file is accepted, that any pack is made, or that the search ends.
 
-**Only tested:** those four, the exit codes, that the design listed first gets scarce cells, and that older stock goes first beyond the single swaps above.
-- An audit that shares no code with the program checks every printed word against the rules in [NOTES.md](NOTES.md). Its generated stock has up to 200 cells, with decimals, dates, several trays and packs up to 13s10p. A script checks the packs made from 100,000 cells.
+**Only tested:** those four, the exit codes, that no design loses a pack to one that's listed after it, and that older stock goes first beyond the single swaps above.
+- An audit that shares no code with the program checks every printed word against the rules in [NOTES.md](NOTES.md). Its generated stock has up to 360 cells, with decimals, dates, several trays, even batches and packs up to 13s10p. A script checks the packs made from 100,000 cells.
+- The audit also looks for a pack's worth of leftovers that are sure to balance, being similar and all within the group spread of each other. There's none while the order is short, or while it has a pack of only newer cells.
 - That few cells are stranded is measured against the most packs possible. Single strings with equal resistances get the most. With parallel groups, 518 of 600 small trays do, and the rest get one pack fewer. When the cells of ten packs are mixed together with none to spare, 8 to 9 packs are made again on average, and at least 7 in each lot that's tried.
