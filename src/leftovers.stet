@@ -11,7 +11,7 @@ import ./stock { Cell }
 // Why one design didn't use a cell.
 pub type Reason =
   | refused(Objection)
-  | not_needed       // The order was filled without it.
+  | not_needed       // No more new packs are wanted.
   | too_few_similar  // No pack's worth of similar cells that includes it is left.
   | unbalanced       // There are enough, but no arrangement within the group spread was found.
 
@@ -28,7 +28,8 @@ spec fn is_true(
 ) -> Bool {
   design = order.design
   is_in_range = design.min_capacity <= cell.capacity <= design.max_capacity
-  is_wanted = is_usable(cell, design) and order.packs.size < design.quantity
+  pack_count = order.recorded.size + order.packs.size
+  is_wanted = is_usable(cell, design) and pack_count < design.quantity
   match reason {
     :refused(:quarantined) => cell.is_quarantined
     :refused(:low_capacity) => not cell.is_quarantined and cell.capacity < design.min_capacity
@@ -37,7 +38,7 @@ spec fn is_true(
       and cell.capacity > design.max_capacity
     :refused(:high_resistance) =>
       not cell.is_quarantined and is_in_range and cell.resistance > design.max_resistance
-    :not_needed => is_usable(cell, design) and order.packs.size == design.quantity
+    :not_needed => is_usable(cell, design) and pack_count == design.quantity
     :too_few_similar => is_wanted and not has_enough_like(cell, design, left, cells)
     :unbalanced => is_wanted and has_enough_like(cell, design, left, cells)
   }
@@ -105,13 +106,13 @@ pub fn leftovers_of(plan: Plan) -> List<Leftover> {
 
 fn reason_for(cell: Cell, order: Order, is_matchable: Bool) -> Reason {
   if order.design.objection_to(cell) is some(objection) { return :refused(objection) }
-  if order.shortfall() == 0 { return :not_needed }
+  if order.wanted_count() == 0 { return :not_needed }
   if is_matchable { :unbalanced } else { :too_few_similar }
 }
 
 // Returns the unused cells that are among enough similar ones for a pack that the order lacks.
 fn matchable_cells(order: Order, unused: [CellIndex], cells: [Cell]) -> Set<CellIndex> {
-  claim if order.packs.size != order.design.quantity {
+  claim if order.recorded.size + order.packs.size != order.design.quantity {
     every index in unused {
       index < cells.size
         and (not is_usable(cells[index], order.design)
@@ -120,7 +121,7 @@ fn matchable_cells(order: Order, unused: [CellIndex], cells: [Cell]) -> Set<Cell
   }
 
   var matchable = Set<CellIndex>()
-  if order.shortfall() == 0 { return matchable }
+  if order.wanted_count() == 0 { return matchable }
 
   accepted = readings.accepted_by(order.design, unused, cells)
   var bench = Bench.new(order.design)

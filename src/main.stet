@@ -48,7 +48,7 @@ fn main() -> u8 {
   cells = load(options.cells, stock.read_cells) catch e { return complain(2, e.message) }
   wanted = load(options.designs, designs.read_designs) catch e { return complain(2, e.message) }
 
-  plan = planner.make_plan(cells, wanted)
+  plan = planner.make_plan(cells, plans.orders_for(wanted))
   io.with_stdout(add => add(report.text_of(plan))) catch e {
     return complain(3, "the plan is incomplete: {e.text()}")
   }

@@ -1,14 +1,18 @@
 // The order in which to take the cells from their trays.
-import ./plans { CellIndex, Plan }
+import ./plans { CellIndex, Order, Plan }
 
 // A cell, and where it goes: the positions of its order in the plan, its pack in that order, and
 // its group in that pack.
 pub data Pick { index: CellIndex, order: Size, pack: Size, group: Size }
 
+spec fn newly_chosen(orders: [Order]) -> [CellIndex] {
+  orders.flat_map(order => order.packs.flat_map(pack => plans.cells_in_pack(pack)))
+}
+
 // Each tray is visited once, and its slots in order.
 pub fn picking_order(plan: Plan) -> List<Pick> {
-  // Each cell of each pack is picked once, and nothing else is.
-  claim is_permutation(result.map(pick => pick.index), plans.cells_in_orders(plan.orders))
+  // Each newly chosen cell is picked once, and nothing else is.
+  claim is_permutation(result.map(pick => pick.index), newly_chosen(plan.orders))
 
   // A cell is sent to the group that the assembly map shows it in.
   claim every pick in result { is_as_planned(pick, plan) }
@@ -24,12 +28,12 @@ pub fn picking_order(plan: Plan) -> List<Pick> {
 }
 
 fn picks_by_pack(plan: Plan) -> List<Pick> {
-  claim result.map(pick => pick.index) == plans.cells_in_orders(plan.orders)
+  claim result.map(pick => pick.index) == newly_chosen(plan.orders)
   claim every pick in result { is_as_planned(pick, plan) }
 
   var picks = List<Pick>()
   for order_at, order in plan.orders {
-    invariant picks.map(pick => pick.index) == plans.cells_in_orders(plan.orders[..order_at])
+    invariant picks.map(pick => pick.index) == newly_chosen(plan.orders[..order_at])
 
     spec before_order = picks.map(pick => pick.index)
     for pack_at, pack in order.packs {

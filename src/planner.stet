@@ -70,34 +70,38 @@ fn add_packs(
   cells: [Cell],
   is_last_resort: fn(CellIndex) -> Bool,
 ) {
-  claim plans.are_for(orders, (old orders).map(order => order.design))
+  claim plans.are_same_orders(orders, old orders)
 
-  if orders[at].shortfall() == 0 { return }
-  missing = Design { ..orders[at].design, quantity: orders[at].shortfall() }
+  if orders[at].wanted_count() == 0 { return }
+  missing = Design { ..orders[at].design, quantity: orders[at].wanted_count() }
   packs = fill_order(missing, cells_left_for(missing, orders, cells), cells, is_last_resort)
   orders[at].packs.append(packs)
 }
 
-// Returns the cells that the last order would use if the easy ones gave theirs back, or none if it
-// wouldn't gain by that.
-fn cells_wanted_by_last(orders: [Order], easy: [Size], cells: [Cell]) -> Set<CellIndex>? {
-  last = orders[orders.size - 1]
-  var others = copy orders[..orders.size - 1]
-  for at in easy { others[at].packs.clear() }
-  packs = fill_order(last.design, cells_left_for(last.design, others, cells), cells, _ => false)
-  if packs.size <= last.packs.size { return none }
+// Returns the cells that the last order to be served would use if the easy ones gave theirs back,
+// or none if it wouldn't gain by that.
+fn cells_wanted_by_last(
+  orders: [Order],
+  last: Size,
+  easy: [Size],
+  cells: [Cell],
+) -> Set<CellIndex>? {
+  var emptied = copy orders
+  for at in easy + [last] { emptied[at].packs.clear() }
+  design = Design { ..orders[last].design, quantity: emptied[last].wanted_count() }
+  packs = fill_order(design, cells_left_for(design, emptied, cells), cells, _ => false)
+  if packs.size <= orders[last].packs.size { return none }
   Set.of(packs.flat_map(pack => pack.groups.flatten()))
 }
 
 // An easy order may have taken the only cells that the last one could use. So the packs that hold
 // them are made again, of other cells where that's possible. Returns none unless the easy orders
 // are all still filled, and the last one gains.
-fn with_room_for_last(orders: [Order], easy: [Size], cells: [Cell]) -> List<Order>? {
-  claim if result is some(changed) { plans.are_for(changed, orders.map(order => order.design)) }
+fn with_room_for_last(orders: [Order], last: Size, easy: [Size], cells: [Cell]) -> List<Order>? {
+  claim if result is some(changed) { plans.are_same_orders(changed, orders) }
 
   if easy.is_empty() { return none }
-  kept = try cells_wanted_by_last(orders, easy, cells)
-  last = orders.size - 1
+  kept = try cells_wanted_by_last(orders, last, easy, cells)
   var changed = copy orders
   changed[last].packs.clear()
   for at in easy {
@@ -106,20 +110,20 @@ fn with_room_for_last(orders: [Order], easy: [Size], cells: [Cell]) -> List<Orde
 
   for at in easy {
     add_packs(edit changed, at, cells, index => kept.has(index))
-    if changed[at].shortfall() > 0 { return none }
+    if changed[at].wanted_count() > 0 { return none }
   }
 
   add_packs(edit changed, last, cells, index => not kept.has(index))
   if changed[last].packs.size > orders[last].packs.size { changed } else { none }
 }
 
-// Adds the packs that the unused cells can make for the short orders from `first` on.
-fn top_up(edit orders: List<Order>, cells: [Cell], first: Size = 0) {
-  claim plans.are_for(orders, (old orders).map(order => order.design))
+// Adds the packs that the unused cells can make for the short orders from `first` to `last`.
+fn top_up(edit orders: List<Order>, cells: [Cell], first: Size, last: Size) {
+  claim plans.are_same_orders(orders, old orders)
 
-  for at in first..orders.size {
-    if orders[at].shortfall() == 0 { continue }
-    missing = Design { ..orders[at].design, quantity: orders[at].shortfall() }
+  for at in first..=last {
+    if orders[at].wanted_count() == 0 { continue }
+    missing = Design { ..orders[at].design, quantity: orders[at].wanted_count() }
     available = cells_left_for(missing, orders, cells)
     packs = matching.make_packs(missing, queue_of(:oldest, available, missing, cells))
     orders[at].packs.append(packs)
@@ -135,7 +139,7 @@ fn ages_of(pack: Pack, cells: [Cell]) -> (Size, Size) {
 // Older cells may be unlike every pack, and yet make one of their own. It takes the place of a pack
 // whose cells are all newer. Returns true if any did.
 fn replace_newer_packs(edit orders: List<Order>, cells: [Cell], first: Size) -> Bool {
-  claim plans.are_for(orders, (old orders).map(order => order.design))
+  claim plans.are_same_orders(orders, old orders)
 
   var has_changed = false
   for at in first..orders.size {
@@ -158,44 +162,43 @@ fn replace_newer_packs(edit orders: List<Order>, cells: [Cell], first: Size) -> 
 }
 
 // The newer cells that are taken out may complete another pack, which may have newer cells too.
-fn rotate_and_top_up(edit orders: List<Order>, cells: [Cell], first: Size = 0) {
-  claim plans.are_for(orders, (old orders).map(order => order.design))
+fn rotate_and_top_up(edit orders: List<Order>, cells: [Cell], first: Size, last: Size) {
+  claim plans.are_same_orders(orders, old orders)
 
   while rotation.use_older_cells(edit orders, cells, first)
       or replace_newer_packs(edit orders, cells, first) {
-    top_up(edit orders, cells, first)
+    top_up(edit orders, cells, first, last)
   }
 }
 
 // Each design gets all the packs that it can before the next is looked at, and no step lowers an
 // order's count. So a design never loses one to those that are listed after it.
-fn share_stock(cells: [Cell], wanted: [Design]) -> List<Order> {
-  claim plans.are_for(result, wanted)
+fn share_stock(cells: [Cell], given: [Order]) -> List<Order> {
+  claim plans.are_same_orders(result, given)
 
-  var orders = List<Order>(), easy = List<Size>()
-  for at, design in wanted {
-    orders.push(Order { design, packs: [] })
+  var orders = copy given, easy = List<Size>()
+  for at in 0..given.size {
     add_packs(edit orders, at, cells, _ => false)
-    rotate_and_top_up(edit orders, cells, first: at)
-    if orders[at].shortfall() == 0 {
+    rotate_and_top_up(edit orders, cells, first: at, last: at)
+    if orders[at].wanted_count() == 0 {
       easy.push(at)
-    } else if with_room_for_last(orders, easy, cells) is some(changed) {
+    } else if with_room_for_last(orders, at, easy, cells) is some(changed) {
       // Only here are cells left over that the earlier orders haven't been offered.
       orders = changed
-      top_up(edit orders, cells)
-      rotate_and_top_up(edit orders, cells)
+      top_up(edit orders, cells, first: 0, last: at)
+      rotate_and_top_up(edit orders, cells, first: 0, last: at)
     }
   }
 
   orders
 }
 
-pub fn make_plan(cells: [Cell], wanted: [Design]) -> Plan {
+pub fn make_plan(cells: [Cell], given: [Order]) -> Plan {
   // The packs are judged by the cells and designs that were given, and not by altered copies.
-  claim result.cells == cells and plans.are_for(result.orders, wanted)
+  claim result.cells == cells and plans.are_same_orders(result.orders, given)
   claim rotation.leaves_no_older_cell(result.orders, result.cells)
 
-  var orders = share_stock(cells, wanted)
+  var orders = share_stock(cells, given)
 
   // Each order was rotated in its turn. The claim rests on this pass over them all.
   _ = rotation.use_older_cells(edit orders, cells)

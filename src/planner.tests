@@ -1,9 +1,11 @@
 import random
 import ./samples { cell, design }
 
+fn plan_for(cells: [Cell], wanted: [Design]) -> Plan { make_plan(cells, plans.orders_for(wanted)) }
+
 // Returns the positions of the cells that each design gets.
 fn chosen(cells: [Cell], wanted: [Design]) -> List<List<CellIndex>> {
-  make_plan(cells, wanted).orders.map(order => plans.used_cells([order]).sorted())
+  plan_for(cells, wanted).orders.map(order => plans.used_cells([order]).sorted())
 }
 
 test "older cells go first, though newer ones match better" {
@@ -62,7 +64,7 @@ test "each sequence finds two packs where the other three find one" {
   )
   cells = List.filled_by(8, at => cell(2500 + offsets[at], 20, age_ranks[at]))
   wanted = design(2, 2, quantity: 2)
-  expect make_plan(cells, [wanted]).orders[0].packs.size == 2
+  expect plan_for(cells, [wanted]).orders[0].packs.size == 2
 
   // If this part fails because the search got better, the case needs harder stock.
   available = List.filled_by(8, index => readings.reading_of(index, cells))
@@ -78,7 +80,7 @@ test "older cells are also offered to a pack that was made of replaced ones" {
   cells = List.filled_by(13, at => cell(capacities[at], resistances[at], age_ranks[at]))
   wanted = [design(2, 2, quantity: 9)]
   expect fill_order(wanted[0], cells_left_for(wanted[0], [], cells), cells, _ => false).size == 2
-  expect plans.unused_cells(cells, make_plan(cells, wanted).orders).map(at => age_ranks[at]) == [2]
+  expect plans.unused_cells(cells, plan_for(cells, wanted).orders).map(at => age_ranks[at]) == [2]
 }
 
 type Offset = Int where 0 <= it <= 60
@@ -102,7 +104,7 @@ test "makes as many single-string packs as is possible" (
   }
 
   cells = stock_list.map(((offset, age_rank)) => cell(2500 + offset, 20, age_rank))
-  expect make_plan(cells, [design(series, 1, quantity: cells.size)]).orders[0].packs.size == most
+  expect plan_for(cells, [design(series, 1, quantity: cells.size)]).orders[0].packs.size == most
 }
 
 test "an easy design leaves the best cells for a demanding one" {
@@ -140,7 +142,7 @@ test "age doesn't give way to keep cells for a design that gains nothing" {
 
 test "the design that's listed first is topped up first" {
   var orders = List.filled(2, Order { design: design(2, 1), packs: [] })
-  top_up(edit orders, List.filled(3, cell(2500)))
+  top_up(edit orders, List.filled(3, cell(2500)), first: 0, last: 1)
   expect orders.map(order => order.packs.size) == [1, 0]
 }
 
@@ -150,8 +152,8 @@ test "a design never loses packs to those listed after it" (
 ) {
   cells = stock_list.map(((offset, age_rank)) => cell(2500 + offset, 20, age_rank))
   wanted = shapes.map(((series, parallel, quantity)) => design(series, parallel, quantity))
-  alone = make_plan(cells, wanted[..1]).orders[0]
-  expect make_plan(cells, wanted).orders[0].packs.size >= alone.packs.size
+  alone = plan_for(cells, wanted[..1]).orders[0]
+  expect plan_for(cells, wanted).orders[0].packs.size >= alone.packs.size
 }
 
 test "what remains of one batch doesn't strand the next" {
@@ -159,7 +161,7 @@ test "what remains of one batch doesn't strand the next" {
   // packs.
   cells = List.filled(82, cell(2500)) + List.filled(139, cell(2520, age_rank: 1))
   wanted = Design { ..design(7, 2, quantity: 14), group_spread: 5 }
-  expect make_plan(cells, [wanted]).orders[0].packs.size == 14
+  expect plan_for(cells, [wanted]).orders[0].packs.size == 14
 }
 
 // Returns up to 60 cells, and four designs that each accept only some of them.
@@ -183,8 +185,8 @@ test "adding a design to the end of the list costs no other design a pack" {
   for seed in 0..500 {
     (cells, wanted) = contest(seed)
     for count in 1..wanted.size {
-      before = make_plan(cells, wanted[..count]).orders
-      after = make_plan(cells, wanted[..count + 1]).orders
+      before = plan_for(cells, wanted[..count]).orders
+      after = plan_for(cells, wanted[..count + 1]).orders
       for at, order in before { expect after[at].packs.size >= order.packs.size }
     }
   }
@@ -193,11 +195,40 @@ test "adding a design to the end of the list costs no other design a pack" {
 test "sharing the stock leaves no cell to rotate, and no single string to make" {
   for seed in 0..3000 {
     (cells, wanted) = contest(seed)
-    var orders = share_stock(cells, wanted)
+    var orders = share_stock(cells, plans.orders_for(wanted))
     expect not rotation.use_older_cells(edit orders, cells)
     for order in orders.filter(each => each.design.parallel == 1 and each.shortfall() > 0) {
       left = cells_left_for(order.design, orders, cells)
       expect matching.make_packs(order.design, left).is_empty()
     }
+  }
+}
+
+test "a recorded cell goes to no other pack, and doesn't give way to an older cell" {
+  cells = [cell(2500, age_rank: 1), cell(2500, age_rank: 2), cell(2400)]
+  recorded: List<plans.Recorded> = [
+    plans.Recorded { number: 7, state: :intact(Pack { groups: [[0]] }) },
+  ]
+  first = Order { design: Design { ..design(1, 1, quantity: 2), min_capacity: 2500 } }
+  second = Order { design: design(1, 1), recorded }
+  expect make_plan(cells, [first, second]).orders
+    == [Order { ..first, packs: [Pack { groups: [[1]] }] }, second]
+}
+
+test "new packs are those that the free cells would make with no record" {
+  for seed in 0..500 {
+    (free, wanted) = contest(seed)
+    var cells = copy free, orders = plans.orders_for(wanted)
+    for edit order in orders {
+      members = List.filled_by(order.design.cell_count(), at => CellIndex(cells.size + at))
+      cells.append(members.map(index => free[index % free.size]))
+      pack = Pack { groups: members.chunks(order.design.parallel).map(group => copy group) }
+      state: plans.State = if pack.meets(order.design, cells) { :intact(pack) } else { :held(pack) }
+      order.recorded.push(plans.Recorded { number: 1, state })
+      order.design.quantity += 1
+    }
+
+    expect make_plan(cells, orders).orders.map(order => order.packs)
+      == plan_for(free, wanted).orders.map(order => order.packs)
   }
 }

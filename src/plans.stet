@@ -1,6 +1,7 @@
 // The rules that every issued pack has to meet. The search only proposes packs. `approve` decides,
 // and is the only way to make the Plan that's printed.
 import ./designs { Design }
+import ./labels { Label }
 import ./stock { Cell }
 
 // A cell's position in the list of all cells.
@@ -9,10 +10,41 @@ pub type CellIndex = Size
 // The groups are in series, and each group's cells are in parallel.
 pub data Pack { groups: List<List<CellIndex>> }
 
-// A design, with the packs that were made to it.
-pub data Order { design: Design, packs: List<Pack> }
+pub type Number = Int where it >= 1, "must be 1 or more"
 
-pub fn Order.shortfall(self) -> Int { @design.quantity - @packs.size }
+// A pack that an earlier run issued.
+pub data Recorded { number: Number, state: State }
+
+pub type State =
+  | shipped(List<List<Label>>)  // Its cells are no longer listed, so only their ids are known.
+  | intact(Pack)
+  | held(Pack)  // It has a failed cell, or is outside its limits or spreads.
+
+// Returns none if the pack has shipped.
+pub fn Recorded.pack(self) -> read Pack? {
+  match @state {
+    :shipped(_) => none
+    :intact(pack) | :held(pack) => pack
+  }
+}
+
+// A design, with its recorded packs in order of number, and the new `packs` that this run makes.
+pub data Order { design: Design, recorded: List<Recorded> = [], packs: List<Pack> = [] }
+
+pub fn orders_for(wanted: [Design]) -> List<Order> { wanted.map(design => Order { design }) }
+
+// How many more new packs may be made. None is made in place of one that's on hold.
+pub fn Order.wanted_count(self) -> Int { @design.quantity - @recorded.size - @packs.size }
+
+pub fn Order.issued_count(self) -> Int {
+  @recorded.count(each => each.state is not :held(_)) + @packs.size
+}
+
+pub fn Order.shortfall(self) -> Int { @design.quantity - @issued_count() }
+
+pub fn Order.highest_recorded(self) -> Int { @recorded.last()?.number else 0 }
+
+pub fn Order.number_of_new(self, at: Size) -> Number { @highest_recorded() + at + 1 }
 
 pub type Plan { pub readonly cells: List<Cell>, pub readonly orders: List<Order> }
   claim no_cell_is_used_twice(@orders)
@@ -23,10 +55,25 @@ pub spec fn are_for(orders: [Order], wanted: [Design]) -> Bool {
   orders.size == wanted.size and every at, order in orders { order.design == wanted[at] }
 }
 
+// The orders differ at most in their new packs.
+pub spec fn are_same_orders(orders: [Order], before: [Order]) -> Bool {
+  orders.size == before.size and every at, order in orders {
+    order.design == before[at].design and order.recorded == before[at].recorded
+  }
+}
+
 pub spec fn cells_in_pack(pack: Pack) -> [CellIndex] { pack.groups.flat_map(group => group) }
 
+pub spec fn cells_in_recorded(recorded: Recorded) -> [CellIndex] {
+  match recorded.state {
+    :shipped(_) => []
+    :intact(pack) | :held(pack) => cells_in_pack(pack)
+  }
+}
+
 pub spec fn cells_in_order(order: Order) -> [CellIndex] {
-  order.packs.flat_map(pack => cells_in_pack(pack))
+  order.recorded.flat_map(each => cells_in_recorded(each))
+    + order.packs.flat_map(pack => cells_in_pack(pack))
 }
 
 pub spec fn cells_in_orders(orders: [Order]) -> [CellIndex] {
@@ -38,8 +85,20 @@ pub spec fn no_cell_is_used_twice(orders: [Order]) -> Bool {
 }
 
 spec fn follows_design(order: Order, cells: [Cell]) -> Bool {
-  order.packs.size <= order.design.quantity
+  order.recorded.size + order.packs.size <= order.design.quantity
+    and every at in 1..order.recorded.size {
+      order.recorded[at - 1].number < order.recorded[at].number
+    }
+    and every each in order.recorded { is_true(each.state, order.design, cells) }
     and every pack in order.packs { is_sound(pack, order.design, cells) }
+}
+
+spec fn is_true(state: State, design: Design, cells: [Cell]) -> Bool {
+  match state {
+    :shipped(_) => true
+    :intact(pack) => is_sound(pack, design, cells)
+    :held(pack) => not is_sound(pack, design, cells)
+  }
 }
 
 pub spec fn is_sound(pack: Pack, design: Design, cells: [Cell]) -> Bool {
@@ -97,18 +156,46 @@ pub fn approve(take cells: List<Cell>, take orders: List<Order>) -> Plan? {
   claim if result is some(plan) { plan.cells == old cells and plan.orders == old orders }
 
   if has_repeats(used_cells(orders)) { return none }
-  for order in orders {
-    if order.packs.size > order.design.quantity { return none }
-    if not order.packs.all(pack => pack.meets(order.design, cells)) { return none }
+  if not orders.all(order => order.meets_design(cells)) { return none }
+  Plan { cells, orders }
+}
+
+fn Order.meets_design(self, cells: [Cell]) -> Bool {
+  claim result == follows_design(self, cells)
+
+  if @wanted_count() < 0 { return false }
+  for at in 1..@recorded.size {
+    if @recorded[at - 1].number >= @recorded[at].number { return false }
   }
 
-  Plan { cells, orders }
+  @recorded.all(each => each.state.agrees_with(@design, cells))
+    and @packs.all(pack => pack.meets(@design, cells))
+}
+
+fn State.agrees_with(self, design: Design, cells: [Cell]) -> Bool {
+  claim result == is_true(self, design, cells)
+
+  match self {
+    :shipped(_) => true
+    :intact(pack) => pack.meets(design, cells)
+    :held(pack) => not pack.meets(design, cells)
+  }
 }
 
 pub fn used_cells(orders: [Order]) -> List<CellIndex> {
   claim result == cells_in_orders(orders)
 
-  orders.flat_map(order => order.packs.flat_map(pack => pack.groups.flatten()))
+  orders.flat_map(
+    order => order.recorded.flat_map(each => each.listed_cells())
+      + order.packs.flat_map(pack => pack.groups.flatten())
+  )
+}
+
+fn Recorded.listed_cells(self) -> List<CellIndex> {
+  claim result == cells_in_recorded(self)
+
+  pack = @pack() else return []
+  pack.groups.flatten()
 }
 
 pub fn unused_cells(cells: [Cell], orders: [Order]) -> List<CellIndex> {
@@ -141,7 +228,7 @@ fn has_repeats(indexes: [CellIndex]) -> Bool {
   false
 }
 
-fn Pack.meets(self, design: Design, cells: [Cell]) -> Bool {
+pub fn Pack.meets(self, design: Design, cells: [Cell]) -> Bool {
   claim result == is_sound(self, design, cells)
 
   if @groups.size != design.series { return false }

@@ -62,3 +62,31 @@ test "a thousandth over any spread is refused" {
   expect not is_approved_with(1, Cell { ..cell(2550), resistance: 24.001 })
   expect not is_approved_with(2, Cell { ..cell(2520), capacity: 2519.999 })
 }
+
+fn is_approved_beside(recorded: [(Number, State)], cells: [Cell] = sample_cells()) -> Bool {
+  order = Order {
+    design: samples.design(2, 2, quantity: 3),
+    recorded: recorded.map(((number, state)) => Recorded { number, state }),
+    packs: [Pack { groups: [[4, 5], [6, 7]] }],
+  }
+
+  approve(cells, [order]) is not none
+}
+
+test "recorded packs count toward the quantity, and share no cell or number" {
+  gone = State.shipped([["a", "b"], ["c", "d"]])
+  intact = State.intact(Pack { groups: [[0, 1], [2, 3]] })
+  expect is_approved_beside([(1, gone), (5, intact)])
+  expect not is_approved_beside([(1, gone), (2, gone), (5, intact)])
+  expect not is_approved_beside([(5, gone), (each(4, 5), intact)])
+  expect not is_approved_beside([(1, :intact(Pack { groups: [[0, 1], [2, 4]] }))])
+  expect not is_approved_beside([(1, :held(Pack { groups: [[0, 2], [1, 4]] }))])
+}
+
+test "a recorded pack is on hold just when it breaks a rule" {
+  level = Pack { groups: [[0, 1], [2, 3]] }
+  uneven = Pack { groups: [[0, 2], [1, 3]] }
+  expect is_approved_beside([(1, :held(uneven))])
+  expect not is_approved_beside([(1, :intact(uneven))])
+  expect not is_approved_beside([(1, :held(level))])
+}

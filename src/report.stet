@@ -33,7 +33,7 @@ fn number<D: Decimal>(value: D) -> Text { value.text().without_trailing_zeros() 
 
 fn layout(design: Design) -> Text { "{design.series}s{design.parallel}p" }
 
-fn pack_name(design: Design, at: Size) -> Text { "{design.name}-{at + 1}" }
+fn pack_name(design: Design, pack: plans.Number) -> Text { "{design.name}-{pack}" }
 
 fn orders_table(plan: Plan) -> Text {
   rows = plan.orders.map(order => {
@@ -41,7 +41,7 @@ fn orders_table(plan: Plan) -> Text {
       order.design.name,
       layout(order.design),
       "{order.design.quantity}",
-      "{order.packs.size}",
+      "{order.issued_count()}",
       "{order.shortfall()}",
     ]
     row
@@ -71,7 +71,7 @@ fn assembly_maps(plan: Plan) -> Text {
   for order in plan.orders {
     for at, pack in order.packs {
       maps.push(
-        "Pack {pack_name(order.design, at)} ({layout(order.design)})\n"
+        "Pack {pack_name(order.design, order.number_of_new(at))} ({layout(order.design)})\n"
           + spreads(pack, order.design, plan.cells)
           + groups_table(pack, plan.cells)
       )
@@ -114,7 +114,8 @@ fn picking_table(plan: Plan) -> Text {
   var rows = List<List<Text>>()
   for pick in picking.picking_order(plan) {
     cell = plan.cells[pick.index]
-    pack = pack_name(plan.orders[pick.order].design, pick.pack)
+    order = plan.orders[pick.order]
+    pack = pack_name(order.design, order.number_of_new(pick.pack))
     rows.push([cell.tray, cell.slot, cell.id, pack, "{pick.group + 1}"])
   }
 

@@ -9,7 +9,7 @@ import ./readings { Reading }
 import ./similar { Tolerance }
 import ./stock { Cell }
 
-// No unused cell could take a newer cell's place in any pack.
+// No unused cell could take a newer cell's place in any new pack.
 pub spec fn leaves_no_older_cell(orders: [Order], cells: [Cell]) -> Bool {
   every order in orders {
     every pack in order.packs {
@@ -191,7 +191,7 @@ pub fn use_older_cells(edit orders: List<Order>, cells: [Cell], first: Size = 0)
     leaves_no_older_cell(orders, cells)
   }
 
-  claim plans.are_for(orders, (old orders).map(order => order.design))
+  claim plans.are_same_orders(orders, old orders)
 
   var has_changed = false
   loop {
@@ -203,6 +203,7 @@ pub fn use_older_cells(edit orders: List<Order>, cells: [Cell], first: Size = 0)
         }
       }
 
+      if orders[at].packs.is_empty() { continue }
       unused = plans.unused_cells(cells, orders)
       if rotate_order(edit orders[at], unused, cells) { is_at_rest = false }
     }

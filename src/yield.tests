@@ -4,6 +4,7 @@
 import random { Rng }
 import ./designs { Count, Design }
 import ./planner
+import ./plans
 import ./samples
 import ./stock { Cell }
 
@@ -22,7 +23,7 @@ fn packs_made(cells: [Measured], shape: Shape, edit rng: Rng) -> Int {
     group_spread: stock.Mah(shape.group_spread),
   }
 
-  planner.make_plan(aged, [design]).orders[0].packs.size
+  planner.make_plan(aged, [plans.Order { design }]).orders[0].packs.size
 }
 
 fn is_within(values: [Int], spread: Int) -> Bool {
