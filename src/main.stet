@@ -1,12 +1,13 @@
-// cellmatch CELLS DESIGNS
+// cellmatch CELLS DESIGNS [--record FILE]
 //
-// Reads the two files, plans the packs and prints the plan. No other module does input or output.
+// Reads the files, plans the packs and prints the plan. No other module does input or output.
 import cli
 import io
 import system
 import ./designs
 import ./planner
 import ./plans
+import ./records
 import ./report
 import ./rotation
 import ./sheets { Mistake }
@@ -20,11 +21,20 @@ import ./stock
 // DESIGNS is a CSV file with the columns design, quantity, series, parallel, min_cell_mah,
 // max_cell_mah, max_cell_mohm, cell_spread_mah, cell_spread_mohm and group_spread_mah.
 //
+// The record is a CSV file with just the columns design, pack, group and cell. It starts as those
+// headings alone.
+//
 // Exits with 0 if every order is filled, 1 if any is short, 2 for a mistake in the input, and 3 if
 // the plan couldn't be printed.
-data Options { cells: cli.File, designs: cli.File }
+data Options {
+  cells: cli.File,
+  designs: cli.File,
+  record: cli.File?,  // read the packs issued so far from FILE
+}
 
-Options is cli.Cli { cells as "CELLS", designs as "DESIGNS" }
+Options is cli.Cli {
+  cells as "CELLS", designs as "DESIGNS", record as "--record FILE"
+}
 
 fn load<T: Owned>(file: cli.File, read: fn(Str) -> T fails Mistake) -> T {
   bytes = io.read(file.path()) catch e { fail Mistake { message: "{e.unquoted()}" } }
@@ -37,7 +47,7 @@ fn complain(exit_code: u8, message: Str) -> u8 {
 
 fn main() -> u8 {
   // The plan that's written out is for the cells and designs that were read, and keeps rule 7.
-  claim before report.text_of(shown) {
+  claim before report.text_of(shown, _) {
     any stock.read_cells(_) returned listed { shown.cells == listed }
       and any designs.read_designs(_) returned listed { plans.are_for(shown.orders, listed) }
       and stock.are_told_apart(shown.cells)
@@ -47,9 +57,15 @@ fn main() -> u8 {
   options = cli.read<Options>("cellmatch") catch e { return cli.report(e) }
   cells = load(options.cells, stock.read_cells) catch e { return complain(2, e.message) }
   wanted = load(options.designs, designs.read_designs) catch e { return complain(2, e.message) }
+  var orders = plans.orders_for(wanted)
+  if options.record is some(file) {
+    orders = load(file, text => records.read_orders(text, cells, wanted)) catch e {
+      return complain(2, e.message)
+    }
+  }
 
-  plan = planner.make_plan(cells, plans.orders_for(wanted))
-  io.with_stdout(add => add(report.text_of(plan))) catch e {
+  plan = planner.make_plan(cells, orders)
+  io.with_stdout(add => add(report.text_of(plan, has_record: options.record is not none))) catch e {
     return complain(3, "the plan is incomplete: {e.text()}")
   }
 

@@ -127,3 +127,27 @@ test "varied stock reaches large packs and every reason" with scenarios {
     expect printouts.contains(words)
   }
 }
+
+const record_headings = "design,pack,group,cell\n"
+
+test "recorded packs are counted but not shown again, and one on hold is short" with scenarios {
+  with_example(() => {
+    write_file("designs.csv", example_designs.replace("torch,2", "torch,3"))
+    write_file(
+      "packs.csv",
+      "{record_headings}torch,4,1,C12\ntorch,4,2,C08\ntorch,2,1,X\ntorch,2,2,Y\n",
+    )
+    outcome = run_command("cells.csv designs.csv --record packs.csv")
+    expect outcome.exit_code == 1 and outcome.stderr == "cellmatch: orders are short: torch by 1\n"
+    expect outcome.stdout.contains("\n\nREPAIRS\ntorch-4 on hold\n\nASSEMBLY MAPS\n")
+    expect outcome.stdout.lines().filter(line => line.starts_with("Pack "))
+      == ["Pack drill-1 (3s2p)", "Pack torch-5 (2s1p)"]
+  })
+}
+
+test "a missing record is a mistake" with scenarios {
+  with_example(() => {
+    expect run_command("cells.csv designs.csv --record packs.csv")
+      == CommandResult { exit_code: 2, stderr: "cellmatch: packs.csv: no such file or folder\n" }
+  })
+}

@@ -12,6 +12,8 @@ pub data Pack { groups: List<List<CellIndex>> }
 
 pub type Number = Int where it >= 1, "must be 1 or more"
 
+pub fn pack_name(design: Design, number: Number) -> Text { "{design.name}-{number}" }
+
 // A pack that an earlier run issued.
 pub data Recorded { number: Number, state: State }
 

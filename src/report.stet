@@ -4,20 +4,24 @@ import ./batches
 import ./designs { Design }
 import ./leftovers { Leftover, Reason }
 import ./picking
-import ./plans { Order, Pack, Plan }
+import ./plans { Order, Pack, Plan, pack_name }
 import ./stock { Cell }
 
 // A group with more cells than this goes on over several lines of its map.
 const cells_per_line = 8
 
-pub fn text_of(plan: Plan) -> Text {
-  [
+pub fn text_of(plan: Plan, has_record: Bool = false) -> Text {
+  var sections: List<Text> = [
     section("ORDERS", orders_table(plan)),
     section("BATCHES, OLDEST FIRST", batches_table(plan)),
+  ]
+  if has_record { sections.push(section("REPAIRS", repair_lines(plan))) }
+  sections.append([
     section("ASSEMBLY MAPS", assembly_maps(plan)),
     section("PICKING ORDER", picking_table(plan)),
     section("LEFT OVER", leftovers_tables(plan)),
-  ].join("\n")
+  ])
+  sections.join("\n")
 }
 
 fn section(title: Str, body: Str) -> Text {
@@ -32,8 +36,6 @@ fn table_of(headings: List<Text>, rows: List<List<Text>>, alignments: [unicode.A
 fn number<D: Decimal>(value: D) -> Text { value.text().without_trailing_zeros() }
 
 fn layout(design: Design) -> Text { "{design.series}s{design.parallel}p" }
-
-fn pack_name(design: Design, pack: plans.Number) -> Text { "{design.name}-{pack}" }
 
 fn orders_table(plan: Plan) -> Text {
   rows = plan.orders.map(order => {
@@ -64,6 +66,18 @@ fn batches_table(plan: Plan) -> Text {
   }
 
   table_of(["Batch", "Cells", "Packed", "Left over"], rows, [:left, :right, :right, :right])
+}
+
+fn repair_lines(plan: Plan) -> Text {
+  var lines = ""
+  for order in plan.orders {
+    for recorded in order.recorded {
+      name = pack_name(order.design, recorded.number)
+      if recorded.state is :held(_) { lines.add("{name} on hold\n") }
+    }
+  }
+
+  lines
 }
 
 fn assembly_maps(plan: Plan) -> Text {

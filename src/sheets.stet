@@ -18,17 +18,27 @@ pub fn text_of(bytes: [u8]) -> Str {
 
 pub data Row<T> { line: Int, record: T }
 
-// Headings may be in any case and order, and columns that T doesn't have are ignored.
-pub fn read_rows<T: csv.Csv + Owned>(text: Str, optional_columns: [Str] = []) -> List<Row<T>> {
+// Headings may be in any case and order, and columns that T doesn't have are ignored or refused.
+pub fn read_rows<T: csv.Csv + Owned>(
+  text: Str,
+  optional_columns: [Str] = [],
+  allows_other_columns: Bool = true,
+) -> List<Row<T>> {
   options = csv.RecordOptions { allow_missing: optional_columns, trim_cells: true }
   var rows = List<Row<T>>()
   {
     var reader = csv.named_reader(text, ',')
     reader.rename_columns(name => labels.key_of(name))
-    for column in csv.column_names<T>() {
+    columns = csv.column_names<T>()
+    for column in columns {
       if not reader.names.has(column) and not optional_columns.has(column) {
         fail Mistake { message: "the first line has no column called {column}" }
       }
+    }
+
+    if not allows_other_columns
+        and reader.names.first_where(name => not columns.has(name)) is some(other) {
+      fail mistake_on(reader.line, "there can't be a column called \"{other}\"")
     }
 
     while reader.next() {

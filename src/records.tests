@@ -1,0 +1,80 @@
+import ./samples
+
+// The cells are c0 to c5. The last but one is far too strong, and the last is quarantined.
+fn listed() -> List<Cell> {
+  List.filled_by(6, at => Cell {
+    ..samples.cell(if at == 4 { 2600 } else { 2500 }),
+    id: "c{at}",
+    is_quarantined: at == 5,
+  })
+}
+
+// The rows have spaces between them.
+fn packs_in(rows: Str, design: Design = samples.design(2, 1, quantity: 2)) -> List<Recorded> {
+  read_orders("design,pack,group,cell\n{rows.replace(" ", "\n")}", listed(), [design])[0].recorded
+}
+
+fn mistake_in(rows: Str) -> Text {
+  _ = packs_in(rows) catch e { return e.message }
+  "no mistake"
+}
+
+test "a record starts as the headings alone" { expect packs_in("") == [] }
+
+test "rows may be in any order, and a group's cells keep theirs" {
+  expect packs_in("pack,3,2,c1 PACK,03,1,C3 pack,3,2,c0 pack,3,1,c2", samples.design(2, 2))
+    == [Recorded { number: 3, state: :intact(Pack { groups: [[3, 2], [1, 0]] }) }]
+}
+
+test "a pack with no listed cell has shipped, and one that breaks a rule is on hold" {
+  bad: CellIndex = each(4, 5)
+  expect packs_in("pack,10,1,X1 pack,10,2,x2 pack,9,1,c0 pack,9,2,c{bad}") == [
+    Recorded { number: 9, state: :held(Pack { groups: [[0], [bad]] }) },
+    Recorded { number: 10, state: :shipped([["X1"], ["x2"]]) },
+  ]
+}
+
+test mistake_in {
+  "pack,0,1,c0"            => "line 2: pack must be 1 or more"
+  "pack,1,0,c0"            => "line 2: group must be 1 or more"
+  "pack,1,1,x pack,2,1,X"  => "line 3: cell X is already on line 2"
+  "saw,1,1,c0"             => "line 2: design saw isn't in the list of designs"
+  "pack,1,1,x pack,1,3,y"  => "line 3: pack pack-1 can't have a group 3"
+  "pack,1,1,x pack,1,1,y"  => "line 3: pack pack-1 has too many cells in group 1"
+  "pack,1,2,x"             => "line 2: pack pack-1 has too few cells in group 1"
+  "pack,1,1,c0 pack,1,2,x" => "line 3: pack pack-1 has some cells in the cell list, but not x"
+}
+
+test "shipped packs count toward the quantity" {
+  expect mistake_in("pack,1,1,u pack,1,2,v pack,5,1,w pack,5,2,x pack,2,1,y pack,2,2,z")
+    == "line 4: pack pack-5 is more than the quantity of 2 allows"
+}
+
+test "the largest number is refused only if a new pack might follow it" {
+  rows = "pack,{Int.max_value()},1,x pack,{Int.max_value()},2,y"
+  expect mistake_in(rows).ends_with("leaves too few numbers for new packs")
+  expect packs_in(rows, samples.design(2, 1, quantity: 1)).size == 1
+  endless = Design { ..samples.design(2, 1), quantity: Int.max_value() }
+  expect packs_in("pack,9,1,x pack,9,2,y", endless).size == 1
+}
+
+test "the four headings may be in any case and order, but there can't be another" {
+  expect read_orders("Cell, GROUP,pack,design\n", [], []) == []
+  expect read_orders("design,pack,group,cell,note\n", [], []) fails sheets.Mistake {
+    message: `line 1: there can't be a column called "note"`,
+  }
+
+  expect read_orders("\ndesign,pack,group,cell,\n", [], []) fails sheets.Mistake {
+    message: `line 2: there can't be a column called ""`,
+  }
+
+  expect read_orders(each("", "design,pack,group\n"), [], []) fails sheets.Mistake { .. }
+}
+
+test "a listed cell isn't taken for a shipped one because of its spelling" {
+  for id in samples.look_alikes("C0") {
+    expect read_orders("design,pack,group,cell\npack,1,1,{id}", listed(), [
+      samples.design(1, 1),
+    ])[0].recorded[0].state == :intact(Pack { groups: [[0]] })
+  }
+}
