@@ -151,3 +151,13 @@ test "a missing record is a mistake" with scenarios {
       == CommandResult { exit_code: 2, stderr: "cellmatch: packs.csv: no such file or folder\n" }
   })
 }
+
+test "a repair is listed, mapped and picked" with scenarios {
+  with_example(() => {
+    write_file("packs.csv", "{record_headings}torch,1,1,C14\ntorch,1,2,C04\n")
+    printout = run_command("cells.csv designs.csv --record packs.csv").stdout
+    expect printout.contains("REPAIRS\ntorch-1 group 2: C04 out, C05 in\n\n")
+    expect printout.contains("    1       2503  C14\n    2       2495  C05\n")
+    expect printout.contains("C05   torch-1      2") and not printout.contains("C14   torch-1")
+  })
+}

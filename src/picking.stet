@@ -1,18 +1,30 @@
 // The order in which to take the cells from their trays.
-import ./plans { CellIndex, Order, Plan }
+import ./plans { CellIndex, Order, Pack, Plan }
+import ./stock { Cell }
 
-// A cell, and where it goes: the positions of its order in the plan, its pack in that order, and
-// its group in that pack.
-pub data Pick { index: CellIndex, order: Size, pack: Size, group: Size }
+// A cell, and where it goes: the position of its order in the plan, the number of its pack, and the
+// position of its group in that pack.
+pub data Pick { index: CellIndex, order: Size, pack: plans.Number, group: Size }
 
-spec fn newly_chosen(orders: [Order]) -> [CellIndex] {
+spec fn replacements_in(orders: [Order], cells: [Cell]) -> [CellIndex] {
+  orders.flat_map(
+    order => order.recorded.flat_map(
+      each => each.replacements(cells).map(change => change.arriving)
+    )
+  )
+}
+
+spec fn cells_in_new_packs(orders: [Order]) -> [CellIndex] {
   orders.flat_map(order => order.packs.flat_map(pack => plans.cells_in_pack(pack)))
 }
 
 // Each tray is visited once, and its slots in order.
 pub fn picking_order(plan: Plan) -> List<Pick> {
   // Each newly chosen cell is picked once, and nothing else is.
-  claim is_permutation(result.map(pick => pick.index), newly_chosen(plan.orders))
+  claim is_permutation(
+    result.map(pick => pick.index),
+    replacements_in(plan.orders, plan.cells) + cells_in_new_packs(plan.orders),
+  )
 
   // A cell is sent to the group that the assembly map shows it in.
   claim every pick in result { is_as_planned(pick, plan) }
@@ -22,18 +34,34 @@ pub fn picking_order(plan: Plan) -> List<Pick> {
     plan.cells[result[at - 1].index].place() <= plan.cells[result[at].index].place()
   }
 
-  var picks = picks_by_pack(plan)
+  var picks = picks_for_repairs(plan) + picks_for_new_packs(plan)
   picks.sort_by(pick => plan.cells[pick.index].place())
   picks
 }
 
-fn picks_by_pack(plan: Plan) -> List<Pick> {
-  claim result.map(pick => pick.index) == newly_chosen(plan.orders)
+fn picks_for_repairs(plan: Plan) -> List<Pick> {
+  var picks = List<Pick>()
+  for order_at, order in plan.orders {
+    for recorded in order.recorded {
+      picks.append(recorded.replacements(plan.cells).map(change => Pick {
+        index: change.arriving,
+        order: order_at,
+        pack: recorded.number,
+        group: change.group,
+      }))
+    }
+  }
+
+  picks
+}
+
+fn picks_for_new_packs(plan: Plan) -> List<Pick> {
+  claim result.map(pick => pick.index) == cells_in_new_packs(plan.orders)
   claim every pick in result { is_as_planned(pick, plan) }
 
   var picks = List<Pick>()
   for order_at, order in plan.orders {
-    invariant picks.map(pick => pick.index) == newly_chosen(plan.orders[..order_at])
+    invariant picks.map(pick => pick.index) == cells_in_new_packs(plan.orders[..order_at])
 
     spec before_order = picks.map(pick => pick.index)
     for pack_at, pack in order.packs {
@@ -48,7 +76,7 @@ fn picks_by_pack(plan: Plan) -> List<Pick> {
         picks.append(group.map(index => Pick {
           index,
           order: order_at,
-          pack: pack_at,
+          pack: order.number_of_new(pack_at),
           group: group_at,
         }))
       }
@@ -60,7 +88,15 @@ fn picks_by_pack(plan: Plan) -> List<Pick> {
 
 spec fn is_as_planned(pick: Pick, plan: Plan) -> Bool {
   order = plan.orders.get(pick.order) else return false
-  pack = order.packs.get(pick.pack) else return false
+  any at, pack in order.packs {
+    pick.pack == order.highest_recorded() + at + 1 and is_in(pack, pick)
+  }
+    or any each in order.recorded {
+      pick.pack == each.number and each.state is :repaired(_, pack) and is_in(pack, pick)
+    }
+}
+
+spec fn is_in(pack: Pack, pick: Pick) -> Bool {
   group = pack.groups.get(pick.group) else return false
   group.has(pick.index)
 }

@@ -15,9 +15,9 @@ test "goes tray by tray and slot by slot, across all the packs" {
   plan = plans.approve(cells, orders) else panic("these packs keep the rules")
 
   expect picking_order(plan) == [
-    Pick { index: 3, order: 1, pack: 1, group: 0 },
-    Pick { index: 1, order: 0, pack: 0, group: 1 },
-    Pick { index: 2, order: 1, pack: 0, group: 0 },
-    Pick { index: 0, order: 0, pack: 0, group: 0 },
+    Pick { index: 3, order: 1, pack: 2, group: 0 },
+    Pick { index: 1, order: 0, pack: 1, group: 1 },
+    Pick { index: 2, order: 1, pack: 1, group: 0 },
+    Pick { index: 0, order: 0, pack: 1, group: 0 },
   ]
 }

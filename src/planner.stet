@@ -3,6 +3,7 @@ import ./designs { Design }
 import ./matching
 import ./plans { CellIndex, Order, Pack, Plan }
 import ./readings { Reading }
+import ./repairs
 import ./rotation
 import ./similar { Tolerance }
 import ./stock { Cell }
@@ -195,10 +196,12 @@ fn share_stock(cells: [Cell], given: [Order]) -> List<Order> {
 
 pub fn make_plan(cells: [Cell], given: [Order]) -> Plan {
   // The packs are judged by the cells and designs that were given, and not by altered copies.
-  claim result.cells == cells and plans.are_same_orders(result.orders, given)
+  claim result.cells == cells and plans.follow_from(result.orders, given)
   claim rotation.leaves_no_older_cell(result.orders, result.cells)
 
-  var orders = share_stock(cells, given)
+  var orders = copy given
+  repairs.repair_packs(edit orders, cells)
+  orders = share_stock(cells, orders)
 
   // Each order was rotated in its turn. The claim rests on this pass over them all.
   _ = rotation.use_older_cells(edit orders, cells)

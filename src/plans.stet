@@ -10,6 +10,23 @@ pub type CellIndex = Size
 // The groups are in series, and each group's cells are in parallel.
 pub data Pack { groups: List<List<CellIndex>> }
 
+// The positions of a group in its pack, and of a cell in that group.
+pub data Place { group: Size, at: Size }
+
+pub fn Pack.cell_at(self, place: Place) -> CellIndex { @groups[place.group][place.at] }
+
+// Returns the places of the quarantined cells, in order.
+pub fn Pack.failed_places(self, cells: [Cell]) -> List<Place> {
+  var places = List<Place>()
+  for group, members in @groups {
+    for at, index in members {
+      if cells[index].is_quarantined { places.push(Place { group, at }) }
+    }
+  }
+
+  places
+}
+
 pub type Number = Int where it >= 1, "must be 1 or more"
 
 pub fn pack_name(design: Design, number: Number) -> Text { "{design.name}-{number}" }
@@ -21,13 +38,26 @@ pub type State =
   | shipped(List<List<Label>>)  // Its cells are no longer listed, so only their ids are known.
   | intact(Pack)
   | held(Pack)  // It has a failed cell, or is outside its limits or spreads.
+  | repaired(was: Pack, now: Pack)
 
 // Returns none if the pack has shipped.
 pub fn Recorded.pack(self) -> read Pack? {
   match @state {
     :shipped(_) => none
-    :intact(pack) | :held(pack) => pack
+    :intact(pack) | :held(pack) | :repaired(_, pack) => pack
   }
+}
+
+pub data Replacement { group: Size, leaving: CellIndex, arriving: CellIndex }
+
+// Returns what this run changed in the pack, by group and place.
+pub fn Recorded.replacements(self, cells: [Cell]) -> List<Replacement> {
+  :repaired(was, now) = @state else return []
+  was.failed_places(cells).map(place => Replacement {
+    group: place.group,
+    leaving: was.cell_at(place),
+    arriving: now.cell_at(place),
+  })
 }
 
 // A design, with its recorded packs in order of number, and the new `packs` that this run makes.
@@ -64,12 +94,31 @@ pub spec fn are_same_orders(orders: [Order], before: [Order]) -> Bool {
   }
 }
 
+// Each recorded pack is still there under its number, either as it was or repaired.
+pub spec fn follow_from(orders: [Order], before: [Order]) -> Bool {
+  orders.size == before.size and every at, order in orders { follows_from(order, before[at]) }
+}
+
+pub spec fn follows_from(order: Order, before: Order) -> Bool {
+  order.design == before.design
+    and order.recorded.size == before.recorded.size
+    and every at, each in order.recorded { is_same_or_repaired(each, before.recorded[at]) }
+}
+
+pub spec fn is_same_or_repaired(recorded: Recorded, before: Recorded) -> Bool {
+  recorded == before
+    or (recorded.number == before.number
+      and recorded.state is :repaired(was, _)
+      and before.state is :held(pack)
+      and was == pack)
+}
+
 pub spec fn cells_in_pack(pack: Pack) -> [CellIndex] { pack.groups.flat_map(group => group) }
 
 pub spec fn cells_in_recorded(recorded: Recorded) -> [CellIndex] {
   match recorded.state {
     :shipped(_) => []
-    :intact(pack) | :held(pack) => cells_in_pack(pack)
+    :intact(pack) | :held(pack) | :repaired(_, pack) => cells_in_pack(pack)
   }
 }
 
@@ -100,6 +149,15 @@ spec fn is_true(state: State, design: Design, cells: [Cell]) -> Bool {
     :shipped(_) => true
     :intact(pack) => is_sound(pack, design, cells)
     :held(pack) => not is_sound(pack, design, cells)
+    :repaired(was, now) => is_sound(now, design, cells) and good_cells_stay_put(was, now, cells)
+  }
+}
+
+spec fn good_cells_stay_put(was: Pack, now: Pack, cells: [Cell]) -> Bool {
+  was.groups.size == now.groups.size and every group_at, group in was.groups {
+    group.size == now.groups[group_at].size and every at, index in group {
+      now.groups[group_at][at] == index or (index < cells.size and cells[index].is_quarantined)
+    }
   }
 }
 
@@ -181,7 +239,23 @@ fn State.agrees_with(self, design: Design, cells: [Cell]) -> Bool {
     :shipped(_) => true
     :intact(pack) => pack.meets(design, cells)
     :held(pack) => not pack.meets(design, cells)
+    :repaired(was, now) => now.meets(design, cells) and now.has_good_cells_of(was, cells)
   }
+}
+
+fn Pack.has_good_cells_of(self, was: Pack, cells: [Cell]) -> Bool {
+  claim result == good_cells_stay_put(was, self, cells)
+
+  if @groups.size != was.groups.size { return false }
+  for group_at, group in was.groups {
+    if @groups[group_at].size != group.size { return false }
+    for at, index in group {
+      has_failed = index < cells.size and cells[index].is_quarantined
+      if @groups[group_at][at] != index and not has_failed { return false }
+    }
+  }
+
+  true
 }
 
 pub fn used_cells(orders: [Order]) -> List<CellIndex> {

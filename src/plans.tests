@@ -90,3 +90,18 @@ test "a recorded pack is on hold just when it breaks a rule" {
   expect not is_approved_beside([(1, :intact(uneven))])
   expect not is_approved_beside([(1, :held(level))])
 }
+
+test "a repair keeps a new pack's rules, and moves only cells that have failed" {
+  cells = sample_cells() + [Cell { ..cell(2520), is_quarantined: true }, cell(2519)]
+  was = Pack { groups: [[0, 1], [2, 8]] }
+  now = Pack { groups: [[0, 1], [2, 3]] }
+  expect is_approved_beside([(1, :repaired(was, now))], cells)
+  wrong = each(
+    was,
+    Pack { groups: [[0, 1], [2, 9]] },
+    Pack { groups: [[0, 1], [2, 4]] },
+    Pack { groups: [[0, 1], [3, 2]] },
+  )
+  expect not is_approved_beside([(1, :repaired(was, wrong))], cells)
+  expect not is_approved_beside([(1, :repaired(Pack { groups: [[0, 1], [2, 9]] }, now))], cells)
+}

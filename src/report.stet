@@ -74,6 +74,11 @@ fn repair_lines(plan: Plan) -> Text {
     for recorded in order.recorded {
       name = pack_name(order.design, recorded.number)
       if recorded.state is :held(_) { lines.add("{name} on hold\n") }
+      for change in recorded.replacements(plan.cells) {
+        leaving = plan.cells[change.leaving].id
+        arriving = plan.cells[change.arriving].id
+        lines.add("{name} group {change.group + 1}: {leaving} out, {arriving} in\n")
+      }
     }
   }
 
@@ -83,16 +88,24 @@ fn repair_lines(plan: Plan) -> Text {
 fn assembly_maps(plan: Plan) -> Text {
   var maps = List<Text>()
   for order in plan.orders {
+    for recorded in order.recorded {
+      if recorded.state is :repaired(_, pack) {
+        maps.push(map_of(pack, recorded.number, order.design, plan.cells))
+      }
+    }
+
     for at, pack in order.packs {
-      maps.push(
-        "Pack {pack_name(order.design, order.number_of_new(at))} ({layout(order.design)})\n"
-          + spreads(pack, order.design, plan.cells)
-          + groups_table(pack, plan.cells)
-      )
+      maps.push(map_of(pack, order.number_of_new(at), order.design, plan.cells))
     }
   }
 
   maps.join("\n")
+}
+
+fn map_of(pack: Pack, pack_number: plans.Number, design: Design, cells: [Cell]) -> Text {
+  "Pack {pack_name(design, pack_number)} ({layout(design)})\n"
+    + spreads(pack, design, cells)
+    + groups_table(pack, cells)
 }
 
 fn spreads(pack: Pack, design: Design, cells: [Cell]) -> Text {
@@ -128,8 +141,7 @@ fn picking_table(plan: Plan) -> Text {
   var rows = List<List<Text>>()
   for pick in picking.picking_order(plan) {
     cell = plan.cells[pick.index]
-    order = plan.orders[pick.order]
-    pack = pack_name(order.design, order.number_of_new(pick.pack))
+    pack = pack_name(plan.orders[pick.order].design, pick.pack)
     rows.push([cell.tray, cell.slot, cell.id, pack, "{pick.group + 1}"])
   }
 
