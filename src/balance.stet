@@ -1,13 +1,14 @@
 // Shares similar cells among a pack's groups, and swaps them until the groups' totals are close.
 import random
 import ./designs { Design }
-import ./plans { Pack }
+import ./plans { CellIndex, Pack }
 import ./readings { Reading }
 
 // How often an arrangement that no single swap improves is shaken up before it's given up on.
 const shake_count = 40
 
-// The cells are kept in order of capacity, which `best_swap` relies on.
+// The cells are kept in order of capacity, which `best_swap` relies on. In a repair, the total
+// also counts cells that can't be moved, and aren't listed.
 type Group { cells: List<Reading>, total: Int }
 
 // The positions of one cell in each of two groups. The larger `gain` is, the more the swap helps.
@@ -177,4 +178,62 @@ pub fn arrange(candidates: [Reading], design: Design) -> Pack? {
     shakes_left -= 1
     shake(edit groups, edit spares, edit rng)
   }
+}
+
+// A group that's `missing` some cells, with the total of those that it still has.
+pub data Gap { total: Int, missing: Size }
+
+// Fills the gaps so that their totals match each other's, and those of the pack's whole groups.
+// Only candidates are moved, and the first are preferred. Returns the chosen ones gap by gap, or
+// none if it finds no way, though there may be one.
+pub fn fill_gaps(
+  gaps: [Gap],
+  whole_totals: [Int],
+  candidates: [Reading],
+  spread: Int,
+) -> List<CellIndex>? {
+  var groups = List<Group>(), dealt = 0
+  for gap in gaps {
+    var group = Group.of(copy candidates[dealt..dealt + gap.missing])
+    group.total += gap.total
+    groups.push(group)
+    dealt += gap.missing
+  }
+
+  var spares = Group.of(copy candidates[dealt..]), rng = random.new(1)
+  for _ in 0..=shake_count {
+    target = draw_target(whole_totals, spread, edit rng)
+    loop {
+      level(edit groups)
+      if plans.is_within(whole_totals + groups.map(group => group.total), spread) {
+        return pack_of(groups).groups.flatten()
+      }
+
+      if not trade_spares(edit groups, target, edit spares) { break }
+    }
+
+    shake(edit groups, edit spares, edit rng)
+  }
+
+  none
+}
+
+// Whole groups can't change, so the others aim for the middle of some spread that covers them all.
+fn draw_target(whole_totals: [Int], spread: Int, edit rng: random.Rng) -> Int? {
+  require plans.is_within(whole_totals, spread)
+
+  lowest = try whole_totals.min()
+  highest = try whole_totals.max()
+  rng.between(highest - spread, lowest) + spread / 2
+}
+
+// With no target, the groups only have to meet each other. Returns false if no trade helps.
+fn trade_spares(edit groups: List<Group>, target: Int?, edit spares: Group) -> Bool {
+  total = target else return trade_spare(edit groups, edit spares)
+  var has_traded = false
+  for edit group in groups {
+    if group.trade_toward(total, edit spares) { has_traded = true }
+  }
+
+  has_traded
 }

@@ -40,8 +40,9 @@ type Square { cells: List<Waiting>, bound: Int }
 
 data Waiting { arrival: Size, cell: Reading }
 
-pub fn Bench.new(design: Design) -> Bench {
-  Bench { tolerance: Tolerance.of(design), pack_size: design.cell_count() }
+// A repair needs fewer cells, since `kept_count` of the pack's own stay.
+pub fn Bench.new(design: Design, kept_count: Size = 0) -> Bench {
+  Bench { tolerance: Tolerance.of(design), pack_size: design.cell_count() - kept_count }
 }
 
 fn Bench.square_of(self, cell: Reading) -> (Int, Int) {

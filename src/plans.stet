@@ -328,7 +328,7 @@ pub fn group_total(group: [CellIndex], cells: [Cell]) -> stock.Mah {
   group.sum(index => cells[index].capacity)
 }
 
-fn is_within(values: [Int], spread: Int) -> Bool {
+pub fn is_within(values: [Int], spread: Int) -> Bool {
   claim result == every a in values {
     every b in values { a - b <= spread }
   }

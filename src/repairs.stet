@@ -1,8 +1,14 @@
 // Puts free cells in the places of recorded ones that have failed. No other cell moves.
+import ./balance { Gap }
+import ./benches { Bench }
 import ./designs { Design }
 import ./plans { CellIndex, Order, Pack, Place }
 import ./readings { Reading }
+import ./similar { Tolerance }
 import ./stock { Cell }
+
+// Each search for several cells looks at this many times as many spares as the one before.
+const widening = 4
 
 data Range { low: Int, high: Int }
 
@@ -45,22 +51,12 @@ fn Opening.admits(self, spare: Reading, design: Design) -> Bool {
 }
 
 // The spares are in order of age, and then of tray and slot, so a tie goes to the first.
-fn with_one_replaced(
-  pack: Pack,
-  place: Place,
-  design: Design,
-  spares: [Reading],
-  cells: [Cell],
-) -> Pack? {
-  opening = opening_at(place, pack, cells)
+fn best_for(opening: Opening, design: Design, spares: [Reading], cells: [Cell]) -> CellIndex? {
   oldest = try spares.first_where(spare => opening.admits(spare, design))
   fitting = older_than(cells[oldest.index].age_rank + 1, spares, cells)
     .filter(spare => opening.admits(spare, design))
   best = fitting.min_by(spare => opening.group_spread_with(spare)) else panic("the oldest fits")
-
-  var changed = copy pack
-  changed.groups[place.group][place.at] = best.index
-  changed
+  best.index
 }
 
 fn older_than(age_rank: Int, spares: [Reading], cells: [Cell]) -> [Reading] {
@@ -69,13 +65,127 @@ fn older_than(age_rank: Int, spares: [Reading], cells: [Cell]) -> [Reading] {
   spares[..spares.partition_point(spare => cells[spare.index].age_rank < age_rank)]
 }
 
+// What's left of a pack without its failed cells.
+data Remains { kept: List<Reading> = [], gaps: List<Gap> = [], whole_totals: List<Int> = [] }
+
+// Returns none if what's left already breaks a rule, so that no replacement could help.
+fn remains_of(pack: Pack, design: Design, cells: [Cell]) -> Remains? {
+  var remains = Remains {}
+  for group in pack.groups {
+    good = group.filter(index => not cells[index].is_quarantined)
+    if not good.all(index => design.accepts(cells[index])) { return none }
+    remains.kept.append(good.map(index => readings.reading_of(index, cells)))
+    total = plans.group_total(good, cells).units
+    if good.size == group.size {
+      remains.whole_totals.push(total)
+    } else {
+      remains.gaps.push(Gap { total, missing: group.size - good.size })
+    }
+  }
+
+  tolerance = Tolerance.of(design)
+  is_sound = plans.is_within(remains.kept.map(cell => cell.capacity), tolerance.capacity)
+    and plans.is_within(remains.kept.map(cell => cell.resistance), tolerance.resistance)
+    and plans.is_within(remains.whole_totals, design.group_spread.units)
+  if is_sound { remains } else { none }
+}
+
+// Returns a cell for each failed one. It looks among the oldest few spares first, and then at more.
+fn several_for(
+  remains: Remains,
+  design: Design,
+  spares: [Reading],
+  cells: [Cell],
+) -> List<CellIndex>? {
+  tolerance = Tolerance.of(design)
+  capacities = range_of(remains.kept.map(cell => cell.capacity))
+  resistances = range_of(remains.kept.map(cell => cell.resistance))
+  candidates = spares.filter(
+    spare => spread_with(capacities, spare.capacity) <= tolerance.capacity
+      and spread_with(resistances, spare.resistance) <= tolerance.resistance
+  )
+
+  var count = design.cell_count() - remains.kept.size
+  loop {
+    count *= widening
+    if several_among(candidates.first_items(count), remains, design, cells) is some(chosen) {
+      return chosen
+    }
+
+    if count >= candidates.size { return none }
+  }
+}
+
+// Each candidate is similar to the cells that stay, but the chosen ones have to be like each other
+// too.
+fn several_among(
+  candidates: [Reading],
+  remains: Remains,
+  design: Design,
+  cells: [Cell],
+) -> List<CellIndex>? {
+  var bench = Bench.new(design, kept_count: remains.kept.size), tried = Set<CellIndex>()
+  for cell in candidates { bench.add(cell) }
+  for cell in benches.scattered(candidates).sorted_by(each => cells[each.index].age_rank) {
+    if tried.has(cell.index) { continue }
+    matches = bench.matches_for(cell) else continue
+    chosen =
+      balance.fill_gaps(remains.gaps, remains.whole_totals, matches, design.group_spread.units)
+    if chosen is not none { return chosen }
+    tried.extend(matches.map(each => each.index))
+  }
+
+  none
+}
+
+// Puts an older spare in each of these places that one fits, and returns true if any did. That
+// lowers the sum of the pack's age ranks, so it can't go on forever.
+fn use_older_spares(
+  edit pack: Pack,
+  places: [Place],
+  design: Design,
+  spares: [Reading],
+  cells: [Cell],
+) -> Bool {
+  var has_changed = false
+  for place in places {
+    if older_spare_for(place, pack, design, spares, cells) is some(index) {
+      pack.groups[place.group][place.at] = index
+      has_changed = true
+    }
+  }
+
+  has_changed
+}
+
+fn older_spare_for(
+  place: Place,
+  pack: Pack,
+  design: Design,
+  spares: [Reading],
+  cells: [Cell],
+) -> CellIndex? {
+  older = older_than(cells[pack.cell_at(place)].age_rank, spares, cells)
+  if older.is_empty() { return none }
+  opening = opening_at(place, pack, cells)
+  members = Set.of(pack.groups.flatten())
+  older.first_where(spare => opening.admits(spare, design) and not members.has(spare.index))?.index
+}
+
 // Returns the pack with all its failed cells replaced, or none if it has to stay on hold.
 fn repaired(pack: Pack, design: Design, spares: [Reading], cells: [Cell]) -> Pack? {
-  [place] = pack.failed_places(cells) else return none
-  changed = try with_one_replaced(pack, place, design, spares, cells)
+  places = pack.failed_places(cells)
+  if places.is_empty() { return none }
+  remains = try remains_of(pack, design, cells)
+  chosen: List<CellIndex> = match places {
+    [only] => [try best_for(opening_at(only, pack, cells), design, spares, cells)]
+    else => try several_for(remains, design, spares, cells)
+  }
 
-  // A cell that stays may be outside the design's limits.
-  if changed.meets(design, cells) { changed } else { none }
+  var changed = copy pack
+  for turn, place in places { changed.groups[place.group][place.at] = chosen[turn] }
+  while use_older_spares(edit changed, places, design, spares, cells) {}
+  changed
 }
 
 fn repair_order(edit order: Order, free: [CellIndex], cells: [Cell]) {

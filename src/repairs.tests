@@ -1,3 +1,4 @@
+import random
 import ./plans { Recorded }
 import ./samples { cell, design }
 
@@ -54,4 +55,91 @@ test "a scarce spare goes to the first design, and its lowest number" {
   ]
   repair_packs(edit orders, [failed(), failed(), failed(), cell(2500)])
   expect plans.used_cells(orders) == [3, 1, 2]
+}
+
+test "several failed cells are all replaced, or none is" {
+  pack: List<Cell> = [failed(), cell(2490), cell(2520), failed()]
+  expect after_repair(design(2, 2), pack + [cell(2493), cell(2525)]) == [5, 1, 2, 4]
+  expect after_repair(design(2, 2), pack + [cell(2493)]) is none
+}
+
+test "replacements have to be like each other, and not just like the cells that stay" {
+  pack: List<Cell> = [cell(2500), failed(), failed()]
+  expect after_repair(design(3, 1), pack + [cell(2500, 17), cell(2500, 23)]) is none
+}
+
+test "a pack whose cells have all failed gets the oldest that match each other" {
+  spares = [cell(2100), cell(2500, 20, 2), cell(2500, 20, 2), cell(2900, 20, 1), cell(2905, 20, 1)]
+  expect after_repair(design(2, 1), List.filled(2, failed()) + spares) == [5, 6]
+}
+
+// Tries every spare in every failed cell's place.
+fn can_be_repaired(members: List<CellIndex>, wanted: Design, cells: [Cell]) -> Bool {
+  at = members.find_where(index => cells[index].is_quarantined)
+    else return Pack { groups: members.chunks(wanted.parallel).map(group => copy group) }.meets(
+      wanted, cells,
+    )
+
+  for spare in members.size..cells.size {
+    if members.has(spare) { continue }
+    var changed = copy members
+    changed[at] = spare
+    if can_be_repaired(changed, wanted, cells) { return true }
+  }
+
+  false
+}
+
+// The search is a heuristic, so the floors in these two tests are what it finds today.
+test "finds nearly every repair of two or three cells that's possible" {
+  var possible = 0, found = 0
+  for seed in 0..3000 {
+    var rng = random.new(seed)
+    wanted = design(rng.between(3, 4), rng.between(1, 3))
+    var cells =
+      List.filled_by(wanted.cell_count(), _ => cell(rng.between(2490, 2510), rng.between(19, 21)))
+    for at in 0..rng.between(2, 3) { cells[at] = failed() }
+    rng.shuffle(edit cells)
+    cells.append(
+      List.filled_by(
+        rng.between(3, 10),
+        _ => cell(rng.between(2465, 2535), rng.between(17, 23), rng.below(3)),
+      )
+    )
+    if can_be_repaired(List.filled_by(wanted.cell_count(), at => at), wanted, cells) {
+      possible += 1
+    }
+
+    if after_repair(wanted, cells) is not none { found += 1 }
+  }
+
+  expect possible == 1195 and found >= 1188
+}
+
+// Returns how many of 100 packs of 13s4p are repaired, when each failed cell has one spare like it.
+fn repaired_with_none_to_spare(failed_count: Size) -> Int {
+  var found = 0
+  for seed in 0..100 {
+    var rng = random.new(seed), cells = List<Cell>()
+    for _ in 0..26 {
+      offset = rng.between(0, 25)
+      cells.append([cell(2500 - offset), cell(2500 + offset)])
+    }
+
+    var places = List.filled_by(52, at => at)
+    rng.shuffle(edit places)
+    for at in places[..failed_count] {
+      cells.push(cells[at])
+      cells[at] = failed()
+    }
+
+    if after_repair(Design { ..design(13, 4), group_spread: 2 }, cells) is not none { found += 1 }
+  }
+
+  found
+}
+
+test "repairs most large packs that have just enough spares" {
+  (failed_count, floor) = each((4, 100), (13, 95), (26, 77), (52, 100))
+  expect repaired_with_none_to_spare(failed_count) >= floor
 }
