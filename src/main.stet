@@ -1,7 +1,9 @@
-// cellmatch CELLS DESIGNS [--record FILE]
+// cellmatch CELLS DESIGNS [--record FILE [--save]]
 //
-// Reads the files, plans the packs and prints the plan. No other module does input or output.
+// Reads the files, plans the packs, prints the plan and saves the record. No other module does
+// input or output.
 import cli
+import file_changes { Snapshot }
 import io
 import system
 import ./designs
@@ -25,20 +27,32 @@ import ./stock
 // headings alone.
 //
 // Exits with 0 if every order is filled, 1 if any is short, 2 for a mistake in the input, and 3 if
-// the plan couldn't be printed.
+// the plan couldn't be printed or the record couldn't be saved.
 data Options {
   cells: cli.File,
   designs: cli.File,
   record: cli.File?,  // read the packs issued so far from FILE
-}
+  save: Bool,         // rewrite the record once the plan is printed
+} where not save or record is not none, "--save needs --record"
 
 Options is cli.Cli {
   cells as "CELLS", designs as "DESIGNS", record as "--record FILE"
 }
 
-fn load<T: Owned>(file: cli.File, read: fn(Str) -> T fails Mistake) -> T {
+// Returns what the file says, and the bytes that said it.
+fn load<T: Owned>(file: cli.File, read: fn(Str) -> T fails Mistake) -> (T, Snapshot) {
   bytes = io.read(file.path()) catch e { fail Mistake { message: "{e.unquoted()}" } }
-  read(sheets.text_of(bytes)) catch e { fail Mistake { message: "{file.path()}: {e.message}" } }
+  value = read(sheets.text_of(bytes)) catch e {
+    fail Mistake { message: "{file.path()}: {e.message}" }
+  }
+
+  (value, Snapshot { bytes })
+}
+
+// Fails if the file has changed since it was read. Saving over another run's packs would free their
+// cells and their numbers to be issued again.
+fn save_record(file: cli.File, as_read: Snapshot, plan: plans.Plan) {
+  as_read.replace_if_unchanged(file.path(), records.text_of(plan))
 }
 
 fn complain(exit_code: u8, message: Str) -> u8 {
@@ -55,11 +69,14 @@ fn main() -> u8 {
   }
 
   options = cli.read<Options>("cellmatch") catch e { return cli.report(e) }
-  cells = load(options.cells, stock.read_cells) catch e { return complain(2, e.message) }
-  wanted = load(options.designs, designs.read_designs) catch e { return complain(2, e.message) }
-  var orders = plans.orders_for(wanted)
+  (cells, _) = load(options.cells, stock.read_cells) catch e { return complain(2, e.message) }
+  (wanted, _) = load(options.designs, designs.read_designs) catch e {
+    return complain(2, e.message)
+  }
+
+  var orders = plans.orders_for(wanted), as_read = Snapshot { bytes: none }
   if options.record is some(file) {
-    orders = load(file, text => records.read_orders(text, cells, wanted)) catch e {
+    (orders, as_read) = load(file, text => records.read_orders(text, cells, wanted)) catch e {
       return complain(2, e.message)
     }
   }
@@ -67,6 +84,12 @@ fn main() -> u8 {
   plan = planner.make_plan(cells, orders)
   io.with_stdout(add => add(report.text_of(plan, has_record: options.record is not none))) catch e {
     return complain(3, "the plan is incomplete: {e.text()}")
+  }
+
+  if options.save and options.record is some(file) {
+    save_record(file, as_read, plan) catch e {
+      return complain(3, "couldn't save the record, so don't use this plan: {e.unquoted()}")
+    }
   }
 
   short = plan.orders.filter(order => order.shortfall() > 0)

@@ -1,5 +1,5 @@
 // These tests run the real main on a simulated machine.
-import server/scenarios { CommandResult, run_command, write_file }
+import server/scenarios { CommandResult, read_file, run_command, write_file }
 import ./audit
 import ./trials { SmallCell, SmallDesign, Trial }
 
@@ -159,5 +159,49 @@ test "a repair is listed, mapped and picked" with scenarios {
     expect printout.contains("REPAIRS\ntorch-1 group 2: C04 out, C05 in\n\n")
     expect printout.contains("    1       2503  C14\n    2       2495  C05\n")
     expect printout.contains("C05   torch-1      2") and not printout.contains("C14   torch-1")
+  })
+}
+
+const saving = "cells.csv designs.csv --record packs.csv --save"
+
+fn with_empty_record(scene: fn()) {
+  with_example(() => {
+    write_file("packs.csv", record_headings)
+    scene()
+  })
+}
+
+test "only --save changes the record, and it needs one" with scenarios {
+  with_empty_record(() => {
+    expect run_command("cells.csv designs.csv --record packs.csv").exit_code == 0
+    outcome = run_command("cells.csv designs.csv --save")
+    expect outcome.exit_code == 2 and outcome.stdout.is_empty()
+    expect outcome.stderr.contains("--save needs --record")
+    expect read_file("packs.csv") == record_headings
+
+    expect run_command("cells.csv designs.csv --record new.csv --save").exit_code == 2
+    expect read_file("new.csv") is none
+  })
+}
+
+test "a save that fails exits with 3, and leaves the old record" with scenarios {
+  with_empty_record(() => {
+    scenarios.set_disk_fault(:full)
+    outcome = run_command(saving)
+    expect outcome.exit_code == 3 and outcome.stderr.contains("don't use this plan: packs.csv")
+    expect read_file("packs.csv") == record_headings
+  })
+}
+
+test "whatever fails, the record is the old one or the new one" with scenarios {
+  with_empty_record(() => scenarios.check_all_or_nothing(saving))
+}
+
+test "of two runs that save at once, neither loses the other's packs" with scenarios {
+  with_empty_record(() => {
+    write_file("fewer.csv", example_designs.replace("drill,1", "drill,0"))
+    scenarios.check_concurrent(saving, saving.replace("designs", each("designs", "fewer")), busy: [
+      "changed",
+    ])
   })
 }

@@ -2,13 +2,13 @@
 import csv
 import ./designs { Design }
 import ./labels { Label }
-import ./plans { CellIndex, Number, Order, Pack, Recorded, State }
+import ./plans { CellIndex, Number, Order, Pack, Plan, Recorded, State }
 import ./sheets { Row, mistake_on }
 import ./stock { Cell }
 
 data Entry { design: Label, pack: Number, group: Number, cell: Label }
 
-Entry is csv.Csv
+Entry is csv.Csv { is_saved = true }
 
 // Returns an order for each design, with its recorded packs.
 pub fn read_orders(text: Str, cells: [Cell], wanted: [Design]) -> List<Order> {
@@ -102,4 +102,36 @@ fn groups_of(rows: [Row<Entry>], design: Design) -> List<List<Label>> {
 
 fn mistake_in_pack(row: Row<Entry>, design: Design, problem: Str) -> sheets.Mistake {
   mistake_on(row.line, "pack {plans.pack_name(design, row.record.pack)} {problem}")
+}
+
+// Returns the record as it stands after the plan, by design, pack, group and place.
+pub fn text_of(plan: Plan) -> Text {
+  var writer = csv.Writer.for_programs(',', line_ending: :lf)
+  writer.write_header<Entry>()
+  for order in plan.orders {
+    for recorded in order.recorded {
+      ids = match recorded.state {
+        :shipped(groups) => groups
+        :intact(pack) | :held(pack) | :repaired(_, pack) => ids_in(pack, plan.cells)
+      }
+
+      write_pack(edit writer, order.design, recorded.number, ids)
+    }
+
+    for at, pack in order.packs {
+      write_pack(edit writer, order.design, order.number_of_new(at), ids_in(pack, plan.cells))
+    }
+  }
+
+  writer.take_text()
+}
+
+fn ids_in(pack: Pack, cells: [Cell]) -> List<List<Label>> {
+  pack.groups.map(group => group.map(index => cells[index].id))
+}
+
+fn write_pack(edit writer: csv.Writer, design: Design, number: Number, ids: [List<Label>]) {
+  for at, group in ids {
+    for id in group { writer.write_row([design.name, "{number}", "{at + 1}", id]) }
+  }
 }

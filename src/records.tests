@@ -78,3 +78,32 @@ test "a listed cell isn't taken for a shipped one because of its spelling" {
     ])[0].recorded[0].state == :intact(Pack { groups: [[0]] })
   }
 }
+
+fn saved_again(text: Str, cells: [Cell], wanted: [Design]) -> Text {
+  text_of(plans.approve(cells, read_orders(text, cells, wanted)) else panic("nothing was changed"))
+}
+
+test "every pack is saved in order, with listed names as their lists spell them" {
+  wanted = [Design { ..samples.design(1, 2, 3), name: "Saw" }, samples.design(2, 1)]
+  rows =
+    "cell,design,pack,group C5,PACK,1,2 C0,pack,1,1 Y,saw,10,1 x,saw,10,1 C2,SAW,09,1 c1,saw,9,1"
+  expect saved_again(rows.replace(" ", "\n"), listed(), wanted).lines() == [
+    "design,pack,group,cell",
+    "Saw,9,1,c2",
+    "Saw,9,1,c1",
+    "Saw,10,1,Y",
+    "Saw,10,1,x",
+    "pack,1,1,c0",
+    "pack,1,2,c5",
+  ]
+}
+
+test "any name that's saved is read back as the same one" (drawn: Label) {
+  name: Label = each(drawn, "a,b", `"a"`, "=1+1", "007", "#1", "\u{feff}a")
+  cells = [Cell { ..samples.cell(2500), id: name }]
+  design = Design { ..samples.design(1, 1), name }
+  pack = Pack { groups: [[0]] }
+  plan = plans.approve(cells, [Order { design, packs: [pack] }]) else panic("the pack is sound")
+  expect read_orders(text_of(plan), cells, [design])[0].recorded
+    == [Recorded { number: 1, state: :intact(pack) }]
+}
