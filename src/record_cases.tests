@@ -1,0 +1,420 @@
+// The owner's own cases for the record and repairs, each with its whole printout.
+import server/scenarios { read_file, run_command, write_file }
+import ./main
+
+fn check_printout(command: Str, exit_code: Int, printout: Str) {
+  outcome = run_command(command)
+  expect outcome.stdout == "{printout}\n"
+  expect outcome.exit_code == exit_code
+}
+
+test "a pack is saved on Monday, repaired on Tuesday, and then left alone" with scenarios {
+  scenarios.run(main.main, autostart: false, () => {
+    write_file(
+      "monday.csv",
+      """
+        id,capacity_mah,resistance_mohm,batch,tray,slot,quarantined
+        C01,2512,18.2,B10,T1,A1,no
+        C02,2488,19,B10,T1,A2,no
+        C03,2530,18.7,B10,T1,A3,no
+        C04,2501,18.4,B10,T1,A4,no
+        C05,2515,19.6,B10,T1,A5,no
+        C06,2499,18.9,B10,T1,A6,no
+        C07,2210,21.5,B10,T1,A7,no
+        """,
+    )
+    write_file(
+      "tuesday.csv",
+      """
+        id,capacity_mah,resistance_mohm,batch,tray,slot,quarantined
+        C01,2512,18.2,B10,T1,A1,no
+        C02,2488,19,B10,T1,A2,no
+        C03,2530,18.7,B10,T1,A3,no
+        C04,2501,18.4,B10,T1,A4,no
+        C05,2515,19.6,B10,T1,A5,yes
+        C06,2499,18.9,B10,T1,A6,no
+        C07,2210,21.5,B10,T1,A7,no
+        C08,2515,23,B8,T2,A1,no
+        C09,2509,18.5,B9,T2,A2,no
+        C10,2488,19,B9,T2,A3,no
+        C11,2515,19,B11,T3,A1,no
+        C12,2600,18,B11,T3,A2,no
+        C13,2640,18.1,B11,T3,A3,no
+        C14,2610,18.2,B11,T3,A4,no
+        C15,2632,18.3,B11,T3,A5,no
+        C16,2618,18.4,B11,T3,A6,no
+        C17,2626,18.5,B11,T3,A7,no
+        """,
+    )
+    write_file(
+      "designs.csv",
+      """
+        design,quantity,series,parallel,min_cell_mah,max_cell_mah,max_cell_mohm,cell_spread_mah,cell_spread_mohm,group_spread_mah
+        drill,2,3,2,2400,2700,25,50,3,10
+        """,
+    )
+    write_file("packs.csv", "design,pack,group,cell\n")
+
+    check_printout("monday.csv designs.csv --record packs.csv --save", 1, """
+      ORDERS
+      Design  Layout  Ordered  Issued  Short
+      drill   3s2p          2       1      1
+
+      BATCHES, OLDEST FIRST
+      Batch  Cells  Packed  Left over
+      B10        7       6          1
+
+      REPAIRS
+      None.
+
+      ASSEMBLY MAPS
+      Pack drill-1 (3s2p)
+      Group totals:     5013 to 5018 mAh, spread 5 (10 allowed)
+      Cell capacities:  2488 to 2530 mAh, spread 42 (50 allowed)
+      Cell resistances: 18.2 to 19.6 mOhm, spread 1.4 (3 allowed)
+      Group  Total mAh  Cells
+          1       5013  C04    C01
+          2       5014  C06    C05
+          3       5018  C02    C03
+
+      PICKING ORDER
+      Tray  Slot  Cell  Pack     Group
+      T1    A1    C01   drill-1      1
+      T1    A2    C02   drill-1      3
+      T1    A3    C03   drill-1      3
+      T1    A4    C04   drill-1      1
+      T1    A5    C05   drill-1      2
+      T1    A6    C06   drill-1      2
+
+      LEFT OVER
+      Cells  Reason
+          1  capacity too low
+
+      Tray  Slot  Cell  Batch   mAh  mOhm  Reason
+      T1    A7    C07   B10    2210  21.5  capacity too low
+      """)
+
+    check_printout("tuesday.csv designs.csv --record packs.csv --save", 0, """
+      ORDERS
+      Design  Layout  Ordered  Issued  Short
+      drill   3s2p          2       2      0
+
+      BATCHES, OLDEST FIRST
+      Batch  Cells  Packed  Left over
+      B8         1       0          1
+      B9         2       1          1
+      B10        7       5          2
+      B11        7       6          1
+
+      REPAIRS
+      drill-1 group 2: C05 out, C09 in
+
+      ASSEMBLY MAPS
+      Pack drill-1 (3s2p)
+      Group totals:     5008 to 5018 mAh, spread 10 (10 allowed)
+      Cell capacities:  2488 to 2530 mAh, spread 42 (50 allowed)
+      Cell resistances: 18.2 to 19 mOhm, spread 0.8 (3 allowed)
+      Group  Total mAh  Cells
+          1       5013  C04    C01
+          2       5008  C06    C09
+          3       5018  C02    C03
+
+      Pack drill-2 (3s2p)
+      Group totals:     5240 to 5244 mAh, spread 4 (10 allowed)
+      Cell capacities:  2600 to 2640 mAh, spread 40 (50 allowed)
+      Cell resistances: 18 to 18.5 mOhm, spread 0.5 (3 allowed)
+      Group  Total mAh  Cells
+          1       5244  C16    C17
+          2       5242  C14    C15
+          3       5240  C12    C13
+
+      PICKING ORDER
+      Tray  Slot  Cell  Pack     Group
+      T2    A2    C09   drill-1      2
+      T3    A2    C12   drill-2      3
+      T3    A3    C13   drill-2      3
+      T3    A4    C14   drill-2      2
+      T3    A5    C15   drill-2      2
+      T3    A6    C16   drill-2      1
+      T3    A7    C17   drill-2      1
+
+      LEFT OVER
+      Cells  Reason
+          3  not needed
+          1  quarantined
+          1  capacity too low
+
+      Tray  Slot  Cell  Batch   mAh  mOhm  Reason
+      T1    A5    C05   B10    2515  19.6  quarantined
+      T1    A7    C07   B10    2210  21.5  capacity too low
+      T2    A1    C08   B8     2515    23  not needed
+      T2    A3    C10   B9     2488    19  not needed
+      T3    A1    C11   B11    2515    19  not needed
+      """)
+
+    check_printout("tuesday.csv designs.csv --record packs.csv", 0, """
+      ORDERS
+      Design  Layout  Ordered  Issued  Short
+      drill   3s2p          2       2      0
+
+      BATCHES, OLDEST FIRST
+      Batch  Cells  Packed  Left over
+      B8         1       0          1
+      B9         2       1          1
+      B10        7       5          2
+      B11        7       6          1
+
+      REPAIRS
+      None.
+
+      ASSEMBLY MAPS
+      None.
+
+      PICKING ORDER
+      None.
+
+      LEFT OVER
+      Cells  Reason
+          3  not needed
+          1  quarantined
+          1  capacity too low
+
+      Tray  Slot  Cell  Batch   mAh  mOhm  Reason
+      T1    A5    C05   B10    2515  19.6  quarantined
+      T1    A7    C07   B10    2210  21.5  capacity too low
+      T2    A1    C08   B8     2515    23  not needed
+      T2    A3    C10   B9     2488    19  not needed
+      T3    A1    C11   B11    2515    19  not needed
+      """)
+  })
+}
+
+test "repairs go by pack number, and before an earlier design's new packs" with scenarios {
+  scenarios.run(main.main, autostart: false, () => {
+    write_file(
+      "cells.csv",
+      """
+        id,capacity_mah,resistance_mohm,batch,tray,slot,quarantined
+        P1,2500,18,B1,T1,A1,no
+        P2,2504,18,B1,T1,A2,yes
+        P3,2500,18,B1,T1,A3,yes
+        P4,2500,18,B1,T1,A4,no
+        S1,2507,18,B2,T2,A1,no
+        S2,2502,18,B2,T2,A10,no
+        S3,2498,18,B2,T2,A2,no
+        S4,2500,18,B3,T3,A1,no
+        """,
+    )
+    write_file(
+      "designs.csv",
+      """
+        design,quantity,series,parallel,min_cell_mah,max_cell_mah,max_cell_mohm,cell_spread_mah,cell_spread_mohm,group_spread_mah
+        lamp,1,1,1,2502,2502,25,0,0,0
+        torch,4,2,1,2400,2700,25,20,2,10
+        """,
+    )
+    write_file(
+      "packs.csv",
+      """
+        design,pack,group,cell
+        Torch,10,2,p4
+        torch,2,2,P2
+        torch,11,1,X1
+        torch,10,1,P3
+        TORCH,2,1,p1
+        torch,11,2,X2
+        """,
+    )
+
+    check_printout("cells.csv designs.csv --record packs.csv", 1, """
+      ORDERS
+      Design  Layout  Ordered  Issued  Short
+      lamp    1s1p          1       0      1
+      torch   2s1p          4       4      0
+
+      BATCHES, OLDEST FIRST
+      Batch  Cells  Packed  Left over
+      B1         4       2          2
+      B2         3       3          0
+      B3         1       1          0
+
+      REPAIRS
+      torch-2 group 2: P2 out, S3 in
+      torch-10 group 1: P3 out, S2 in
+
+      ASSEMBLY MAPS
+      Pack torch-2 (2s1p)
+      Group totals:     2498 to 2500 mAh, spread 2 (10 allowed)
+      Cell capacities:  2498 to 2500 mAh, spread 2 (20 allowed)
+      Cell resistances: 18 to 18 mOhm, spread 0 (2 allowed)
+      Group  Total mAh  Cells
+          1       2500  P1
+          2       2498  S3
+
+      Pack torch-10 (2s1p)
+      Group totals:     2500 to 2502 mAh, spread 2 (10 allowed)
+      Cell capacities:  2500 to 2502 mAh, spread 2 (20 allowed)
+      Cell resistances: 18 to 18 mOhm, spread 0 (2 allowed)
+      Group  Total mAh  Cells
+          1       2502  S2
+          2       2500  P4
+
+      Pack torch-12 (2s1p)
+      Group totals:     2500 to 2507 mAh, spread 7 (10 allowed)
+      Cell capacities:  2500 to 2507 mAh, spread 7 (20 allowed)
+      Cell resistances: 18 to 18 mOhm, spread 0 (2 allowed)
+      Group  Total mAh  Cells
+          1       2507  S1
+          2       2500  S4
+
+      PICKING ORDER
+      Tray  Slot  Cell  Pack      Group
+      T2    A1    S1    torch-12      1
+      T2    A2    S3    torch-2       2
+      T2    A10   S2    torch-10      1
+      T3    A1    S4    torch-12      2
+
+      LEFT OVER
+      Cells  Reason
+          2  quarantined
+
+      Tray  Slot  Cell  Batch   mAh  mOhm  Reason
+      T1    A2    P2    B1     2504    18  quarantined
+      T1    A3    P3    B1     2500    18  quarantined
+      """)
+  })
+}
+
+test "several failed cells are all replaced or none is, and no pack stands in for a held one"
+    with scenarios {
+  scenarios.run(main.main, autostart: false, () => {
+    write_file(
+      "cells.csv",
+      """
+        id,capacity_mah,resistance_mohm,batch,tray,slot,quarantined
+        A1,2490,18,B1,T1,A1,no
+        A2,2510,18,B1,T1,A2,yes
+        A3,2520,18,B1,T1,A3,no
+        A4,2480,18,B1,T1,A4,yes
+        D1,2590,18,B1,T1,B1,yes
+        D2,2610,18,B1,T1,B2,no
+        D3,2620,18,B1,T1,B3,no
+        D4,2580,18,B1,T1,B4,yes
+        E1,2450,18,B1,T1,C1,no
+        E2,2450,18,B1,T1,C2,no
+        E3,2450,18,B1,T1,C3,no
+        E4,2444,18,B1,T1,C4,no
+        S1,2590,18,B2,T2,A1,no
+        S2,2493,18,B2,T2,A2,no
+        S3,2525,18,B2,T2,A3,no
+        S4,2690,18,B2,T2,A4,no
+        S5,2690,18,B2,T2,A5,no
+        S6,2690,18,B2,T2,A6,no
+        S7,2690,18,B2,T2,A7,no
+        """,
+    )
+    write_file(
+      "designs.csv",
+      """
+        design,quantity,series,parallel,min_cell_mah,max_cell_mah,max_cell_mohm,cell_spread_mah,cell_spread_mohm,group_spread_mah
+        saw,3,2,2,2400,2700,25,50,3,5
+        """,
+    )
+    write_file(
+      "packs.csv",
+      """
+        design,pack,group,cell
+        saw,1,1,D1
+        saw,1,1,D2
+        saw,1,2,D3
+        saw,1,2,D4
+        saw,2,1,A2
+        saw,2,1,A1
+        saw,2,2,A3
+        saw,2,2,A4
+        saw,3,1,E1
+        saw,3,1,E2
+        saw,3,2,E3
+        saw,3,2,E4
+        """,
+    )
+
+    check_printout("cells.csv designs.csv --record packs.csv", 1, """
+      ORDERS
+      Design  Layout  Ordered  Issued  Short
+      saw     2s2p          3       1      2
+
+      BATCHES, OLDEST FIRST
+      Batch  Cells  Packed  Left over
+      B1        12      10          2
+      B2         7       2          5
+
+      REPAIRS
+      saw-1 on hold
+      saw-2 group 1: A2 out, S3 in
+      saw-2 group 2: A4 out, S2 in
+      saw-3 on hold
+
+      ASSEMBLY MAPS
+      Pack saw-2 (2s2p)
+      Group totals:     5013 to 5015 mAh, spread 2 (5 allowed)
+      Cell capacities:  2490 to 2525 mAh, spread 35 (50 allowed)
+      Cell resistances: 18 to 18 mOhm, spread 0 (3 allowed)
+      Group  Total mAh  Cells
+          1       5015  S3     A1
+          2       5013  A3     S2
+
+      PICKING ORDER
+      Tray  Slot  Cell  Pack   Group
+      T2    A2    S2    saw-2      2
+      T2    A3    S3    saw-2      1
+
+      LEFT OVER
+      Cells  Reason
+          5  not needed
+          2  quarantined
+
+      Tray  Slot  Cell  Batch   mAh  mOhm  Reason
+      T1    A2    A2    B1     2510    18  quarantined
+      T1    A4    A4    B1     2480    18  quarantined
+      T2    A1    S1    B2     2590    18  not needed
+      T2    A4    S4    B2     2690    18  not needed
+      T2    A5    S5    B2     2690    18  not needed
+      T2    A6    S6    B2     2690    18  not needed
+      T2    A7    S7    B2     2690    18  not needed
+      """)
+  })
+}
+
+test "a mistake in the record is refused, and nothing is saved" with scenarios {
+  scenarios.run(main.main, autostart: false, () => {
+    (quantity, record, line) = each(
+      (2, "design,pack,group,cell\ntorch,1,1,C1\ntorch,1,2,C2\ntorch,2,1,C3\ntorch,2,2,c1\n", 5),
+      (2, "design,pack,group,cell\ntorch,1,1,C1\ntorch,1,2,C9\n", 3),
+      (1, "design,pack,group,cell\ntorch,1,1,X1\ntorch,1,2,X2\ntorch,2,1,C1\ntorch,2,2,C2\n", 4),
+    )
+    write_file(
+      "cells.csv",
+      """
+        id,capacity_mah,resistance_mohm,batch,tray,slot,quarantined
+        C1,2501,18,B1,T1,A1,no
+        C2,2502,18,B1,T1,A2,no
+        C3,2503,18,B1,T1,A3,no
+        C4,2504,18,B1,T1,A4,no
+        """,
+    )
+    write_file(
+      "designs.csv",
+      """
+        design,quantity,series,parallel,min_cell_mah,max_cell_mah,max_cell_mohm,cell_spread_mah,cell_spread_mohm,group_spread_mah
+        torch,{quantity},2,1,2400,2700,25,20,2,10
+        """,
+    )
+    write_file("packs.csv", record)
+
+    outcome = run_command("cells.csv designs.csv --record packs.csv --save")
+    expect outcome.exit_code == 2 and outcome.stdout.is_empty()
+    expect outcome.stderr.contains("packs.csv: line {line}:")
+    expect read_file("packs.csv") == record
+  })
+}
