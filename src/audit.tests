@@ -1,7 +1,7 @@
 // Checks a printed plan against the rules in NOTES.md, as someone with only the printout and the
-// two input files could. It calls nothing of the program's.
+// input files could. It calls nothing of the program's.
 import server/scenarios { CommandResult }
-import ./trials { TestCell, TestDesign, Trial, decimal }
+import ./trials { TestCell, TestDesign, TestPack, Trial, decimal }
 
 // Returns the words that the report has for a cell that the design can't use.
 fn refusal(design: TestDesign, cell: TestCell) -> Str? {
@@ -56,7 +56,7 @@ fn with_enough_like(design: TestDesign, left: [Int], cells: [TestCell]) -> Set<I
 }
 
 // The design and the cells are given by their positions in the trial.
-data PrintedPack { name: Text, design: Int, groups: List<List<Int>> }
+data ListedPack { name: Text, design: Int, number: Int, groups: List<List<Int>> }
 
 // Returns the lines after `start` and before `end`, with one space between their words.
 fn lines_between(printout: Str, start: Str, end: Str) -> List<Text> {
@@ -71,15 +71,16 @@ fn table_of(headings: Text, rows: List<Text>) -> List<Text> {
 }
 
 // Reads only which cells are in which groups. `check_maps` looks at the rest.
-fn read_maps(printout: Str, trial: Trial) -> List<PrintedPack> {
+fn read_maps(printout: Str, trial: Trial) -> List<ListedPack> {
   positions = Map.of_pairs(List.filled_by(trial.cells.size, at => (trial.cells[at].id, at)))
-  var packs = List<PrintedPack>()
+  var packs = List<ListedPack>()
   for line in lines_between(printout, "ASSEMBLY MAPS", "PICKING ORDER") {
     words = line.words().list()
     if words[0] == "Pack" {
       design = trial.designs.find_where(each => each.name == words[1].cut_last('-').0)
         else panic("{line} names no design")
-      packs.push(PrintedPack { name: words[1], design, groups: [] })
+      number = words[1].cut_last('-').1?.to_int() else panic("{line} has no number")
+      packs.push(ListedPack { name: words[1], design, number, groups: [] })
     } else if words[0] is not "Group" | "Cell" {
       // A line that has no group number goes on with the group above it.
       edit groups = packs[packs.size - 1].groups
@@ -105,7 +106,7 @@ fn check_orders(printout: Str, issued: [Int], designs: [TestDesign]) {
 }
 
 // A batch is as old as its oldest cell, and ties go by that cell's line in the file.
-fn check_batches(printout: Str, left: [Int], cells: [TestCell]) {
+fn check_batches(printout: Str, left: [Int], cells: [TestCell], next_section: Str) {
   var rows = List<((Int, Int), Text)>()
   for batch in Set.of(cells.map(cell => cell.batch)) {
     members = List.filled_by(cells.size, at => at).filter(at => cells[at].batch == batch)
@@ -114,7 +115,7 @@ fn check_batches(printout: Str, left: [Int], cells: [TestCell]) {
     rows.push((oldest, "{batch} {members.size} {members.size - left_count} {left_count}"))
   }
 
-  expect lines_between(printout, "BATCHES, OLDEST FIRST", "ASSEMBLY MAPS")
+  expect lines_between(printout, "BATCHES, OLDEST FIRST", next_section)
     == table_of("Batch Cells Packed Left over", rows.sorted().map(row => row.1))
 }
 
@@ -124,12 +125,12 @@ fn spread_line(title: Str, values: [Int], unit: Str, allowed: Int) -> Text {
     + "spread {decimal(high - low)} ({decimal(allowed)} allowed)"
 }
 
-fn map_of(pack: PrintedPack, number: Int, design: TestDesign, cells: [TestCell]) -> List<Text> {
+fn map_of(pack: ListedPack, design: TestDesign, cells: [TestCell]) -> List<Text> {
   totals = pack.groups.map(group => total_of(group, cells))
   capacities = pack.groups.flatten().map(at => cells[at].capacity)
   resistances = pack.groups.flatten().map(at => cells[at].resistance)
   var lines: List<Text> = [
-    "Pack {design.name}-{number} ({layout(design)})",
+    "Pack {design.name}-{pack.number} ({layout(design)})",
     spread_line("Group totals", totals, "mAh", design.group_spread),
     spread_line("Cell capacities", capacities, "mAh", design.capacity_spread),
     spread_line("Cell resistances", resistances, "mOhm", design.resistance_spread),
@@ -146,22 +147,20 @@ fn map_of(pack: PrintedPack, number: Int, design: TestDesign, cells: [TestCell])
   lines
 }
 
-fn check_maps(printout: Str, packs: [PrintedPack], trial: Trial) {
+fn check_maps(printout: Str, packs: [ListedPack], trial: Trial) {
   var lines = List<Text>()
-  for design_at, design in trial.designs {
-    for at, pack in packs.filter(each => each.design == design_at) {
-      lines.append(map_of(pack, at + 1, design, trial.cells))
-    }
+  for pack in packs.sorted_by(each => (each.design, each.number)) {
+    lines.append(map_of(pack, trial.designs[pack.design], trial.cells))
   }
 
   expect lines_between(printout, "ASSEMBLY MAPS", "PICKING ORDER") == lines
 }
 
-fn check_picking_order(printout: Str, packs: [PrintedPack], cells: [TestCell]) {
+fn check_picking_order(printout: Str, packs: [ListedPack], chosen: [Int], cells: [TestCell]) {
   var picks = List<(Int, Text)>()
   for pack in packs {
     for group_at, group in pack.groups {
-      for cell in group.map(at => cells[at]) {
+      for cell in group.filter(at => chosen.has(at)).map(at => cells[at]) {
         picks.push((cell.place, "{cell.tray} {cell.slot} {cell.id} {pack.name} {group_at + 1}"))
       }
     }
@@ -172,11 +171,11 @@ fn check_picking_order(printout: Str, packs: [PrintedPack], cells: [TestCell]) {
 }
 
 // Returns one design's reason for each leftover.
-fn reasons_of(design: TestDesign, issued: Int, left: [Int], cells: [TestCell]) -> List<Text> {
+fn reasons_of(design: TestDesign, made: Int, left: [Int], cells: [TestCell]) -> List<Text> {
   matchable = with_enough_like(design, left, cells)
   left.map(at => {
     words = refusal(design, cells[at]) else {
-      if issued == design.quantity {
+      if made == design.quantity {
         "not needed"
       } else if matchable.has(at) {
         "no balanced groups found"
@@ -206,10 +205,10 @@ fn explanation(cell: TestCell, reasons: [Text], designs: [TestDesign]) -> Text {
   parts.join("; ")
 }
 
-fn check_leftovers(printout: Str, left: [Int], issued: [Int], trial: Trial) {
+fn check_leftovers(printout: Str, left: [Int], made: [Int], trial: Trial) {
   by_design = List.filled_by(
     trial.designs.size,
-    at => reasons_of(trial.designs[at], issued[at], left, trial.cells),
+    at => reasons_of(trial.designs[at], made[at], left, trial.cells),
   )
   var rows = List<Text>(), whys = List<Text>()
   for at, cell in left.map(position => trial.cells[position]) {
@@ -226,12 +225,12 @@ fn check_leftovers(printout: Str, left: [Int], issued: [Int], trial: Trial) {
     == table_of("Cells Reason", tally) + table_of("Tray Slot Cell Batch mAh mOhm Reason", rows)
 }
 
-// Tries each leftover cell in the place of each newer one.
-fn check_ages(left: [Int], packs: [PrintedPack], trial: Trial) {
+// Tries each leftover cell in the place of each newer one that this run chose.
+fn check_ages(left: [Int], packs: [ListedPack], chosen: [Int], trial: Trial) {
   for pack in packs {
     design = trial.designs[pack.design]
     usable = left.filter(at => refusal(design, trial.cells[at]) is none)
-    for newer in pack.groups.flatten() {
+    for newer in pack.groups.flatten().filter(at => chosen.has(at)) {
       for older in usable.filter(at => trial.cells[at].age < trial.cells[newer].age) {
         swapped = pack.groups.map(group => group.map(at => if at == newer { older } else { at }))
         expect not allows(design, swapped, trial.cells)
@@ -246,14 +245,14 @@ fn are_sure_to_make_a_pack(design: TestDesign, left: [Int], cells: [TestCell]) -
   not with_enough_like(TestDesign { ..design, capacity_spread: width }, left, cells).is_empty()
 }
 
-fn check_none_stranded(left: [Int], issued: [Int], trial: Trial) {
+fn check_none_stranded(left: [Int], made: [Int], trial: Trial) {
   for at, design in trial.designs {
-    expect issued[at] == design.quantity or not are_sure_to_make_a_pack(design, left, trial.cells)
+    expect made[at] == design.quantity or not are_sure_to_make_a_pack(design, left, trial.cells)
   }
 }
 
 // No pack is issued in place of one whose cells are all older.
-fn check_no_older_pack(left: [Int], packs: [PrintedPack], trial: Trial) {
+fn check_no_older_pack(left: [Int], packs: [ListedPack], trial: Trial) {
   for pack in packs {
     (oldest, _) = ends_of(pack.groups.flatten().map(at => trial.cells[at].age))
     older = left.filter(at => trial.cells[at].age < oldest)
@@ -277,26 +276,131 @@ fn check_ending(outcome: CommandResult, issued: [Int], designs: [TestDesign]) {
   }
 }
 
+// Returns the recorded packs that haven't shipped.
+fn unshipped_packs(trial: Trial) -> List<ListedPack> {
+  var packs = List<ListedPack>()
+  for pack in trial.record else [] {
+    groups = pack.groups.map(
+      group => group.filter_map(id => trial.cells.find_where(cell => cell.id == id))
+    )
+    if groups[0].is_empty() { continue }
+    name = "{trial.designs[pack.design].name}-{pack.number}"
+    packs.push(ListedPack { name, design: pack.design, number: pack.number, groups })
+  }
+
+  packs
+}
+
+// Tries each free cell in the place of a pack's only failed one.
+fn best_replacement(failed: Int, pack: ListedPack, free: [Int], trial: Trial) -> Int? {
+  cells = trial.cells
+  var fitting = List<(Int, Int, Int, Int)>()
+  for spare in free {
+    groups = pack.groups.map(group => group.map(at => if at == failed { spare } else { at }))
+    if not allows(trial.designs[pack.design], groups, cells) { continue }
+    (low, high) = ends_of(groups.map(group => total_of(group, cells)))
+    fitting.push((cells[spare].age, high - low, cells[spare].place, spare))
+  }
+
+  fitting.min().map(best => best.3)
+}
+
+// Checks that just the failed cells were replaced, by free ones, and returns a line for each.
+fn check_repair(was: ListedPack, now: ListedPack, free: [Int], cells: [TestCell]) -> List<Text> {
+  var lines = List<Text>()
+  for group_at, group in was.groups {
+    for at, before in group {
+      after = now.groups[group_at][at]
+      if cells[before].is_quarantined {
+        expect free.has(after)
+        lines.push("{was.name} group {group_at + 1}: {cells[before].id} out, {cells[after].id} in")
+      } else {
+        expect after == before
+      }
+    }
+  }
+
+  lines
+}
+
+fn check_repairs(printout: Str, mapped: [ListedPack], take free: List<Int>, trial: Trial) {
+  var lines = List<Text>()
+  for was in unshipped_packs(trial) {
+    failed = was.groups.flatten().filter(at => trial.cells[at].is_quarantined)
+    var taken = List<Int>()
+    if mapped.first_where(pack => pack.name == was.name) is some(now) {
+      expect not failed.is_empty()
+      lines.append(check_repair(was, now, free, trial.cells))
+      taken = now.groups.flatten().filter(at => free.has(at))
+    } else if not allows(trial.designs[was.design], was.groups, trial.cells) {
+      lines.push("{was.name} on hold")
+    }
+
+    if failed is [only] {
+      expect taken.first() == best_replacement(only, was, free, trial)
+    }
+
+    free.retain(at => not taken.has(at))
+  }
+
+  expect lines_between(printout, "REPAIRS", "ASSEMBLY MAPS") == lines
+}
+
+// Checks that the new packs are numbered on from the recorded ones, and returns the count of both.
+fn check_numbers(design: Int, new_packs: [ListedPack], record: [TestPack]) -> Int {
+  earlier = record.filter(pack => pack.design == design).map(pack => pack.number)
+  numbers = new_packs.filter(pack => pack.design == design).map(pack => pack.number)
+  expect numbers == List.filled_by(numbers.size, at => (earlier.max() else 0) + at + 1)
+  earlier.size + numbers.size
+}
+
 // Which cells are in which groups is the program's choice. Every other word follows from that.
 pub fn check_plan(outcome: CommandResult, trial: Trial) {
-  packs = read_maps(outcome.stdout, trial)
-  used = packs.flat_map(pack => pack.groups.flatten())
-  left = List
-    .filled_by(trial.cells.size, at => at)
-    .filter(at => not used.has(at))
-    .sorted_by(at => trial.cells[at].place)
-  issued = List.filled_by(trial.designs.size, at => packs.count(pack => pack.design == at))
+  recorded = unshipped_packs(trial)
+  mapped = read_maps(outcome.stdout, trial)
+  new_packs = mapped.filter(pack => not recorded.any(other => other.name == pack.name))
+  unchanged = recorded.filter(pack => not mapped.any(other => other.name == pack.name))
+  held = unchanged.filter(pack => not allows(trial.designs[pack.design], pack.groups, trial.cells))
+
+  listed = List.filled_by(trial.cells.size, at => Int(at)).sorted_by(at => trial.cells[at].place)
+  reserved = recorded.flat_map(pack => pack.groups.flatten())
+  used = (mapped + unchanged).flat_map(pack => pack.groups.flatten())
+  chosen = used.filter(at => not reserved.has(at))
+  left = listed.filter(at => not used.has(at))
+  made =
+    List.filled_by(trial.designs.size, at => check_numbers(at, new_packs, trial.record else []))
+  issued = List.filled_by(made.size, at => made[at] - held.count(pack => pack.design == at))
 
   expect Set.of(used).size == used.size
-  expect packs.all(pack => allows(trial.designs[pack.design], pack.groups, trial.cells))
-  check_ages(left, packs, trial)
-  check_no_older_pack(left, packs, trial)
-  check_none_stranded(left, issued, trial)
+  expect Set.of(mapped.map(pack => pack.name)).size == mapped.size
+  expect mapped.all(pack => allows(trial.designs[pack.design], pack.groups, trial.cells))
+  for at, design in trial.designs { expect made[at] <= design.quantity }
+  check_ages(left, mapped, chosen, trial)
+  check_no_older_pack(left, new_packs, trial)
+  check_none_stranded(left, made, trial)
 
   check_orders(outcome.stdout, issued, trial.designs)
-  check_batches(outcome.stdout, left, trial.cells)
-  check_maps(outcome.stdout, packs, trial)
-  check_picking_order(outcome.stdout, packs, trial.cells)
-  check_leftovers(outcome.stdout, left, issued, trial)
+  check_batches(
+    outcome.stdout,
+    left,
+    trial.cells,
+    if trial.record is none { "ASSEMBLY MAPS" } else { "REPAIRS" },
+  )
+  check_repairs(outcome.stdout, mapped, listed.filter(at => not reserved.has(at)), trial)
+  check_maps(outcome.stdout, mapped, trial)
+  check_picking_order(outcome.stdout, mapped, chosen, trial.cells)
+  check_leftovers(outcome.stdout, left, made, trial)
   check_ending(outcome, issued, trial.designs)
+}
+
+// Returns the record that should be saved with this plan.
+pub fn record_after(printout: Str, trial: Trial) -> List<TestPack> {
+  var packs: List<TestPack> = trial.record else []
+  for mapped in read_maps(printout, trial) {
+    packs.retain(pack => (pack.design, pack.number) != (mapped.design, mapped.number))
+    groups = mapped.groups.map(group => group.map(at => trial.cells[at].id))
+    packs.push(TestPack { design: mapped.design, number: mapped.number, groups })
+  }
+
+  packs.sorted_by(pack => (pack.design, pack.number))
 }

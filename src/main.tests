@@ -1,4 +1,5 @@
 // These tests run the real main on a simulated machine.
+import random
 import server/scenarios { CommandResult, read_file, run_command, write_file }
 import ./audit
 import ./trials { SmallCell, SmallDesign, Trial }
@@ -203,5 +204,53 @@ test "of two runs that save at once, neither loses the other's packs" with scena
     scenarios.check_concurrent(saving, saving.replace("designs", each("designs", "fewer")), busy: [
       "changed",
     ])
+  })
+}
+
+// Audits a saved run on each of four days, and returns all that they printed.
+fn run_for_days(take trial: Trial, seed: Int) -> Text {
+  var rng = random.new(seed), printouts = ""
+  trial.record = List<trials.TestPack>()
+  with_empty_record(() => {
+    for _ in 0..4 {
+      write_file("cells.csv", trial.cells_file())
+      write_file("designs.csv", trial.designs_file())
+      outcome = run_command(saving)
+      audit.check_plan(outcome, trial)
+      trial.record = audit.record_after(outcome.stdout, trial)
+      expect read_file("packs.csv") == trial.record_file()
+      printouts.add(outcome.stdout)
+      trial.pass_a_day(edit rng)
+    }
+  })
+
+  printouts
+}
+
+test "saved runs keep every rule when designs compete for a full tray" (
+  cells: [SmallCell; 40],
+  wanted: [SmallDesign; 3],
+  seed: Int,
+) with scenarios {
+  _ = run_for_days(trials.small(cells, wanted), seed)
+}
+
+test "saved runs keep every rule on varied stock, with many repairs and holds" with scenarios {
+  printouts = List.filled_by(150, seed => run_for_days(trials.varied(seed), seed)).join("")
+  expect printouts.count(" out, ") >= 300 and printouts.count(" on hold") >= 300
+}
+
+test "a damaged record is used or refused, and never crashes" (position: u16, new_byte: u8?)
+    with scenarios {
+  with_empty_record(() => {
+    _ = run_command(saving)
+    var damaged = scenarios.read_file_bytes("packs.csv") else panic("it was saved")
+    at = Int(position) % damaged.size
+    if new_byte is some(byte) { damaged[at] = byte } else { damaged.truncate(at) }
+    write_file("packs.csv", damaged)
+    outcome = run_command(saving)
+    expect outcome.exit_code <= 2
+    expect outcome.stdout.is_empty() == (outcome.exit_code == 2)
+    expect outcome.exit_code < 2 or scenarios.read_file_bytes("packs.csv") == damaged
   })
 }

@@ -1,4 +1,4 @@
-// Makes up stock and designs for the audit, and writes them as the two input files. It calls
+// Makes up stock and designs for the audit, and writes them as the input files. It calls
 // nothing of the program's.
 import random { Rng }
 
@@ -29,7 +29,11 @@ pub data TestDesign {
   group_spread: Int,
 }
 
-pub data Trial { cells: List<TestCell>, designs: List<TestDesign> }
+// The design is given by its position in the trial, and the cells by their ids.
+pub data TestPack { design: Int, number: Int, groups: List<List<Text>> }
+
+// The record's packs are in order of design and number.
+pub data Trial { cells: List<TestCell>, designs: List<TestDesign>, record: List<TestPack>? = none }
 
 pub fn decimal(thousandths: Int) -> Text {
   var text = "{thousandths / 1000}.{(thousandths % 1000).zero_pad(3)}"
@@ -67,6 +71,38 @@ pub fn Trial.designs_file(self) -> Text {
   }
 
   text
+}
+
+pub fn Trial.record_file(self) -> Text {
+  var text = "design,pack,group,cell\n"
+  for pack in @record else [] {
+    for at, group in pack.groups {
+      for id in group {
+        text.add("{@designs[pack.design].name},{pack.number},{at + 1},{id}\n")
+      }
+    }
+  }
+
+  text
+}
+
+// What may happen between two runs. Packs ship, cells are quarantined, released or measured again,
+// and orders grow.
+pub fn Trial.pass_a_day(edit self, edit rng: Rng) {
+  for pack in @record else [] {
+    if rng.chance(0.15) {
+      @cells.retain(cell => not pack.groups.any(group => group.has(cell.id)))
+    }
+  }
+
+  odds = one_of([2, 8, 8, 40], edit rng)
+  for edit cell in @cells {
+    if rng.below(odds) == 0 { cell.is_quarantined = not cell.is_quarantined }
+    if rng.chance(0.02) { cell.capacity += one_of([1, 1000, 30_000], edit rng) }
+    if rng.chance(0.01) { cell.resistance += one_of([1, 1000, 30_000], edit rng) }
+  }
+
+  for edit design in @designs { design.quantity += rng.below(2) }
 }
 
 // With so few values, cells often tie or lie right on a limit, and a failure shrinks well.
