@@ -192,6 +192,8 @@ pub fn fill_gaps(
   candidates: [Reading],
   spread: Int,
 ) -> List<CellIndex>? {
+  require plans.is_within(whole_totals, spread)
+
   var groups = List<Group>(), dealt = 0
   for gap in gaps {
     var group = Group.of(copy candidates[dealt..dealt + gap.missing])
@@ -220,8 +222,6 @@ pub fn fill_gaps(
 
 // Whole groups can't change, so the others aim for the middle of some spread that covers them all.
 fn draw_target(whole_totals: [Int], spread: Int, edit rng: random.Rng) -> Int? {
-  require plans.is_within(whole_totals, spread)
-
   lowest = try whole_totals.min()
   highest = try whole_totals.max()
   rng.between(highest - spread, lowest) + spread / 2
