@@ -22,7 +22,7 @@ def make_stock(count):
     ]
 
 
-def run(cells, designs):
+def run(cells, designs, *options):
     with open("cells.csv", "w") as file:
         print("id,capacity_mah,resistance_mohm,batch,tray,slot,quarantined", file=file)
         for at, cell in enumerate(cells):
@@ -36,12 +36,22 @@ def run(cells, designs):
         )
         for at, design in enumerate(designs):
             print(at, 2000, 3000, 300, *design, sep=",", file=file)
-    command = [os.environ["PROGRAM"], "cells.csv", "designs.csv"]
+    command = [os.environ["PROGRAM"], "cells.csv", "designs.csv", *options]
     return subprocess.run(command, capture_output=True, text=True, timeout=300)
 
 
 def spread(values):
     return max(values) - min(values)
+
+
+def check_pack(groups, design):
+    members = [cell for group in groups.values() for cell in group]
+    totals = [sum(cell.capacity for cell in group) for group in groups.values()]
+    assert [len(group) for group in groups.values()] == [design.parallel] * design.series
+    assert not any(cell.is_quarantined for cell in members)
+    assert spread([cell.capacity for cell in members]) <= design.capacity_spread
+    assert spread([cell.resistance for cell in members]) <= design.resistance_spread
+    assert spread(totals) <= design.group_spread
 
 
 def plan(cells, designs):
@@ -59,14 +69,7 @@ def plan(cells, designs):
     for name, groups in packs.items():
         at = int(name.split("-")[0])
         counts[at] += 1
-        design = designs[at]
-        members = [cell for group in groups.values() for cell in group]
-        totals = [sum(cell.capacity for cell in group) for group in groups.values()]
-        assert [len(group) for group in groups.values()] == [design.parallel] * design.series
-        assert not any(cell.is_quarantined for cell in members)
-        assert spread([cell.capacity for cell in members]) <= design.capacity_spread
-        assert spread([cell.resistance for cell in members]) <= design.resistance_spread
-        assert spread(totals) <= design.group_spread
+        check_pack(groups, designs[at])
 
     is_filled = counts == [design.quantity for design in designs]
     assert result.returncode == (0 if is_filled else 1), result.stderr
@@ -91,5 +94,34 @@ def test_few_good_cells_are_stranded():
     assert len(used) >= 17 * 52, len(used)
 
 
+def saved_run(cells, designs):
+    """Returns the record's rows after a run that has to fill every order."""
+    result = run(cells, designs, "--record", "packs.csv", "--save")
+    assert result.returncode == 0, result.stderr
+    with open("packs.csv") as file:
+        return [tuple(map(int, line.split(","))) for line in file.readlines()[1:]]
+
+
+def test_a_large_record_is_repaired():
+    designs = [Design(1, 96, 74, 100, 40, 10), Design(400, 13, 4, 50, 30, 5), Design(1500, 5, 2, 20, 10, 5)]
+    cells = make_stock(100_000)
+    with open("packs.csv", "w") as file:
+        print("design,pack,group,cell", file=file)
+    before = saved_run(cells, designs)
+    for at in range(0, len(cells), 20):
+        cells[at] = cells[at]._replace(is_quarantined=True)
+    after = saved_run(cells, designs)
+
+    assert len(before) == len(after) == len({row[3] for row in after}) == 42_904
+    packs = collections.defaultdict(lambda: collections.defaultdict(list))
+    for was, (design, pack, group, cell) in zip(before, after):
+        assert was[:3] == (design, pack, group)
+        assert was[3] == cell or cells[was[3]].is_quarantined
+        packs[design, pack][group].append(cells[cell])
+    for (design, _), groups in packs.items():
+        check_pack(groups, designs[design])
+
+
 test_mixed_orders_are_filled_from_the_oldest_batches()
 test_few_good_cells_are_stranded()
+test_a_large_record_is_repaired()
