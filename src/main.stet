@@ -68,6 +68,22 @@ fn main() -> u8 {
       and rotation.leaves_no_older_cell(shown.orders, shown.cells)
   }
 
+  // It starts from the record that was read.
+  claim before report.text_of(shown, _) {
+    every records.read_orders(_, cells, _) returned given {
+      cells == shown.cells and plans.follow_from(shown.orders, given)
+    }
+  }
+
+  // Only --save writes anything, and then it's the plan that has been printed.
+  claim before save_record(_, _, saved) {
+    any cli.read<Options> returned options { options.save }
+      and any report.text_of(shown, _) returned _ { shown == saved }
+      and io.with_stdout returned _
+  }
+
+  claim never uses files except [files.read, save_record]
+
   options = cli.read<Options>("cellmatch") catch e { return cli.report(e) }
   (cells, _) = load(options.cells, stock.read_cells) catch e { return complain(2, e.message) }
   (wanted, _) = load(options.designs, designs.read_designs) catch e {

@@ -6,12 +6,12 @@ import ./stock { Cell }
 // position of its group in that pack.
 pub data Pick { index: CellIndex, order: Size, pack: plans.Number, group: Size }
 
+spec fn arrivals_in(recorded: [plans.Recorded], cells: [Cell]) -> [CellIndex] {
+  recorded.flat_map(each => each.replacements(cells).map(change => change.arriving))
+}
+
 spec fn replacements_in(orders: [Order], cells: [Cell]) -> [CellIndex] {
-  orders.flat_map(
-    order => order.recorded.flat_map(
-      each => each.replacements(cells).map(change => change.arriving)
-    )
-  )
+  orders.flat_map(order => arrivals_in(order.recorded, cells))
 }
 
 spec fn cells_in_new_packs(orders: [Order]) -> [CellIndex] {
@@ -40,9 +40,18 @@ pub fn picking_order(plan: Plan) -> List<Pick> {
 }
 
 fn picks_for_repairs(plan: Plan) -> List<Pick> {
+  claim result.map(pick => pick.index) == replacements_in(plan.orders, plan.cells)
+  claim every pick in result { is_as_planned(pick, plan) }
+
   var picks = List<Pick>()
   for order_at, order in plan.orders {
-    for recorded in order.recorded {
+    invariant picks.map(pick => pick.index) == replacements_in(plan.orders[..order_at], plan.cells)
+
+    spec before_order = picks.map(pick => pick.index)
+    for at, recorded in order.recorded {
+      invariant picks.map(pick => pick.index)
+        == before_order + arrivals_in(order.recorded[..at], plan.cells)
+
       picks.append(recorded.replacements(plan.cells).map(change => Pick {
         index: change.arriving,
         order: order_at,

@@ -15,11 +15,34 @@ pub data Place { group: Size, at: Size }
 
 pub fn Pack.cell_at(self, place: Place) -> CellIndex { @groups[place.group][place.at] }
 
+pub spec fn has_place(pack: Pack, place: Place) -> Bool {
+  place.group < pack.groups.size and place.at < pack.groups[place.group].size
+}
+
+pub spec fn has_failed_at(pack: Pack, place: Place, cells: [Cell]) -> Bool {
+  if not has_place(pack, place) { return false }
+  index = pack.groups[place.group][place.at]
+  index < cells.size and cells[index].is_quarantined
+}
+
 // Returns the places of the quarantined cells, in order.
 pub fn Pack.failed_places(self, cells: [Cell]) -> List<Place> {
+  claim every place: Place { result.has(place) == has_failed_at(self, place, cells) }
+  claim result.all_distinct(place => place)
+
   var places = List<Place>()
   for group, members in @groups {
+    invariant every place: Place {
+      places.has(place) == (place.group < group and has_failed_at(self, place, cells))
+    }
+
     for at, index in members {
+      invariant every place: Place {
+        places.has(place)
+          == ((place.group < group or (place.group == group and place.at < at))
+            and has_failed_at(self, place, cells))
+      }
+
       if cells[index].is_quarantined { places.push(Place { group, at }) }
     }
   }
@@ -52,6 +75,19 @@ pub data Replacement { group: Size, leaving: CellIndex, arriving: CellIndex }
 
 // Returns what this run changed in the pack, by group and place.
 pub fn Recorded.replacements(self, cells: [Cell]) -> List<Replacement> {
+  claim @state is :repaired(_, _) or result.is_empty()
+  claim if @state is :repaired(before, after) {
+    every change: Replacement {
+      result.has(change) == any place: Place {
+        has_failed_at(before, place, cells)
+          and has_place(after, place)
+          and change.group == place.group
+          and change.leaving == before.groups[place.group][place.at]
+          and change.arriving == after.groups[place.group][place.at]
+      }
+    }
+  }
+
   :repaired(was, now) = @state else return []
   was.failed_places(cells).map(place => Replacement {
     group: place.group,
@@ -81,6 +117,13 @@ pub fn Order.number_of_new(self, at: Size) -> Number { @highest_recorded() + at 
 pub type Plan { pub readonly cells: List<Cell>, pub readonly orders: List<Order> }
   claim no_cell_is_used_twice(@orders)
   claim every order in @orders { follows_design(order, @cells) }
+
+// With the recorded numbers rising, this means that no two packs of a design share a number.
+pub proof fn new_numbers_are_unused(plan: Plan, order: Order, at: Size) {
+  require plan.orders.has(order)
+  claim every each in order.recorded { each.number < order.number_of_new(at) }
+  claim every earlier in 0..at { order.number_of_new(earlier) < order.number_of_new(at) }
+}
 
 // There's one order for each design, in the same sequence.
 pub spec fn are_for(orders: [Order], wanted: [Design]) -> Bool {
