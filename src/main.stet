@@ -10,6 +10,7 @@ import ./designs
 import ./planner
 import ./plans
 import ./records
+import ./repairs
 import ./report
 import ./rotation
 import ./sheets { Mistake }
@@ -66,6 +67,7 @@ fn main() -> u8 {
       and any designs.read_designs(_) returned listed { plans.are_for(shown.orders, listed) }
       and stock.are_told_apart(shown.cells)
       and rotation.leaves_no_older_cell(shown.orders, shown.cells)
+      and repairs.leaves_no_older_cell(shown.orders, shown.cells)
   }
 
   // It starts from the record that was read.

@@ -198,12 +198,16 @@ pub fn make_plan(cells: [Cell], given: [Order]) -> Plan {
   // The packs are judged by the cells and designs that were given, and not by altered copies.
   claim result.cells == cells and plans.follow_from(result.orders, given)
   claim rotation.leaves_no_older_cell(result.orders, result.cells)
+  claim if plans.are_untouched(given) { repairs.leaves_no_older_cell(result.orders, result.cells) }
 
-  var orders = copy given
-  repairs.repair_packs(edit orders, cells)
-  orders = share_stock(cells, orders)
+  var repaired = copy given
+  repairs.repair_packs(edit repaired, cells)
+  var orders = share_stock(cells, repaired)
 
   // Each order was rotated in its turn. The claim rests on this pass over them all.
   _ = rotation.use_older_cells(edit orders, cells)
-  plans.approve(cells, orders) else panic("the search only proposes packs that keep the rules")
+  plan =
+    plans.approve(cells, orders) else panic("the search only proposes packs that keep the rules")
+  proof repairs.new_packs_unsettle_nothing(repaired, plan)
+  plan
 }

@@ -130,6 +130,15 @@ pub spec fn are_for(orders: [Order], wanted: [Design]) -> Bool {
   orders.size == wanted.size and every at, order in orders { order.design == wanted[at] }
 }
 
+pub spec fn has_no_repairs(order: Order) -> Bool {
+  every each in order.recorded { each.state is not :repaired(_, _) }
+}
+
+// The orders are as a run starts with them.
+pub spec fn are_untouched(orders: [Order]) -> Bool {
+  every order in orders { order.packs.is_empty() and has_no_repairs(order) }
+}
+
 // The orders differ at most in their new packs.
 pub spec fn are_same_orders(orders: [Order], before: [Order]) -> Bool {
   orders.size == before.size and every at, order in orders {
@@ -196,7 +205,7 @@ spec fn is_true(state: State, design: Design, cells: [Cell]) -> Bool {
   }
 }
 
-spec fn good_cells_stay_put(was: Pack, now: Pack, cells: [Cell]) -> Bool {
+pub spec fn good_cells_stay_put(was: Pack, now: Pack, cells: [Cell]) -> Bool {
   was.groups.size == now.groups.size and every group_at, group in was.groups {
     group.size == now.groups[group_at].size and every at, index in group {
       now.groups[group_at][at] == index or (index < cells.size and cells[index].is_quarantined)

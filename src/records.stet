@@ -12,7 +12,9 @@ Entry is csv.Csv { is_saved = true }
 
 // Returns an order for each design, with its recorded packs.
 pub fn read_orders(text: Str, cells: [Cell], wanted: [Design]) -> List<Order> {
-  claim if succeeds { plans.are_for(result, wanted) }
+  claim if succeeds {
+    plans.are_for(result, wanted) and plans.are_untouched(result)
+  }
 
   rows = sheets.read_rows<Entry>(text, allows_other_columns: false)
   sheets.refuse_repeats(rows, entry => labels.key_of(entry.cell), entry => "cell {entry.cell}")
@@ -45,6 +47,10 @@ fn packs_of(
   cells: [Cell],
   indexes: Map<Text, CellIndex>,
 ) -> List<Recorded> {
+  claim if succeeds {
+    every each in result { each.state is not :repaired(_, _) }
+  }
+
   by_number = rows.sorted_by(row => row.record.pack)
   by_pack = by_number.chunks_by(row => row.record.pack)
   if by_pack.get(design.quantity) is some(extra) {
@@ -68,6 +74,8 @@ fn state_of(
   cells: [Cell],
   indexes: Map<Text, CellIndex>,
 ) -> State {
+  claim if succeeds { result is not :repaired(_, _) }
+
   ids = groups_of(rows, design)
   unlisted = rows.filter(row => not indexes.has(labels.key_of(row.record.cell)))
   if unlisted.size == rows.size { return :shipped(ids) }

@@ -1,18 +1,65 @@
 // Puts free cells in the places of recorded ones that have failed. No other cell moves.
+part proofs/repairs
+
 import ./balance { Gap }
 import ./benches { Bench }
 import ./designs { Design }
-import ./plans { CellIndex, Order, Pack, Place }
+import ./plans { CellIndex, Order, Pack, Place, Recorded, are_untouched, has_no_repairs }
 import ./readings { Reading }
+import ./rotation
 import ./similar { Tolerance }
 import ./stock { Cell }
 
 // Each search for several cells looks at this many times as many spares as the one before.
 const widening = 4
 
+// No unused cell could take the place of a newer replacement.
+pub spec fn leaves_no_older_cell(orders: [Order], cells: [Cell]) -> Bool {
+  every order in orders {
+    every recorded in order.recorded {
+      every spare in 0..cells.size {
+        plans.cells_in_orders(orders).has(spare)
+          or not could_replace_newer(spare, recorded, order.design, cells)
+      }
+    }
+  }
+}
+
+spec fn could_replace_newer(
+  spare: CellIndex,
+  recorded: Recorded,
+  design: Design,
+  cells: [Cell],
+) -> Bool {
+  :repaired(was, now) = recorded.state else return false
+  any place: Place {
+    plans.has_failed_at(was, place, cells) and could_take(spare, place, now, design, cells)
+  }
+}
+
+// The spare is older than the cell in this place, and the pack would be sound with it there.
+spec fn could_take(
+  spare: CellIndex,
+  place: Place,
+  pack: Pack,
+  design: Design,
+  cells: [Cell],
+) -> Bool {
+  if not plans.has_place(pack, place) { return false }
+  index = pack.groups[place.group][place.at]
+  index < cells.size
+    and spare < cells.size
+    and cells[spare].age_rank < cells[index].age_rank
+    and plans.is_sound(rotation.with_cell_at(pack, place.group, place.at, spare), design, cells)
+}
+
 data Range { low: Int, high: Int }
 
-fn range_of(values: [Int]) -> Range? { Range { low: try values.min(), high: try values.max() } }
+fn range_of(values: [Int]) -> Range? {
+  claim if result is some(range) { values.has(range.low) and values.has(range.high) }
+
+  Range { low: try values.min(), high: try values.max() }
+}
 
 fn spread_with(others: Range?, value: Int) -> Int {
   range = others else return 0
@@ -28,6 +75,8 @@ data Opening {
 }
 
 fn opening_at(place: Place, pack: Pack, cells: [Cell]) -> Opening {
+  claim is_opening_at(result, place, pack, cells)
+
   leaving = pack.cell_at(place)
   others = pack.groups.flatten().filter(index => index != leaving)
   var totals = pack.groups.map(group => plans.group_total(group, cells).units)
@@ -61,6 +110,9 @@ fn best_for(opening: Opening, design: Design, spares: [Reading], cells: [Cell]) 
 
 fn older_than(age_rank: Int, spares: [Reading], cells: [Cell]) -> [Reading] {
   from spares
+  claim if are_spares(spares, cells) {
+    every spare in spares { age_of(spare.index, cells) >= age_rank or result.has(spare) }
+  }
 
   spares[..spares.partition_point(spare => cells[spare.index].age_rank < age_rank)]
 }
@@ -147,8 +199,16 @@ fn use_older_spares(
   spares: [Reading],
   cells: [Cell],
 ) -> Bool {
+  claim if not result and are_spares(spares, cells) {
+    every place in places { none_could_take(spares, place, pack, design, cells) }
+  }
+
   var has_changed = false
-  for place in places {
+  for at, place in places {
+    invariant if not has_changed and are_spares(spares, cells) {
+      every done in places[..at] { none_could_take(spares, done, pack, design, cells) }
+    }
+
     if older_spare_for(place, pack, design, spares, cells) is some(index) {
       pack.groups[place.group][place.at] = index
       has_changed = true
@@ -165,15 +225,32 @@ fn older_spare_for(
   spares: [Reading],
   cells: [Cell],
 ) -> CellIndex? {
+  claim if result is none and are_spares(spares, cells) {
+    none_could_take(spares, place, pack, design, cells)
+  }
+
   older = older_than(cells[pack.cell_at(place)].age_rank, spares, cells)
   if older.is_empty() { return none }
   opening = opening_at(place, pack, cells)
+  prove every spare in 0..cells.size {
+    if could_take(spare, place, pack, design, cells) { is_open(opening, cells[spare], design) }
+  } by {
+    no_fit_is_missed(opening, spare, place, pack, design, cells)
+  }
+
   members = Set.of(pack.groups.flatten())
   older.first_where(spare => opening.admits(spare, design) and not members.has(spare.index))?.index
 }
 
 // Returns the pack with all its failed cells replaced, or none if it has to stay on hold.
 fn repaired(pack: Pack, design: Design, spares: [Reading], cells: [Cell]) -> Pack? {
+  claim if result is some(now) and are_spares(spares, cells) {
+    every place: Place {
+      not plans.has_failed_at(pack, place, cells)
+        or none_could_take(spares, place, now, design, cells)
+    }
+  }
+
   places = pack.failed_places(cells)
   if places.is_empty() { return none }
   remains = try remains_of(pack, design, cells)
@@ -188,14 +265,68 @@ fn repaired(pack: Pack, design: Design, spares: [Reading], cells: [Cell]) -> Pac
   changed
 }
 
+fn mark_taken(edit is_taken: [Bool], pack: Pack) {
+  claim every index, was_taken in old is_taken {
+    is_taken[index] == (was_taken or plans.cells_in_pack(pack).has(index))
+  }
+
+  for index in pack.groups.flatten() { is_taken[index] = true }
+}
+
 fn repair_order(edit order: Order, free: [CellIndex], cells: [Cell]) {
+  claim plans.follows_from(order, old order) and order.packs == old order.packs
+  claim if has_no_repairs(old order) {
+    every index in free {
+      is_recorded_in(order, index) or is_order_settled(index, order, cells)
+    }
+  }
+
   var spares = readings.accepted_by(order.design, free, cells)
   spares.sort_by(spare => (cells[spare.index].age_rank, cells[spare.index].place()))
   var is_taken = List.filled(cells.size, false)
-  for edit recorded in order.recorded {
+  for at, edit recorded in order.recorded {
+    invariant are_spares(spares, cells)
+    invariant plans.follows_from(order, old order)
+    invariant every later in at..order.recorded.size {
+      order.recorded[later] == (old order).recorded[later]
+    }
+
+    invariant every index, was_taken in is_taken {
+      not was_taken or any done in 0..at { has_cell(order.recorded[done], index) }
+    }
+
+    invariant every index in free {
+      index < is_taken.size
+        and (is_taken[index]
+          or not order.design.accepts(cells[index])
+          or any spare in spares { spare.index == index })
+    }
+
+    invariant if has_no_repairs(old order) {
+      every index in free { is_taken[index] or is_order_settled(index, order, cells) }
+    }
+
     :held(was) = recorded.state else continue
     now = repaired(was, order.design, spares, cells) else continue
-    for index in now.groups.flatten() { is_taken[index] = true }
+    prove every index in free {
+      is_taken[index]
+        or plans.cells_in_pack(now).has(index)
+        or is_settled(
+          index,
+          Recorded { ..recorded, state: :repaired(was, now) },
+          order.design,
+          cells,
+        )
+    } by {
+      refused_cells_are_settled(
+        index,
+        Recorded { ..recorded, state: :repaired(was, now) },
+        order.design,
+        cells,
+      )
+    }
+
+    mark_taken(edit is_taken, now)
     spares.retain(spare => not is_taken[spare.index])
     recorded.state = :repaired(was, now)
   }
@@ -203,9 +334,31 @@ fn repair_order(edit order: Order, free: [CellIndex], cells: [Cell]) {
 
 // Repairs the packs on hold that it can, in the designs' order and then by number.
 pub fn repair_packs(edit orders: List<Order>, cells: [Cell]) {
+  claim plans.follow_from(orders, old orders)
+  claim if are_untouched(old orders) and keep_good_cells(orders, cells) {
+    are_settled(orders, cells)
+  }
+
   for at in 0..orders.size {
+    invariant plans.follow_from(orders, old orders)
+    invariant every later in at..orders.size { orders[later] == (old orders)[later] }
+    invariant if are_untouched(old orders) {
+      every order in orders { order.packs.is_empty() }
+    }
+
+    invariant if are_untouched(old orders) and keep_good_cells(orders, cells) {
+      are_settled(orders, cells)
+    }
+
     if not orders[at].recorded.any(each => each.state is :held(_)) { continue }
     free = plans.unused_cells(cells, orders)
+    spec before = orders
     repair_order(edit orders[at], free, cells)
+    prove if are_untouched(old orders) and keep_good_cells(orders, cells) {
+      are_settled(orders, cells)
+    } by {
+      prove keep_good_cells(before, cells)
+      one_more_order(before, orders, at, free, cells)
+    }
   }
 }

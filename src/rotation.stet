@@ -32,7 +32,7 @@ spec fn could_replace_newer(spare: CellIndex, pack: Pack, design: Design, cells:
   }
 }
 
-spec fn with_cell_at(pack: Pack, group_at: Size, at: Size, index: CellIndex) -> Pack {
+pub spec fn with_cell_at(pack: Pack, group_at: Size, at: Size, index: CellIndex) -> Pack {
   require group_at < pack.groups.size, at < pack.groups[group_at].size
 
   Pack { groups: pack.groups.with_item_at(group_at, pack.groups[group_at].with_item_at(at, index)) }
