@@ -52,7 +52,16 @@ fn picks_for_repairs(plan: Plan) -> List<Pick> {
       invariant picks.map(pick => pick.index)
         == before_order + arrivals_in(order.recorded[..at], plan.cells)
 
-      picks.append(recorded.replacements(plan.cells).map(change => Pick {
+      changes = recorded.replacements(plan.cells)
+
+      // Each replacement is in the group that it's sent to.
+      prove every change in changes {
+        recorded.state is :repaired(_, now)
+          and change.group < now.groups.size
+          and now.groups[change.group].has(change.arriving)
+      }
+
+      picks.append(changes.map(change => Pick {
         index: change.arriving,
         order: order_at,
         pack: recorded.number,

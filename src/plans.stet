@@ -32,10 +32,6 @@ pub fn Pack.failed_places(self, cells: [Cell]) -> List<Place> {
 
   var places = List<Place>()
   for group, members in @groups {
-    invariant every place: Place {
-      places.has(place) == (place.group < group and has_failed_at(self, place, cells))
-    }
-
     for at, index in members {
       invariant every place: Place {
         places.has(place)

@@ -204,11 +204,7 @@ fn use_older_spares(
   }
 
   var has_changed = false
-  for at, place in places {
-    invariant if not has_changed and are_spares(spares, cells) {
-      every done in places[..at] { none_could_take(spares, done, pack, design, cells) }
-    }
-
+  for place in places {
     if older_spare_for(place, pack, design, spares, cells) is some(index) {
       pack.groups[place.group][place.at] = index
       has_changed = true
@@ -286,10 +282,6 @@ fn repair_order(edit order: Order, free: [CellIndex], cells: [Cell]) {
   var is_taken = List.filled(cells.size, false)
   for at, edit recorded in order.recorded {
     invariant are_spares(spares, cells)
-    invariant plans.follows_from(order, old order)
-    invariant every later in at..order.recorded.size {
-      order.recorded[later] == (old order).recorded[later]
-    }
 
     invariant every index, was_taken in is_taken {
       not was_taken or any done in 0..at { has_cell(order.recorded[done], index) }
@@ -308,27 +300,17 @@ fn repair_order(edit order: Order, free: [CellIndex], cells: [Cell]) {
 
     :held(was) = recorded.state else continue
     now = repaired(was, order.design, spares, cells) else continue
+    recorded.state = :repaired(was, now)
     prove every index in free {
       is_taken[index]
-        or plans.cells_in_pack(now).has(index)
-        or is_settled(
-          index,
-          Recorded { ..recorded, state: :repaired(was, now) },
-          order.design,
-          cells,
-        )
+        or has_cell(recorded, index)
+        or is_settled(index, recorded, order.design, cells)
     } by {
-      refused_cells_are_settled(
-        index,
-        Recorded { ..recorded, state: :repaired(was, now) },
-        order.design,
-        cells,
-      )
+      refused_cells_are_settled(index, recorded, order.design, cells)
     }
 
     mark_taken(edit is_taken, now)
     spares.retain(spare => not is_taken[spare.index])
-    recorded.state = :repaired(was, now)
   }
 }
 
@@ -340,11 +322,7 @@ pub fn repair_packs(edit orders: List<Order>, cells: [Cell]) {
   }
 
   for at in 0..orders.size {
-    invariant plans.follow_from(orders, old orders)
     invariant every later in at..orders.size { orders[later] == (old orders)[later] }
-    invariant if are_untouched(old orders) {
-      every order in orders { order.packs.is_empty() }
-    }
 
     invariant if are_untouched(old orders) and keep_good_cells(orders, cells) {
       are_settled(orders, cells)

@@ -91,41 +91,12 @@ proof fn no_fit_is_missed(
   claim is_open(opening, cells[spare], design)
 
   after = rotation.with_cell_at(pack, place.group, place.at, spare)
-  prove after.groups[place.group][place.at] == spare
   prove plans.cells_in_pack(after).has(spare)
   prove every index in 0..cells.size {
     if stays(index, place, pack) { plans.cells_in_pack(after).has(index) }
-  } by {
-    is_still_there(index, spare, place, pack)
   }
 
-  prove plans.total_of(after.groups[place.group], cells)
-    == opening.rest_of_group + cells[spare].capacity.units
   prove every at, group in pack.groups { at == place.group or after.groups[at] == group }
-}
-
-proof fn is_still_there(index: CellIndex, spare: CellIndex, place: Place, pack: Pack) {
-  require stays(index, place, pack)
-  claim plans.cells_in_pack(rotation.with_cell_at(pack, place.group, place.at, spare)).has(index)
-
-  if pack.groups.find_where(group => group.has(index)) is some(group_at)
-      and pack.groups[group_at].find(index) is some(at) {
-    prove rotation.with_cell_at(pack, place.group, place.at, spare).groups[group_at][at] == index
-  }
-}
-
-proof fn only_accepted_cells_fit(
-  spare: CellIndex,
-  place: Place,
-  pack: Pack,
-  design: Design,
-  cells: [Cell],
-) {
-  require could_take(spare, place, pack, design, cells)
-  claim design.accepts(cells[spare])
-
-  prove rotation.with_cell_at(pack, place.group, place.at, spare).groups[place.group][place.at]
-    == spare
 }
 
 proof fn refused_cells_are_settled(
@@ -136,14 +107,6 @@ proof fn refused_cells_are_settled(
 ) {
   require spare < cells.size
   claim design.accepts(cells[spare]) or is_settled(spare, recorded, design, cells)
-
-  if recorded.state is :repaired(_, now) {
-    prove every place: Place {
-      if could_take(spare, place, now, design, cells) { design.accepts(cells[spare]) }
-    } by {
-      only_accepted_cells_fit(spare, place, now, design, cells)
-    }
-  }
 }
 
 spec fn has_cell(recorded: Recorded, index: CellIndex) -> Bool {
@@ -204,12 +167,6 @@ proof fn good_cell_is_kept(index: CellIndex, before: Recorded, after: Recorded, 
   require index < cells.size, not cells[index].is_quarantined, has_cell(before, index)
   require plans.is_same_or_repaired(after, before), keeps_good_cells(after, cells)
   claim has_cell(after, index)
-
-  if after.state is :repaired(was, now)
-      and was.groups.find_where(group => group.has(index)) is some(group_at)
-      and was.groups[group_at].find(index) is some(at) {
-    prove now.groups[group_at][at] == index
-  }
 }
 
 proof fn recorded_cells_are_used(index: CellIndex, orders: [Order]) {
@@ -248,14 +205,11 @@ proof fn one_more_order(
     if not cell.is_quarantined { is_settled_in_all(spare, after, cells) }
   } by {
     recorded_cells_are_used(spare, before)
-    prove is_settled_in_all(spare, before, cells)
     prove every pack_at, each in before[at].recorded {
       if has_cell(each, spare) { has_cell(after[at].recorded[pack_at], spare) }
     } by {
       good_cell_is_kept(spare, each, after[at].recorded[pack_at], cells)
     }
-
-    prove if is_recorded(spare, before) { is_recorded(spare, after) }
   }
 }
 
@@ -274,10 +228,7 @@ pub proof fn new_packs_unsettle_nothing(before: [Order], plan: plans.Plan) {
         }
       }
     } by {
-      refused_cells_are_settled(spare, recorded, order.design, plan.cells)
       recorded_cells_are_used(spare, plan.orders)
-      prove plan.cells[spare].is_quarantined or is_settled_in_all(spare, before, plan.cells)
-      prove plan.cells[spare].is_quarantined or is_settled_in_all(spare, plan.orders, plan.cells)
     }
   }
 }
