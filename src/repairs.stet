@@ -279,7 +279,7 @@ fn repair_order(edit order: Order, free: [CellIndex], cells: [Cell]) {
 
   var spares = readings.accepted_by(order.design, free, cells)
   spares.sort_by(spare => (cells[spare.index].age_rank, cells[spare.index].place()))
-  var is_taken = List.filled(cells.size, false)
+  var is_taken = List.filled(cells.size, false), can_replace_all = true
   for at, edit recorded in order.recorded {
     invariant are_spares(spares, cells)
 
@@ -299,7 +299,15 @@ fn repair_order(edit order: Order, free: [CellIndex], cells: [Cell]) {
     }
 
     :held(was) = recorded.state else continue
-    now = repaired(was, order.design, spares, cells) else continue
+
+    // Packs that have lost every cell all need the same search, so it only has to fail once.
+    has_lost_all = was.groups.all(group => group.all(index => cells[index].is_quarantined))
+    if has_lost_all and not can_replace_all { continue }
+    now = repaired(was, order.design, spares, cells) else {
+      if has_lost_all { can_replace_all = false }
+      continue
+    }
+
     recorded.state = :repaired(was, now)
     prove every index in free {
       is_taken[index]

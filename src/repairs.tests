@@ -73,6 +73,20 @@ test "a pack whose cells have all failed gets the oldest that match each other" 
   expect after_repair(design(2, 1), List.filled(2, failed()) + spares) == [5, 6]
 }
 
+test "a pack that stays on hold doesn't stop a later one's repair" {
+  cells = List.filled(6, failed()) + [cell(2500), cell(2900), cell(2500), cell(2500), cell(2500)]
+  recorded: List<Recorded> = [
+    on_hold([[0], [7]], 1),
+    on_hold([[1], [2]], 2),
+    on_hold([[3], [4]], 3),
+    on_hold([[5], [6]], 4),
+  ]
+  var orders: List<Order> = [Order { design: design(2, 1, 4), recorded }]
+  repair_packs(edit orders, cells)
+  expect orders[0].recorded.filter(each => each.state is :held(_)).map(each => each.number)
+    == [1, 3]
+}
+
 // Tries every spare in every failed cell's place.
 fn can_be_repaired(members: List<CellIndex>, wanted: Design, cells: [Cell]) -> Bool {
   at = members.find_where(index => cells[index].is_quarantined)
