@@ -28,6 +28,7 @@ None.
 - Measurements and limits run from 0 to 100,000,000, and `series` and `parallel` from 1 to 1,000,000, so that no total can overflow. A quantity may be 0.
 - Packs are named after their design and numbered from 1, as in drill-1. Gaps in the record's numbers aren't filled. A recorded number so near 2^63 that the new packs might run out of numbers is a mistake.
 - A mistake in a whole recorded pack names the row that doesn't belong, or the first cell that isn't listed, or else the pack's first row.
+- Once a pack that has lost every cell can't be repaired, its design's later such packs stay on hold too.
 - A hold isn't saved. Each run judges every unshipped pack by that day's cells and designs.
 - A replaced cell leaves the record, so it's free again if its quarantine is lifted.
 - If the record changes between a run's reading and saving it, as when two runs save at once, that run saves nothing and exits with 3. Its plan mustn't be used.

@@ -5,7 +5,7 @@ Sorts measured battery cells into packs whose parallel groups have nearly equal 
     stet build
     tmp/main example/cells.csv example/designs.csv
 
-That prints [example/plan.txt](example/plan.txt). The exit code is 0 if every order is filled, 1 if any is short (the packs that could be made are still printed), 2 for a mistake in the input, and 3 if the plan couldn't be written.
+That prints [example/plan.txt](example/plan.txt). The exit code is 0 if every order is filled, 1 if any is short (the packs that could be made are still printed), 2 for a mistake in the input, and 3 if the plan couldn't be written or the record couldn't be saved.
 
 ## The two files
 Both are comma-separated UTF-8, with a line of headings. Columns may be in any order, and others are ignored, but no two may have the same heading. Measurements have up to three decimal places.
@@ -27,38 +27,56 @@ Both are comma-separated UTF-8, with a line of headings. Columns may be in any o
 | `cell_spread_mah`, `cell_spread_mohm` | the most that two cells of one pack may differ by |
 | `group_spread_mah` | the most that two groups' total capacities may differ by |
 
+## The record, and repairs
+    echo design,pack,group,cell > packs.csv
+    tmp/main example/cells.csv example/designs.csv --record packs.csv --save
+
+`--record` reads the packs issued so far. The file is read like the other two, but has exactly those four columns, and a row for each cell, in any order. A design's quantity includes its recorded packs, and new ones are numbered on from the highest. When a pack ships, remove all its cells from the cell list.
+
+A recorded cell that's now quarantined has failed, and a free cell takes its exact place. Repairs come before all new packs, by design and then by number, and the plan lists them under REPAIRS. Maps show only repaired and new packs, and the picking order has only newly chosen cells.
+- A pack's only failed cell is replaced by the oldest that fits. Ties go by the smallest group spread, and then by tray and slot.
+- Several are all replaced, or none is. That search doesn't try everything.
+- An unshipped pack that still has a failed cell, or is outside its limits or spreads, is on hold. It keeps its cells and counts as short, and no new pack is made in its place.
+
+Only `--save` rewrites the record, whole or not at all, once the plan is printed. It won't save over a record that has changed since it was read. **Don't use the plan of a run that exits with 3,** since its packs may not be in the record.
+
 ## How it chooses
 The designs are served one at a time, in the order that they're listed. Cells are laid out oldest first, and a pack is made as soon as enough similar ones are there and swapping has brought its groups' totals within the spread. Within one age the unusual cells go first, since they're the hardest to place later. Cells that couldn't be balanced are tried again in sets that are more alike.
 
 If that leaves the order short, it tries again without regard to age, and then with cells that the earlier orders can do without. Older leftovers replace newer cells wherever they fit, singly or as a whole pack.
 
-The search doesn't try everything, so an order may be short when some other arrangement would have filled it. 100,000 cells usually take a few seconds, and up to half a minute for long packs of pairs such as 200s2p. A group spread that can hardly be met, such as 0 with measurements to three places, can make that minutes, and leave most cells unused.
+The search doesn't try everything, so an order may be short when some other arrangement would have filled it. 100,000 cells usually take a few seconds, and up to half a minute for long packs of pairs such as 200s2p. A group spread that can hardly be met, such as 0 with measurements to three places, can make that minutes, and leave most cells unused. Repairs take about as long, though thousands of packs that have lost every cell can take minutes if their spreads are tight.
 
 ## What's proved, and what's tested
 **Checked on every run, by a check that's proved** to accept exactly the plans in which:
-- no cell is used twice, and none is quarantined
-- every pack has its designed number of groups, and of cells in each group
-- every pack is within its design's limits and all three spreads
-- no design has more packs than were ordered
+- no listed cell is used twice, counting those in packs on hold
+- every pack that's neither shipped nor on hold has its designed number of groups, and of cells in each group, has no quarantined cell, and is within its design's limits and all three spreads
+- every pack on hold breaks one of those rules
+- a repair leaves each cell that isn't quarantined in its group and place
+- no design has more packs than were ordered, counting the recorded ones, whose numbers rise without repeating
 
 If the search ever proposed anything else, the program would stop without printing a plan. That it doesn't is only tested.
 
 **Proved,** for every plan that's made:
 - Each cell is as its row lists it. It counts as quarantined just when it's marked `yes`, and no two cells share an id or a slot. One cell counts as older than another just when its date is earlier or, with no dates, its batch's name sorts first.
-- The plan is for the cells and the designs that were read, with none changed or left out.
-- No leftover cell could take a newer cell's place in a pack, with the pack still within its limits and spreads.
-- The picking order has each packed cell once, bound for the group that it's in, and no other cell. It goes by tray and then by slot.
+- The plan is for the cells and the designs that were read, with none changed or left out. Each recorded pack that was read is in it under its number, unchanged or repaired.
+- No two packs of a design have the same number.
+- Nothing is saved without `--save`, or before the plan has been printed, and the plan that's saved is the one that was printed.
+- No leftover cell could take the place of a newer cell in a new pack, or of a newer replacement, with the pack still within its limits and spreads.
+- The picking order has each replacement and each cell of a new pack once, bound for the group that it's in, and no other cell. It goes by tray and then by slot.
 - Every cell is either in a pack or among the leftovers, and never both.
 - Each leftover has a true reason for each design. "No balanced groups found" means that enough similar cells are left, and not that they couldn't be balanced.
 - Each batch is listed once, oldest first, and its counts of cells and of packed cells are right.
 
 **Where the proofs stop:**
-- They begin once a file has been split into rows, and its numbers and dates have been read.
+- They begin once a file has been split into rows, and its numbers and dates have been read. For the record, they begin once its rows have been gathered into packs and looked up in the two lists.
 - They take the comparison of names as given, such as that B9 is before B10, and that A01 is a1.
-- They end before the plan is written as text.
-- They don't say that a valid file is accepted, that any pack is made, or that the search ends.
+- They end before the plan and the record are written as text. So they cover one run, and not what carries over to the next.
+- They don't say that a valid file is accepted, that any pack is made or repaired, or that the search ends.
 
-**Only tested:** those four, the exit codes, that no design loses a pack to one that's listed after it, and that older stock goes first beyond the single swaps above.
-- An audit that shares no code with the program checks every printed word against the rules in [NOTES.md](NOTES.md). Its generated stock has up to 360 cells, with decimals, dates, several trays, even batches and packs up to 13s10p. A script checks the packs made from 100,000 cells.
-- The audit also looks for a pack's worth of leftovers that are sure to balance, being similar and all within the group spread of each other. There's none while the order is short, or while it has a pack of only newer cells.
+**Only tested:** those four, the exit codes, the order of repairs, how ties between replacements are settled, that no design loses a pack to a later design's new packs, and that older stock goes first beyond the single swaps above.
+- An audit that shares no code with the program checks every printed word against the rules in [NOTES.md](NOTES.md). Its generated stock has up to 360 cells, with decimals, dates, several trays, even batches and packs up to 13s10p. A script checks the packs made from 100,000 cells, and their repairs.
+- The audit follows four saved runs in a row, between which packs ship, cells fail or are measured again, and orders grow. It checks each saved record exactly, and each single replacement against all the free cells. Saving is also tried with kills, power cuts, a failing disk and two runs at once.
+- The audit also looks for a pack's worth of leftovers that are sure to balance, being similar and all within the group spread of each other. There's none while a new pack is wanted, or while the order has a new pack of only newer cells.
 - That few cells are stranded is measured against the most packs possible. Single strings with equal resistances get the most. With parallel groups, 518 of 600 small trays do, and the rest get one pack fewer. When the cells of ten packs are mixed together with none to spare, 8 to 9 packs are made again on average, and at least 7 in each lot that's tried.
+- Of 1,195 small packs with two or three failed cells that can be repaired, 1,188 are. With 4, 13 or 26 failed cells in a 13s4p pack and only as many spares, 100, 95 and 77 of 100 are.
