@@ -4,15 +4,15 @@
 None.
 
 ## Rules that must always hold
-1. No cell is used twice, in one run or over any number of saved runs.
+1. No cell is in two packs at once, in one run or over any number of saved runs.
 2. Every pack has exactly its designed number of groups, and of cells in every group.
 3. A quarantined cell is never chosen.
 4. A pack outside its design's limits or spreads is never issued, even if the order is left short. Rules 2 to 4 hold for a repaired pack as for a new one.
-5. No more packs are issued than were ordered, counting the recorded ones.
-6. Every cell is accounted for once: it stays in its recorded pack, or it's in the picking order, bound for the place that its assembly map shows, or it's left over with a true reason.
+5. No more packs are issued than were ordered, counting the recorded ones that aren't dismantled.
+6. Every cell is accounted for once: it stays in its recorded pack, or it's in the picking order, bound for the place that its assembly map shows, or it's left over with a true reason. No cell stays in a dismantled pack.
 7. An older cell isn't left over when it could simply take the place of a newer cell that this run chose, for a new pack or for a repair.
-8. A recorded cell keeps its pack, group and place, unless it's quarantined and replaced. A pack's failed cells are all replaced, or none is.
-9. No two packs share a name, over any number of saved runs.
+8. A recorded cell keeps its pack, group and place, unless it's quarantined and replaced, or `--dismantle` names its pack. A pack's failed cells are all replaced, or none is.
+9. No two packs share a name, over any number of saved runs. A dismantled pack's name is never used again.
 10. Only `--save` changes the record: after the whole plan is printed, and whole or not at all.
 
 ## Other rules
@@ -26,10 +26,12 @@ None.
 - Ids, design names, trays and slots are compared without regard to case, to the spaces around them or to invisible characters. So are headings, and batches' names when they give the age.
 - `min_cell_mah` has to be above 0, so that dead cells can't be matched with each other.
 - Measurements and limits run from 0 to 100,000,000, and `series` and `parallel` from 1 to 1,000,000, so that no total can overflow. A quantity may be 0.
-- Packs are named after their design and numbered from 1, as in drill-1. Gaps in the record's numbers aren't filled. A recorded number so near 2^63 that the new packs might run out of numbers is a mistake.
+- Packs are named after their design and numbered from 1, as in drill-1. Gaps in the record's numbers aren't filled. A recorded number so near 2^63 that the new packs might run out of numbers is a mistake, and so is dismantling a pack if they then might.
 - A mistake in a whole recorded pack names the row that doesn't belong, or the first cell that isn't listed, or else the pack's first row.
+- A dismantled pack is saved for good as one row with no group or cell, as in `drill,1,,`. Another row for that pack is a mistake. Its design has to stay listed, if only with a quantity of 0.
+- In `--dismantle PACK`, the number follows the last hyphen, and is spelled as the plan prints it, so drill-01 is unknown. Of several wrong names, the first is reported.
 - Once a pack that has lost every cell can't be repaired, its design's later such packs stay on hold too.
-- A hold isn't saved. Each run judges every unshipped pack by that day's cells and designs.
+- A hold isn't saved. Each run judges every pack that's neither shipped nor dismantled by that day's cells and designs.
 - A replaced cell leaves the record, so it's free again if its quarantine is lifted.
 - If the record changes between a run's reading and saving it, as when two runs save at once, that run saves nothing and exits with 3. Its plan mustn't be used.
 - A shipped pack's cells are saved as the record spelled them. Lines end in LF, and a name is quoted only where CSV needs that.
