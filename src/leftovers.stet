@@ -28,7 +28,7 @@ spec fn is_true(
 ) -> Bool {
   design = order.design
   is_in_range = design.min_capacity <= cell.capacity <= design.max_capacity
-  pack_count = order.recorded.size + order.packs.size
+  pack_count = plans.pack_count(order)
   is_wanted = is_usable(cell, design) and pack_count < design.quantity
   match reason {
     :refused(:quarantined) => cell.is_quarantined
@@ -92,11 +92,17 @@ pub fn leftovers_of(plan: Plan) -> List<Leftover> {
   var unused = plans.unused_cells(plan.cells, plan.orders)
   unused.sort_by(index => plan.cells[index].place())
   matchable = plan.orders.map(order => matchable_cells(order, unused, plan.cells))
+  is_wanted = plan.orders.map(order => order.wanted_count() > 0)
   listed = unused.map(index => Leftover {
     index,
     reasons: List.filled_by(
       plan.orders.size,
-      at => reason_for(plan.cells[index], plan.orders[at], matchable[at].has(index)),
+      at => reason_for(
+        plan.cells[index],
+        plan.orders[at].design,
+        is_wanted[at],
+        matchable[at].has(index),
+      ),
     ),
   })
 
@@ -104,15 +110,15 @@ pub fn leftovers_of(plan: Plan) -> List<Leftover> {
   listed
 }
 
-fn reason_for(cell: Cell, order: Order, is_matchable: Bool) -> Reason {
-  if order.design.objection_to(cell) is some(objection) { return :refused(objection) }
-  if order.wanted_count() == 0 { return :not_needed }
+fn reason_for(cell: Cell, design: Design, is_wanted: Bool, is_matchable: Bool) -> Reason {
+  if design.objection_to(cell) is some(objection) { return :refused(objection) }
+  if not is_wanted { return :not_needed }
   if is_matchable { :unbalanced } else { :too_few_similar }
 }
 
 // Returns the unused cells that are among enough similar ones for a pack that the order lacks.
 fn matchable_cells(order: Order, unused: [CellIndex], cells: [Cell]) -> Set<CellIndex> {
-  claim if order.recorded.size + order.packs.size != order.design.quantity {
+  claim if plans.pack_count(order) != order.design.quantity {
     every index in unused {
       index < cells.size
         and (not is_usable(cells[index], order.design)

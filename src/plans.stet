@@ -58,11 +58,12 @@ pub type State =
   | intact(Pack)
   | held(Pack)  // It has a failed cell, or is outside its limits or spreads.
   | repaired(was: Pack, now: Pack)
+  | dismantled  // Only its number is left, so that no later pack gets its name.
 
-// Returns none if the pack has shipped.
+// Returns none if the pack has shipped or been dismantled.
 pub fn Recorded.pack(self) -> read Pack? {
   match @state {
-    :shipped(_) => none
+    :shipped(_) | :dismantled => none
     :intact(pack) | :held(pack) | :repaired(_, pack) => pack
   }
 }
@@ -97,11 +98,18 @@ pub data Order { design: Design, recorded: List<Recorded> = [], packs: List<Pack
 
 pub fn orders_for(wanted: [Design]) -> List<Order> { wanted.map(design => Order { design }) }
 
+// How many packs count toward the quantity.
+pub spec fn pack_count(order: Order) -> Int {
+  order.recorded.count(each => each.state is not :dismantled) + order.packs.size
+}
+
 // How many more new packs may be made. None is made in place of one that's on hold.
-pub fn Order.wanted_count(self) -> Int { @design.quantity - @recorded.size - @packs.size }
+pub fn Order.wanted_count(self) -> Int {
+  @design.quantity - @recorded.count(each => each.state is not :dismantled) - @packs.size
+}
 
 pub fn Order.issued_count(self) -> Int {
-  @recorded.count(each => each.state is not :held(_)) + @packs.size
+  @recorded.count(each => each.state is not :held(_) | :dismantled) + @packs.size
 }
 
 pub fn Order.shortfall(self) -> Int { @design.quantity - @issued_count() }
@@ -165,7 +173,7 @@ pub spec fn cells_in_pack(pack: Pack) -> [CellIndex] { pack.groups.flat_map(grou
 
 pub spec fn cells_in_recorded(recorded: Recorded) -> [CellIndex] {
   match recorded.state {
-    :shipped(_) => []
+    :shipped(_) | :dismantled => []
     :intact(pack) | :held(pack) | :repaired(_, pack) => cells_in_pack(pack)
   }
 }
@@ -184,7 +192,7 @@ pub spec fn no_cell_is_used_twice(orders: [Order]) -> Bool {
 }
 
 spec fn follows_design(order: Order, cells: [Cell]) -> Bool {
-  order.recorded.size + order.packs.size <= order.design.quantity
+  pack_count(order) <= order.design.quantity
     and every at in 1..order.recorded.size {
       order.recorded[at - 1].number < order.recorded[at].number
     }
@@ -194,7 +202,7 @@ spec fn follows_design(order: Order, cells: [Cell]) -> Bool {
 
 spec fn is_true(state: State, design: Design, cells: [Cell]) -> Bool {
   match state {
-    :shipped(_) => true
+    :shipped(_) | :dismantled => true
     :intact(pack) => is_sound(pack, design, cells)
     :held(pack) => not is_sound(pack, design, cells)
     :repaired(was, now) => is_sound(now, design, cells) and good_cells_stay_put(was, now, cells)
@@ -284,7 +292,7 @@ fn State.agrees_with(self, design: Design, cells: [Cell]) -> Bool {
   claim result == is_true(self, design, cells)
 
   match self {
-    :shipped(_) => true
+    :shipped(_) | :dismantled => true
     :intact(pack) => pack.meets(design, cells)
     :held(pack) => not pack.meets(design, cells)
     :repaired(was, now) => now.meets(design, cells) and now.has_good_cells_of(was, cells)

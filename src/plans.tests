@@ -83,6 +83,12 @@ test "recorded packs count toward the quantity, and share no cell or number" {
   expect not is_approved_beside([(1, :held(Pack { groups: [[0, 2], [1, 4]] }))])
 }
 
+test "a dismantled pack doesn't count toward the quantity, but keeps its number" {
+  gone = State.shipped([["a", "b"], ["c", "d"]])
+  expect is_approved_beside([(1, gone), (2, :dismantled), (3, gone)])
+  expect not is_approved_beside([(1, gone), (1, :dismantled)])
+}
+
 test "a recorded pack is on hold just when it breaks a rule" {
   level = Pack { groups: [[0, 1], [2, 3]] }
   uneven = Pack { groups: [[0, 2], [1, 3]] }

@@ -1,4 +1,5 @@
-// The record of the packs issued so far, which has a row for each of their cells.
+// The record of the packs issued so far, which has a row for each of their cells. A dismantled pack
+// has one row, with no group or cell.
 import csv
 import ./designs { Design }
 import ./labels { Label }
@@ -6,9 +7,27 @@ import ./plans { CellIndex, Number, Order, Pack, Plan, Recorded, State }
 import ./sheets { Row, mistake_on }
 import ./stock { Cell }
 
-data Entry { design: Label, pack: Number, group: Number, cell: Label }
+data Entry { design: Label, pack: Number, group: Number?, cell: Label? }
 
 Entry is csv.Csv { is_saved = true }
+
+fn Entry.is_dismantled(self) -> Bool { @group is none and @cell is none }
+
+data Member { group: Number, cell: Label }
+
+// Returns the rows that put a cell in a group.
+fn members_of(rows: [Row<Entry>]) -> List<Row<Member>> {
+  var members = List<Row<Member>>()
+  for row in rows {
+    Row { line, record: entry } = row
+    if entry.is_dismantled() { continue }
+    group = entry.group else fail mistake_on(line, "group is empty, but must be a whole number")
+    cell = entry.cell else fail mistake_on(line, "cell can't be blank")
+    members.push(Row { line, record: Member { group, cell } })
+  }
+
+  members
+}
 
 // Returns an order for each design, with its recorded packs.
 pub fn read_orders(text: Str, cells: [Cell], wanted: [Design]) -> List<Order> {
@@ -17,7 +36,11 @@ pub fn read_orders(text: Str, cells: [Cell], wanted: [Design]) -> List<Order> {
   }
 
   rows = sheets.read_rows<Entry>(text, allows_other_columns: false)
-  sheets.refuse_repeats(rows, entry => labels.key_of(entry.cell), entry => "cell {entry.cell}")
+  sheets.refuse_repeats(
+    members_of(rows),
+    member => labels.key_of(member.cell),
+    member => "cell {member.cell}",
+  )
 
   design_positions = positions_of(wanted.map(design => design.name))
   var by_design = List.filled(wanted.size, List<Row<Entry>>())
@@ -53,18 +76,25 @@ fn packs_of(
 
   by_number = rows.sorted_by(row => row.record.pack)
   by_pack = by_number.chunks_by(row => row.record.pack)
-  if by_pack.get(design.quantity) is some(extra) {
-    fail mistake_in_pack(extra[0], design, "is more than the quantity of {design.quantity} allows")
+  counted = by_pack.filter(own => not own[0].record.is_dismantled())
+  if counted.get(design.quantity) is some(extra) {
+    name = plans.pack_name(design, extra[0].record.pack)
+    fail mistake_in_pack(
+      extra[0].line,
+      name,
+      "is more than the quantity of {design.quantity} allows",
+    )
   }
 
-  most_new = min(design.quantity - by_pack.size, cells.size / design.cell_count())
+  most_new = min(design.quantity - counted.size, cells.size / design.cell_count())
   if by_pack.last() is some(last) and last[0].record.pack.checked_add(most_new) is none {
-    fail mistake_in_pack(last[0], design, "leaves too few numbers for new packs")
+    name = plans.pack_name(design, last[0].record.pack)
+    fail mistake_in_pack(last[0].line, name, "leaves too few numbers for new packs")
   }
 
-  by_pack.map(members => Recorded {
-    number: members[0].record.pack,
-    state: state_of(members, design, cells, indexes),
+  by_pack.map(own => Recorded {
+    number: own[0].record.pack,
+    state: state_of(own, design, cells, indexes),
   })
 }
 
@@ -76,11 +106,22 @@ fn state_of(
 ) -> State {
   claim if succeeds { result is not :repaired(_, _) }
 
-  ids = groups_of(rows, design)
-  unlisted = rows.filter(row => not indexes.has(labels.key_of(row.record.cell)))
-  if unlisted.size == rows.size { return :shipped(ids) }
+  name = plans.pack_name(design, rows[0].record.pack)
+  if rows.last_where(row => row.record.is_dismantled()) is some(row) {
+    if rows.size == 1 { return :dismantled }
+    fail mistake_in_pack(row.line, name, "can't be dismantled and have another row")
+  }
+
+  members = members_of(rows)
+  ids = groups_of(members, design, name)
+  unlisted = members.filter(row => not indexes.has(labels.key_of(row.record.cell)))
+  if unlisted.size == members.size { return :shipped(ids) }
   if unlisted.first() is some(row) {
-    fail mistake_in_pack(row, design, "has some cells in the cell list, but not {row.record.cell}")
+    fail mistake_in_pack(
+      row.line,
+      name,
+      "has some cells in the cell list, but not {row.record.cell}",
+    )
   }
 
   pack = Pack { groups: ids.map(group => group.map(id => indexes[labels.key_of(id)])) }
@@ -88,28 +129,28 @@ fn state_of(
 }
 
 // Returns the ids in each group of one pack, in the order of their rows.
-fn groups_of(rows: [Row<Entry>], design: Design) -> List<List<Label>> {
+fn groups_of(rows: [Row<Member>], design: Design, name: Str) -> List<List<Label>> {
   var groups = List.filled(design.series, List<Label>())
   for row in rows {
     number = row.record.group
-    edit group =
-      groups.get(number - 1) else fail mistake_in_pack(row, design, "can't have a group {number}")
+    edit group = groups.get(number - 1)
+      else fail mistake_in_pack(row.line, name, "can't have a group {number}")
     if group.size == design.parallel {
-      fail mistake_in_pack(row, design, "has too many cells in group {number}")
+      fail mistake_in_pack(row.line, name, "has too many cells in group {number}")
     }
 
     group.push(row.record.cell)
   }
 
   if groups.find_where(group => group.size < design.parallel) is some(at) {
-    fail mistake_in_pack(rows[0], design, "has too few cells in group {at + 1}")
+    fail mistake_in_pack(rows[0].line, name, "has too few cells in group {at + 1}")
   }
 
   groups
 }
 
-fn mistake_in_pack(row: Row<Entry>, design: Design, problem: Str) -> sheets.Mistake {
-  mistake_on(row.line, "pack {plans.pack_name(design, row.record.pack)} {problem}")
+fn mistake_in_pack(line: Int, name: Str, problem: Str) -> sheets.Mistake {
+  mistake_on(line, "pack {name} {problem}")
 }
 
 // Returns the record as it stands after the plan, by design, pack, group and place.
@@ -120,6 +161,7 @@ pub fn text_of(plan: Plan) -> Text {
     for recorded in order.recorded {
       ids = match recorded.state {
         :shipped(groups) => groups
+        :dismantled => List<List<Label>>()
         :intact(pack) | :held(pack) | :repaired(_, pack) => ids_in(pack, plan.cells)
       }
 
@@ -139,6 +181,7 @@ fn ids_in(pack: Pack, cells: [Cell]) -> List<List<Label>> {
 }
 
 fn write_pack(edit writer: csv.Writer, design: Design, number: Number, ids: [List<Label>]) {
+  if ids.is_empty() { writer.write_row([design.name, "{number}", "", ""]) }
   for at, group in ids {
     for id in group { writer.write_row([design.name, "{number}", "{at + 1}", id]) }
   }

@@ -45,6 +45,20 @@ test mistake_in {
   "pack,1,1,c0 pack,1,2,x" => "line 3: pack pack-1 has some cells in the cell list, but not x"
 }
 
+test "a row with no group or cell is a dismantled pack, which doesn't count toward the quantity" {
+  expect packs_in("pack,7,, PACK,2,,", samples.design(2, 1, quantity: 0))
+    == [Recorded { number: 2, state: :dismantled }, Recorded { number: 7, state: :dismantled }]
+  expect mistake_in("pack,1,, pack,2,1,x pack,3,1,y pack,4,1,z")
+    == "line 5: pack pack-4 is more than the quantity of 2 allows"
+}
+
+test "a pack isn't taken for a dismantled one because part of it was rubbed out" {
+  expect mistake_in("pack,1,1,") == "line 2: cell can't be blank"
+  expect mistake_in("pack,1,,c0") == "line 2: group is empty, but must be a whole number"
+  rows = each("pack,1,1,c0 pack,1,,", "pack,1,1,c0 pack,1,, pack,1,2,c1", "pack,1,, pack,1,,")
+  expect mistake_in(rows) == "line 3: pack pack-1 can't be dismantled and have another row"
+}
+
 test "shipped packs count toward the quantity" {
   expect mistake_in("pack,1,1,u pack,1,2,v pack,5,1,w pack,5,2,x pack,2,1,y pack,2,2,z")
     == "line 4: pack pack-5 is more than the quantity of 2 allows"
@@ -54,6 +68,7 @@ test "the largest number is refused only if a new pack might follow it" {
   rows = "pack,{Int.max_value()},1,x pack,{Int.max_value()},2,y"
   expect mistake_in(rows).ends_with("leaves too few numbers for new packs")
   expect packs_in(rows, samples.design(2, 1, quantity: 1)).size == 1
+  expect mistake_in("pack,{Int.max_value()},,").ends_with("leaves too few numbers for new packs")
   endless = Design { ..samples.design(2, 1), quantity: Int.max_value() }
   expect packs_in("pack,9,1,x pack,9,2,y", endless).size == 1
 }
@@ -96,6 +111,12 @@ test "every pack is saved in order, with listed names as their lists spell them"
     "pack,1,1,c0",
     "pack,1,2,c5",
   ]
+}
+
+test "a dismantled pack is saved in its turn, with no cell" {
+  text = "design,pack,group,cell\npack,3,,\npack,2,1,c0\nPACK,1, , \n"
+  expect saved_again(text, listed(), [samples.design(1, 1)])
+    == "design,pack,group,cell\npack,1,,\npack,2,1,c0\npack,3,,\n"
 }
 
 test "any name that's saved is read back as the same one" (drawn: Label) {
