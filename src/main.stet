@@ -1,4 +1,4 @@
-// cellmatch CELLS DESIGNS [--record FILE [--save]]
+// cellmatch CELLS DESIGNS [--record FILE [--dismantle PACK]... [--save]]
 //
 // Reads the files, plans the packs, prints the plan and saves the record. No other module does
 // input or output.
@@ -7,6 +7,7 @@ import file_changes { Snapshot }
 import io
 import system
 import ./designs
+import ./dismantling
 import ./planner
 import ./plans
 import ./records
@@ -32,12 +33,15 @@ import ./stock
 data Options {
   cells: cli.File,
   designs: cli.File,
-  record: cli.File?,  // read the packs issued so far from FILE
-  save: Bool,         // rewrite the record once the plan is printed
-} where not save or record is not none, "--save needs --record"
+  record: cli.File?,      // read the packs issued so far from FILE
+  dismantle: List<Text>,  // free the cells of a recorded pack, such as drill-1
+  save: Bool,             // rewrite the record once the plan is printed
+}
+  where not save or record is not none, "--save needs --record",
+    dismantle.is_empty() or record is not none, "--dismantle needs --record"
 
 Options is cli.Cli {
-  cells as "CELLS", designs as "DESIGNS", record as "--record FILE"
+  cells as "CELLS", designs as "DESIGNS", record as "--record FILE", dismantle as "--dismantle PACK"
 }
 
 // Returns what the file says, and the bytes that said it.
@@ -97,6 +101,10 @@ fn main() -> u8 {
     (orders, as_read) = load(file, text => records.read_orders(text, cells, wanted)) catch e {
       return complain(2, e.message)
     }
+  }
+
+  orders = dismantling.dismantle(options.dismantle, orders, cells) catch e {
+    return complain(2, e.message)
   }
 
   plan = planner.make_plan(cells, orders)

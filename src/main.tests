@@ -207,6 +207,49 @@ test "of two runs that save at once, neither loses the other's packs" with scena
   })
 }
 
+const one_torch = "{record_headings}torch,1,1,C14\ntorch,1,2,C04\n"
+
+test "a dismantled pack's name isn't used again, though no pack was made in its stead"
+    with scenarios {
+  with_example(() => {
+    write_file("packs.csv", one_torch)
+    write_file("strict.csv", example_designs.replace(",25,", ",1,"))
+    expect run_command("{saving.replace("designs", "strict")} --dismantle torch-1").exit_code == 1
+    expect read_file("packs.csv") == "{record_headings}torch,1,,\n"
+
+    expect run_command(saving).stdout.lines().filter(line => line.starts_with("Pack torch"))
+      == ["Pack torch-2 (2s1p)", "Pack torch-3 (2s1p)"]
+  })
+}
+
+test "dismantling a pack doesn't excuse a mistake in the record" with scenarios {
+  (rows, problem) = each(
+    ("torch,2,1,C01\n", "line 4: pack torch-2 has too few cells in group 2"),
+    ("torch,2,1,C01\ntorch,2,2,C14\n", "line 5: cell C14 is already on line 2"),
+    (
+      "torch,2,1,C01\ntorch,2,2,X\n",
+      "line 5: pack torch-2 has some cells in the cell list, but not X",
+    ),
+    (
+      "torch,2,1,C01\ntorch,2,2,C02\ntorch,3,1,X\ntorch,3,2,Y\n",
+      "line 6: pack torch-3 is more than the quantity of 2 allows",
+    ),
+  )
+  with_example(() => {
+    write_file("packs.csv", one_torch + rows)
+    expect run_command("{saving} --dismantle torch-2")
+      == CommandResult { exit_code: 2, stderr: "cellmatch: packs.csv: {problem}\n" }
+    expect read_file("packs.csv") == one_torch + rows
+  })
+}
+
+test "a run that saves at the same time doesn't bring a dismantled pack back" with scenarios {
+  with_example(() => {
+    write_file("packs.csv", one_torch)
+    scenarios.check_concurrent("{saving} --dismantle torch-1", saving, busy: ["changed"])
+  })
+}
+
 // Audits a saved run on each of four days, and returns all that they printed.
 fn run_for_days(take trial: Trial, seed: Int) -> Text {
   var rng = random.new(seed), printouts = ""

@@ -118,6 +118,16 @@ pub fn Order.highest_recorded(self) -> Int { @recorded.last()?.number else 0 }
 
 pub fn Order.number_of_new(self, at: Size) -> Number { @highest_recorded() + at + 1 }
 
+// Whether the new packs that the cells might make could need a number that an Int can't hold.
+pub fn may_run_out_of_numbers(
+  highest: Int,
+  wanted_count: Int,
+  design: Design,
+  cells: [Cell],
+) -> Bool {
+  highest.checked_add(min(wanted_count, cells.size / design.cell_count())) is none
+}
+
 pub type Plan { pub readonly cells: List<Cell>, pub readonly orders: List<Order> }
   claim no_cell_is_used_twice(@orders)
   claim every order in @orders { follows_design(order, @cells) }

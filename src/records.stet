@@ -86,8 +86,9 @@ fn packs_of(
     )
   }
 
-  most_new = min(design.quantity - counted.size, cells.size / design.cell_count())
-  if by_pack.last() is some(last) and last[0].record.pack.checked_add(most_new) is none {
+  wanted_count = design.quantity - counted.size
+  if by_pack.last() is some(last)
+      and plans.may_run_out_of_numbers(last[0].record.pack, wanted_count, design, cells) {
     name = plans.pack_name(design, last[0].record.pack)
     fail mistake_in_pack(last[0].line, name, "leaves too few numbers for new packs")
   }
