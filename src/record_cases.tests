@@ -2,7 +2,7 @@
 import server/scenarios { read_file, run_command, write_file }
 import ./main
 
-fn check_printout(command: Str, exit_code: Int, printout: Str) {
+pub fn check_printout(command: Str, exit_code: Int, printout: Str) {
   outcome = run_command(command)
   expect outcome.stdout == "{printout}\n"
   expect outcome.exit_code == exit_code
