@@ -276,14 +276,14 @@ fn check_ending(outcome: CommandResult, issued: [Int], designs: [TestDesign]) {
   }
 }
 
-// Returns the recorded packs that haven't shipped.
+// Returns the recorded packs that haven't shipped or been dismantled.
 fn unshipped_packs(trial: Trial) -> List<ListedPack> {
   var packs = List<ListedPack>()
   for pack in trial.record else [] {
     groups = pack.groups.map(
       group => group.filter_map(id => trial.cells.find_where(cell => cell.id == id))
     )
-    if groups[0].is_empty() { continue }
+    if groups.flatten().is_empty() { continue }
     name = "{trial.designs[pack.design].name}-{pack.number}"
     packs.push(ListedPack { name, design: pack.design, number: pack.number, groups })
   }
@@ -346,12 +346,13 @@ fn check_repairs(printout: Str, mapped: [ListedPack], take free: List<Int>, tria
   expect lines_between(printout, "REPAIRS", "ASSEMBLY MAPS") == lines
 }
 
-// Checks that the new packs are numbered on from the recorded ones, and returns the count of both.
+// Checks that the new packs are numbered on from the recorded ones, and returns the count of both,
+// less those that are dismantled.
 fn check_numbers(design: Int, new_packs: [ListedPack], record: [TestPack]) -> Int {
   earlier = record.filter(pack => pack.design == design).map(pack => pack.number)
   numbers = new_packs.filter(pack => pack.design == design).map(pack => pack.number)
   expect numbers == List.filled_by(numbers.size, at => (earlier.max() else 0) + at + 1)
-  earlier.size + numbers.size
+  record.count(pack => pack.design == design and not pack.groups.is_empty()) + numbers.size
 }
 
 // Which cells are in which groups is the program's choice. Every other word follows from that.

@@ -250,19 +250,21 @@ test "a run that saves at the same time doesn't bring a dismantled pack back" wi
   })
 }
 
-// Audits a saved run on each of four days, and returns all that they printed.
-fn run_for_days(take trial: Trial, seed: Int) -> Text {
+// Audits a saved run on each of four days, and returns the commands and all that they printed.
+fn run_for_days(take trial: Trial, seed: Int, dismantles: Bool = false) -> Text {
   var rng = random.new(seed), printouts = ""
   trial.record = List<trials.TestPack>()
   with_empty_record(() => {
     for _ in 0..4 {
       write_file("cells.csv", trial.cells_file())
       write_file("designs.csv", trial.designs_file())
-      outcome = run_command(saving)
+      names = if dismantles { trial.dismantle_some(edit rng) } else { List<Text>() }
+      command = saving + names.map(name => " --dismantle {name}").join("")
+      outcome = run_command(command)
       audit.check_plan(outcome, trial)
       trial.record = audit.record_after(outcome.stdout, trial)
       expect read_file("packs.csv") == trial.record_file()
-      printouts.add(outcome.stdout)
+      printouts.add("{command}\n{outcome.stdout}")
       trial.pass_a_day(edit rng)
     }
   })
@@ -281,6 +283,20 @@ test "saved runs keep every rule when designs compete for a full tray" (
 test "saved runs keep every rule on varied stock, with many repairs and holds" with scenarios {
   printouts = List.filled_by(150, seed => run_for_days(trials.varied(seed), seed)).join("")
   expect printouts.count(" out, ") >= 300 and printouts.count(" on hold") >= 300
+}
+
+test "saved runs that dismantle packs keep every rule when designs compete for a full tray" (
+  cells: [SmallCell; 40],
+  wanted: [SmallDesign; 3],
+  seed: Int,
+) with scenarios {
+  _ = run_for_days(trials.small(cells, wanted), seed, dismantles: true)
+}
+
+test "saved runs that dismantle packs keep every rule on varied stock" with scenarios {
+  days =
+    List.filled_by(150, seed => run_for_days(trials.varied(seed), seed, dismantles: true)).join("")
+  expect days.count("--dismantle") >= 300 and days.count(" out, ") >= 300
 }
 
 test "a damaged record is used or refused, and never crashes" (position: u16, new_byte: u8?)

@@ -29,7 +29,8 @@ pub data TestDesign {
   group_spread: Int,
 }
 
-// The design is given by its position in the trial, and the cells by their ids.
+// The design is given by its position in the trial, and the cells by their ids. A dismantled pack
+// has no groups.
 pub data TestPack { design: Int, number: Int, groups: List<List<Text>> }
 
 // The record's packs are in order of design and number.
@@ -76,6 +77,7 @@ pub fn Trial.designs_file(self) -> Text {
 pub fn Trial.record_file(self) -> Text {
   var text = "design,pack,group,cell\n"
   for pack in @record else [] {
+    if pack.groups.is_empty() { text.add("{@designs[pack.design].name},{pack.number},,\n") }
     for at, group in pack.groups {
       for id in group {
         text.add("{@designs[pack.design].name},{pack.number},{at + 1},{id}\n")
@@ -103,6 +105,23 @@ pub fn Trial.pass_a_day(edit self, edit rng: Rng) {
   }
 
   for edit design in @designs { design.quantity += rng.below(2) }
+}
+
+// Takes the cells out of some of the packs that are still here, and returns those packs' names.
+pub fn Trial.dismantle_some(edit self, edit rng: Rng) -> List<Text> {
+  var names = List<Text>()
+  edit record = @record else return names
+  odds = one_of([1, 3, 3, 10], edit rng)
+  for edit pack in record {
+    is_here = @cells.any(cell => pack.groups.any(group => group.has(cell.id)))
+    if is_here and rng.below(odds) == 0 {
+      pack.groups.clear()
+      names.push("{@designs[pack.design].name}-{pack.number}")
+    }
+  }
+
+  rng.shuffle(edit names)
+  names
 }
 
 // With so few values, cells often tie or lie right on a limit, and a failure shrinks well.

@@ -94,12 +94,12 @@ def test_few_good_cells_are_stranded():
     assert len(used) >= 17 * 52, len(used)
 
 
-def saved_run(cells, designs):
-    """Returns the record's rows after a run that has to fill every order."""
-    result = run(cells, designs, "--record", "packs.csv", "--save")
+def saved_run(cells, designs, *options):
+    """Returns the record's rows, less their blanks, after a run that has to fill every order."""
+    result = run(cells, designs, "--record", "packs.csv", "--save", *options)
     assert result.returncode == 0, result.stderr
     with open("packs.csv") as file:
-        return [tuple(map(int, line.split(","))) for line in file.readlines()[1:]]
+        return [tuple(map(int, line.rstrip(",\n").split(","))) for line in file.readlines()[1:]]
 
 
 def test_a_large_record_is_repaired():
@@ -122,6 +122,24 @@ def test_a_large_record_is_repaired():
         check_pack(groups, designs[design])
 
 
+def test_half_of_a_large_record_is_dismantled_and_made_again():
+    designs = [Design(20_000, 2, 1, 20, 10, 5)]
+    cells = make_stock(100_000)
+    with open("packs.csv", "w") as file:
+        print("design,pack,group,cell", file=file)
+    before = saved_run(cells, designs)
+    named = range(2, 20_001, 2)
+    after = saved_run(cells, designs, *(f"--dismantle=0-{pack}" for pack in named))
+
+    assert [row for row in after if row[1] in named] == [(0, pack) for pack in named]
+    members = [row for row in after if row[1] not in named]
+    assert members[:20_000] == [row for row in before if row[1] not in named]
+    assert [row[1] for row in members[20_000::2]] == list(range(20_001, 30_001))
+    assert len({row[3] for row in members}) == 40_000
+    assert saved_run(cells, designs) == after
+
+
 test_mixed_orders_are_filled_from_the_oldest_batches()
 test_few_good_cells_are_stranded()
 test_a_large_record_is_repaired()
+test_half_of_a_large_record_is_dismantled_and_made_again()
