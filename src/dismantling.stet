@@ -4,8 +4,46 @@ import ./plans { Order, Recorded, State }
 import ./sheets { Mistake }
 import ./stock { Cell }
 
+spec fn is_name_of(name: Str, recorded: Recorded, order: Order) -> Bool {
+  (design, some(number)) = name.cut_last('-') else return false
+  labels.key_of(design) == labels.key_of(order.design.name) and number == "{recorded.number}"
+}
+
+// The named packs are dismantled under their numbers, and everything else is as it was.
+pub spec fn are_dismantled_as_named(orders: [Order], before: [Order], names: [Text]) -> Bool {
+  orders.size == before.size and every order_at, order in before {
+    now = orders[order_at]
+    now.design == order.design
+      and now.packs == order.packs
+      and now.recorded.size == order.recorded.size
+      and every at, each in order.recorded {
+        if any name in names { is_name_of(name, each, order) } {
+          now.recorded[at].number == each.number and now.recorded[at].state is :dismantled
+        } else {
+          now.recorded[at] == each
+        }
+      }
+  }
+}
+
+// It's the name of a recorded pack, and not of one that has shipped or is already dismantled.
+spec fn can_dismantle(name: Str, orders: [Order]) -> Bool {
+  any order in orders {
+    any each in order.recorded { is_name_of(name, each, order) }
+  }
+    and every order in orders {
+      every each in order.recorded {
+        not is_name_of(name, each, order) or each.state is not :shipped(_) | :dismantled
+      }
+    }
+}
+
 // Two spellings of a pack's name have the same key.
 data NameKey { design: Text, number: Text }
+
+spec fn is_key_of(key: NameKey, recorded: Recorded, order: Order) -> Bool {
+  key.design == labels.key_of(order.design.name) and key.number == "{recorded.number}"
+}
 
 fn key_of_pack(recorded: Recorded, order: Order) -> NameKey {
   NameKey { design: labels.key_of(order.design.name), number: "{recorded.number}" }
@@ -18,6 +56,12 @@ fn key_of_name(name: Str) -> NameKey? {
 }
 
 fn keys_where(orders: [Order], has_state: fn(State) -> Bool) -> Set<NameKey> {
+  claim every key: NameKey {
+    result.has(key) == any order in orders {
+      any each in order.recorded { has_state(each.state) and is_key_of(key, each, order) }
+    }
+  }
+
   var keys = Set<NameKey>()
   for order in orders {
     for recorded in order.recorded {
@@ -30,6 +74,13 @@ fn keys_where(orders: [Order], has_state: fn(State) -> Bool) -> Set<NameKey> {
 
 // Fails at the first name whose pack can't be dismantled.
 fn look_up(names: [Text], orders: [Order]) -> Set<NameKey> {
+  claim succeeds == every name in names { can_dismantle(name, orders) }
+  claim if succeeds {
+    every key: NameKey {
+      result.has(key) == any name in names { key_of_name(name) == key }
+    }
+  }
+
   known = keys_where(orders, _ => true)
   shipped = keys_where(orders, state => state is :shipped(_))
   dismantled = keys_where(orders, state => state is :dismantled)
@@ -48,6 +99,20 @@ fn look_up(names: [Text], orders: [Order]) -> Set<NameKey> {
 fn refusal(name: Str, why: Str) -> Mistake { Mistake { message: "can't dismantle {name}: {why}" } }
 
 pub fn dismantle(names: [Text], orders: [Order], cells: [Cell]) -> List<Order> {
+  claim if succeeds { are_dismantled_as_named(result, orders, names) }
+  claim if succeeds {
+    every name in names { can_dismantle(name, orders) }
+  }
+
+  // Whatever is typed, a pack that's with a customer stays in the record.
+  claim if succeeds {
+    every order_at, order in orders {
+      every at, each in order.recorded {
+        each.state is not :shipped(_) or result[order_at].recorded[at] == each
+      }
+    }
+  }
+
   if names.is_empty() { return orders }
   named = look_up(names, orders)
   changed = orders.map(order => Order {

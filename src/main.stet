@@ -74,10 +74,15 @@ fn main() -> u8 {
       and repairs.leaves_no_older_cell(shown.orders, shown.cells)
   }
 
-  // It starts from the record that was read.
+  // It starts from the record that was read, less the packs that --dismantle names.
   claim before report.text_of(shown, _) {
-    every records.read_orders(_, cells, _) returned given {
-      cells == shown.cells and plans.follow_from(shown.orders, given)
+    any dismantling.dismantle(names, whole, _) returned left {
+      any cli.read<Options> returned options { names == options.dismantle }
+        and every records.read_orders(_, cells, _) returned given {
+          cells == shown.cells and given == whole
+        }
+        and dismantling.are_dismantled_as_named(left, whole, names)
+        and plans.follow_from(shown.orders, left)
     }
   }
 

@@ -1,4 +1,6 @@
 // The order in which to take the cells from their trays.
+part proofs/picking
+
 import ./plans { CellIndex, Order, Pack, Plan }
 import ./stock { Cell }
 
@@ -42,15 +44,26 @@ pub fn picking_order(plan: Plan) -> List<Pick> {
 fn picks_for_repairs(plan: Plan) -> List<Pick> {
   claim result.map(pick => pick.index) == replacements_in(plan.orders, plan.cells)
   claim every pick in result { is_as_planned(pick, plan) }
+  claim every order in plan.orders {
+    every each in order.recorded { has_new_cells_of(each, result) }
+  }
 
   var picks = List<Pick>()
   for order_at, order in plan.orders {
     invariant picks.map(pick => pick.index) == replacements_in(plan.orders[..order_at], plan.cells)
+    invariant every done in plan.orders[..order_at] {
+      every each in done.recorded { has_new_cells_of(each, picks) }
+    }
 
     spec before_order = picks.map(pick => pick.index)
     for at, recorded in order.recorded {
       invariant picks.map(pick => pick.index)
         == before_order + arrivals_in(order.recorded[..at], plan.cells)
+      invariant every done in plan.orders[..order_at] {
+        every each in done.recorded { has_new_cells_of(each, picks) }
+      }
+
+      invariant every each in order.recorded[..at] { has_new_cells_of(each, picks) }
 
       changes = recorded.replacements(plan.cells)
 
@@ -59,6 +72,12 @@ fn picks_for_repairs(plan: Plan) -> List<Pick> {
         recorded.state is :repaired(_, now)
           and change.group < now.groups.size
           and now.groups[change.group].has(change.arriving)
+      }
+
+      prove every index: CellIndex {
+        if is_new_to(recorded, index) { changes.any(change => change.arriving == index) }
+      } by {
+        new_cell_is_a_replacement(index, recorded, plan.cells)
       }
 
       picks.append(changes.map(change => Pick {
