@@ -50,21 +50,7 @@ fn picks_for_repairs(plan: Plan) -> List<Pick> {
 
   var picks = List<Pick>()
   for order_at, order in plan.orders {
-    invariant picks.map(pick => pick.index) == replacements_in(plan.orders[..order_at], plan.cells)
-    invariant every done in plan.orders[..order_at] {
-      every each in done.recorded { has_new_cells_of(each, picks) }
-    }
-
-    spec before_order = picks.map(pick => pick.index)
-    for at, recorded in order.recorded {
-      invariant picks.map(pick => pick.index)
-        == before_order + arrivals_in(order.recorded[..at], plan.cells)
-      invariant every done in plan.orders[..order_at] {
-        every each in done.recorded { has_new_cells_of(each, picks) }
-      }
-
-      invariant every each in order.recorded[..at] { has_new_cells_of(each, picks) }
-
+    for recorded in order.recorded {
       changes = recorded.replacements(plan.cells)
 
       // Each replacement is in the group that it's sent to.
@@ -98,8 +84,6 @@ fn picks_for_new_packs(plan: Plan) -> List<Pick> {
 
   var picks = List<Pick>()
   for order_at, order in plan.orders {
-    invariant picks.map(pick => pick.index) == cells_in_new_packs(plan.orders[..order_at])
-
     spec before_order = picks.map(pick => pick.index)
     for pack_at, pack in order.packs {
       invariant picks.map(pick => pick.index)

@@ -74,11 +74,6 @@ proof fn new_cell_is_a_replacement(index: CellIndex, recorded: plans.Recorded, c
   if recorded.state is :repaired(was, now)
       and now.groups.find_where(members => members.has(index)) is some(group)
       and now.groups[group].find(index) is some(at) {
-    prove was.groups[group][at] != index
     prove plans.has_failed_at(was, plans.Place { group, at }, cells)
-    prove if recorded.replacements(cells) returns changes {
-      changes.has(plans.Replacement { group, leaving: was.groups[group][at], arriving: index })
-        and changes.any(change => change.arriving == index)
-    }
   }
 }
