@@ -40,6 +40,13 @@ A recorded cell that's now quarantined has failed, and a free cell takes its exa
 
 Only `--save` rewrites the record, whole or not at all, once the plan is printed. It won't save over a record that has changed since it was read. **Don't use the plan of a run that exits with 3,** since its packs may not be in the record.
 
+## Dismantling a pack
+    tmp/main example/cells.csv example/designs.csv --record packs.csv --dismantle drill-1
+
+`--dismantle` frees the cells of a recorded pack that hasn't shipped, whether it's on hold or not, and may be given several times. It comes before repairs, and the cells are then like any others in their listed trays and slots. The pack no longer counts toward the quantity, and the plan doesn't mention it. A pack that's unknown, shipped or already dismantled is a mistake.
+
+Without `--save`, the run only shows what would happen. With it, the pack's rows become one with no group or cell, as in `drill,1,,`. **Leave that row in the record,** since it keeps a later pack from getting the same name.
+
 ## How it chooses
 The designs are served one at a time, in the order that they're listed. Cells are laid out oldest first, and a pack is made as soon as enough similar ones are there and swapping has brought its groups' totals within the spread. Within one age the unusual cells go first, since they're the hardest to place later. Cells that couldn't be balanced are tried again in sets that are more alike.
 
@@ -50,17 +57,20 @@ The search doesn't try everything, so an order may be short when some other arra
 ## What's proved, and what's tested
 **Checked on every run, by a check that's proved** to accept exactly the plans in which:
 - no listed cell is used twice, counting those in packs on hold
-- every pack that's neither shipped nor on hold has its designed number of groups, and of cells in each group, has no quarantined cell, and is within its design's limits and all three spreads
+- every pack that isn't shipped, dismantled or on hold has its designed number of groups, and of cells in each group, has no quarantined cell, and is within its design's limits and all three spreads
 - every pack on hold breaks one of those rules
 - a repair leaves each cell that isn't quarantined in its group and place
-- no design has more packs than were ordered, counting the recorded ones, whose numbers rise without repeating
+- no design has more packs than were ordered, counting the recorded ones that aren't dismantled
+- a design's recorded numbers rise without repeating
 
 If the search ever proposed anything else, the program would stop without printing a plan. That it doesn't is only tested.
 
 **Proved,** for every plan that's made:
 - Each cell is as its row lists it. It counts as quarantined just when it's marked `yes`, and no two cells share an id or a slot. One cell counts as older than another just when its date is earlier or, with no dates, its batch's name sorts first.
-- The plan is for the cells and the designs that were read, with none changed or left out. Each recorded pack that was read is in it under its number, unchanged or repaired.
-- No two packs of a design have the same number.
+- The plan is for the cells and the designs that were read, with none changed or left out. Each recorded pack that was read is in it under its number. It's dismantled if `--dismantle` names it, and is otherwise unchanged or repaired.
+- Each pack that's named is in the record, and hasn't shipped or been dismantled before.
+- Each cell that's in no recorded pack, once the named ones are dismantled, is either in the picking order or among the leftovers, and never both.
+- No two packs of a design have the same number, counting the dismantled ones.
 - Nothing is saved without `--save`, or before the plan has been printed, and the plan that's saved is the one that was printed.
 - No leftover cell could take the place of a newer cell in a new pack, or of a newer replacement, with the pack still within its limits and spreads.
 - The picking order has each replacement and each cell of a new pack once, bound for the group that it's in, and no other cell. It goes by tray and then by slot.
@@ -72,11 +82,11 @@ If the search ever proposed anything else, the program would stop without printi
 - They begin once a file has been split into rows, and its numbers and dates have been read. For the record, they begin once its rows have been gathered into packs and looked up in the two lists.
 - They take the comparison of names as given, such as that B9 is before B10, and that A01 is a1.
 - They end before the plan and the record are written as text. So they cover one run, and not what carries over to the next.
-- They don't say that a valid file is accepted, that any pack is made or repaired, or that the search ends.
+- They don't say that a valid file or option is accepted, that any pack is made or repaired, or that the search ends.
 
 **Only tested:** those four, the exit codes, the order of repairs, how ties between replacements are settled, that no design loses a pack to a later design's new packs, and that older stock goes first beyond the single swaps above.
-- An audit that shares no code with the program checks every printed word against the rules in [NOTES.md](NOTES.md). Its generated stock has up to 360 cells, with decimals, dates, several trays, even batches and packs up to 13s10p. A script checks the packs made from 100,000 cells, and their repairs.
-- The audit follows four saved runs in a row, between which packs ship, cells fail or are measured again, and orders grow. It checks each saved record exactly, and each single replacement against all the free cells. Saving is also tried with kills, power cuts, a failing disk and two runs at once.
+- An audit that shares no code with the program checks every printed word against the rules in [NOTES.md](NOTES.md). Its generated stock has up to 360 cells, with decimals, dates, several trays, even batches and packs up to 13s10p. A script checks the packs made from 100,000 cells, and their repairs, and dismantles 10,000.
+- The audit follows four saved runs in a row, between which packs ship, cells fail or are measured again, and orders grow, both with and without dismantling. It checks each saved record exactly, and each single replacement against all the free cells. Saving is also tried with kills, power cuts, a failing disk and two runs at once.
 - The audit also looks for a pack's worth of leftovers that are sure to balance, being similar and all within the group spread of each other. There's none while a new pack is wanted, or while the order has a new pack of only newer cells.
 - That few cells are stranded is measured against the most packs possible. Single strings with equal resistances get the most. With parallel groups, 518 of 600 small trays do, and the rest get one pack fewer. When the cells of ten packs are mixed together with none to spare, 8 to 9 packs are made again on average, and at least 7 in each lot that's tried.
 - Of 1,195 small packs with two or three failed cells that can be repaired, 1,188 are. With 4, 13 or 26 failed cells in a 13s4p pack and only as many spares, 100, 95 and 77 of 100 are.
