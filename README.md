@@ -55,36 +55,41 @@ If that leaves the order short, it tries again without regard to age, and then w
 The search doesn't try everything, so an order may be short when some other arrangement would have filled it. 100,000 cells usually take a few seconds, and up to half a minute for long packs of pairs such as 200s2p. A group spread that can hardly be met, such as 0 with measurements to three places, can make that minutes, and leave most cells unused. Repairs take about as long, though thousands of packs that have lost every cell can take minutes if their spreads are tight.
 
 ## What's proved, and what's tested
-**Checked on every run, by a check that's proved** to accept exactly the plans in which:
+**Checked on every run.** The check is proved to accept a plan just when:
 - no listed cell is used twice, counting those in packs on hold
 - every pack that isn't shipped, dismantled or on hold has its designed number of groups, and of cells in each group, has no quarantined cell, and is within its design's limits and all three spreads
 - every pack on hold breaks one of those rules
 - a repair leaves each cell that isn't quarantined in its group and place
 - no design has more packs than were ordered, counting the recorded ones that aren't dismantled
-- a design's recorded numbers rise without repeating
+- no two recorded packs of a design have the same number, and they're in order
 
 If the search ever proposed anything else, the program would stop without printing a plan. That it doesn't is only tested.
 
 **Proved,** for every plan that's made:
 - Each cell is as its row lists it. It counts as quarantined just when it's marked `yes`, and no two cells share an id or a slot. One cell counts as older than another just when its date is earlier or, with no dates, its batch's name sorts first.
 - The plan is for the cells and the designs that were read, with none changed or left out. Each recorded pack that was read is in it under its number. It's dismantled if `--dismantle` names it, and is otherwise unchanged or repaired.
-- Each pack that's named is in the record, and hasn't shipped or been dismantled before.
-- Each cell that's in no recorded pack, once the named ones are dismantled, is either in the picking order or among the leftovers, and never both.
+- `--dismantle` only takes a pack that's in the record, and hasn't shipped or been dismantled before.
+- Each free cell, including those of a pack just dismantled, is either in the picking order or among the leftovers, and never both.
 - No two packs of a design have the same number, counting the dismantled ones.
 - Nothing is saved without `--save`, or before the plan has been printed, and the plan that's saved is the one that was printed.
 - No leftover cell could take the place of a newer cell in a new pack, or of a newer replacement, with the pack still within its limits and spreads.
 - The picking order has each replacement and each cell of a new pack once, bound for the group that it's in, and no other cell. It goes by tray and then by slot.
 - Every cell is either in a pack or among the leftovers, and never both.
-- Each leftover has a true reason for each design. "No balanced groups found" means that enough similar cells are left, and not that they couldn't be balanced.
+- Each leftover has a true reason for each design. The reasons concern new packs alone, so a cell that's "not needed" might still help to repair a pack on hold. "No balanced groups found" means that enough similar cells are left, and not that balancing them is impossible.
 - Each batch is listed once, oldest first, and its counts of cells and of packed cells are right.
 
-**Where the proofs stop:**
-- They begin once a file has been split into rows, and its numbers and dates have been read. For the record, they begin once its rows have been gathered into packs and looked up in the two lists.
-- They take the comparison of names as given, such as that B9 is before B10, and that A01 is a1.
-- They end before the plan and the record are written as text. So they cover one run, and not what carries over to the next.
-- They don't say that a valid file or option is accepted, that any pack is made or repaired, or that the search ends.
+**Only tested:**
+- Reading the files: splitting them into rows, reading numbers and dates, and accepting every valid file and option.
+- Reading the record: which cells are in which pack, and which packs have shipped or were dismantled earlier. A pack counts as shipped whenever none of its cells is listed, and nothing checks its limits or spreads after that.
+- Comparing names, such as that B9 is before B10, and that A01 is a1.
+- Writing the plan and the record as text, and the exit codes.
+- That `--save` does save, whole or not at all, and never over a record that has changed.
+- That a later run uses no cell or pack name again. The proofs cover one run.
+- That the search ends, and that it makes or repairs any pack. A pack on hold may be one that could have been repaired.
+- That repairs come first and in order, and how ties between replacements are settled. With several failed cells, a repair can be missed and its cells go into a new pack: see [REVIEWS.md](REVIEWS.md).
+- That no design loses a pack to a later design's new packs, and that older stock goes first beyond the single swaps above.
 
-**Only tested:** those four, the exit codes, the order of repairs, how ties between replacements are settled, that no design loses a pack to a later design's new packs, and that older stock goes first beyond the single swaps above.
+**How it's tested:**
 - An audit that shares no code with the program checks every printed word against the rules in [NOTES.md](NOTES.md). Its generated stock has up to 360 cells, with decimals, dates, several trays, even batches and packs up to 13s10p. A script checks the packs made from 100,000 cells, and their repairs, and dismantles 10,000.
 - The audit follows four saved runs in a row, between which packs ship, cells fail or are measured again, and orders grow, both with and without dismantling. It checks each saved record exactly, and each single replacement against all the free cells. Saving is also tried with kills, power cuts, a failing disk and two runs at once.
 - The audit also looks for a pack's worth of leftovers that are sure to balance, being similar and all within the group spread of each other. There's none while a new pack is wanted, or while the order has a new pack of only newer cells.
