@@ -418,3 +418,116 @@ test "a mistake in the record is refused, and nothing is saved" with scenarios {
     expect read_file("packs.csv") == record
   })
 }
+
+test "packs keep their cells when the record loses its leading zeros" with scenarios {
+  scenarios.run(main.main, autostart: false, () => {
+    write_file(
+      "cells.csv",
+      """
+        id,capacity_mah,resistance_mohm,batch,tray,slot,quarantined
+        0001,2512,18.2,B9,T1,A1,no
+        0002,2488,19,B9,T1,A2,no
+        0003,2530,18.7,B9,T1,A3,no
+        0004,2501,18.4,B9,T1,A4,yes
+        0005,2495,19.6,B9,T1,A9,no
+        0006,2210,21.5,B9,T1,A10,no
+        0007,2521,18.9,B9,T1,B1,no
+        0008,2640,18.1,B9,T1,B2,no
+        0009,2507,17.8,B10,T2,A1,no
+        0010,2499,18.5,B10,T2,A2,no
+        0011,2516,34,B10,T2,A3,no
+        0012,2568,17.9,B10,T2,A4,no
+        0013,2574,18.3,B10,T2,A5,no
+        0014,2503,18.8,B10,T2,A6,no
+        """,
+    )
+    write_file(
+      "designs.csv",
+      """
+        design,quantity,series,parallel,min_cell_mah,max_cell_mah,max_cell_mohm,cell_spread_mah,cell_spread_mohm,group_spread_mah
+        drill,2,3,2,2400,2700,25,50,3,10
+        torch,2,2,1,2400,2700,25,20,2,10
+        """,
+    )
+    write_file(
+      "packs.csv",
+      """
+        design,pack,group,cell
+        drill,1,1,10
+        drill,1,1,1
+        drill,1,2,5
+        drill,1,2,7
+        drill,1,3,2
+        drill,1,3,3
+        torch,1,1,9
+        torch,1,2,14
+        torch,2,1,13
+        torch,2,2,12
+        """,
+    )
+    check_printout("cells.csv designs.csv --record packs.csv --save", 1, """
+      ORDERS
+      Design  Layout  Ordered  Issued  Short
+      drill   3s2p          2       1      1
+      torch   2s1p          2       2      0
+
+      BATCHES, OLDEST FIRST
+      Batch  Cells  Packed  Left over
+      B9         8       5          3
+      B10        6       5          1
+
+      REPAIRS
+      None.
+
+      ASSEMBLY MAPS
+      None.
+
+      PICKING ORDER
+      None.
+
+      LEFT OVER
+      Cells  Reason
+          1  quarantined
+          1  capacity too low
+          1  too few similar cells left (drill); not needed (torch)
+          1  resistance too high
+
+      Tray  Slot  Cell  Batch   mAh  mOhm  Reason
+      T1    A4    0004  B9     2501  18.4  quarantined
+      T1    A10   0006  B9     2210  21.5  capacity too low
+      T1    B2    0008  B9     2640  18.1  too few similar cells left (drill); not needed (torch)
+      T2    A3    0011  B10    2516    34  resistance too high
+      """)
+    saved = read_file("packs.csv") else panic("it was saved")
+    expect saved.lines().map(line => "{line.cut_last(',').1 else ""}").join(" ")
+      == "cell 0010 0001 0005 0007 0002 0003 0009 0014 0013 0012"
+  })
+}
+
+test "007 and 7 are one cell, but C07 and C7 are two" with scenarios {
+  scenarios.run(main.main, autostart: false, () => {
+    write_file(
+      "cells.csv",
+      """
+        id,capacity_mah,resistance_mohm,batch,tray,slot,quarantined
+        C07,2500,20,B1,T1,A1,no
+        C7,2500,20,B1,T1,A2,no
+        007,2500,20,B1,T1,A3,no
+        70,2500,20,B1,T1,A4,no
+        7,2500,20,B1,T1,A5,no
+        """,
+    )
+    write_file(
+      "designs.csv",
+      """
+        design,quantity,series,parallel,min_cell_mah,max_cell_mah,max_cell_mohm,cell_spread_mah,cell_spread_mohm,group_spread_mah
+        drill,1,3,2,2400,2700,25,50,3,10
+        torch,2,2,1,2400,2700,25,20,2,10
+        """,
+    )
+    expect run_command("cells.csv designs.csv") == scenarios.CommandResult {
+      exit_code: 2,
+      stderr: "cellmatch: cells.csv: line 6: cell 7 is already on line 4\n",
+    }
+  })
+}
