@@ -299,6 +299,37 @@ test "saved runs that dismantle packs keep every rule on varied stock" with scen
   expect days.count("--dismantle") >= 300 and days.count(" out, ") >= 300
 }
 
+// Gives each cell its position as an id, with up to three zeros in front.
+fn with_numeric_ids(take trial: Trial, edit rng: random.Rng) -> Trial {
+  for at, edit cell in trial.cells { cell.id = "{"0".repeat(rng.below(4))}{at}" }
+  trial
+}
+
+test "leading zeros in the record change neither the plan nor what's saved" (seed: Int)
+    with scenarios {
+  var rng = random.new(seed)
+  before = with_numeric_ids(trials.varied(seed), edit rng)
+  var after = with_numeric_ids(before, edit rng)
+  after.pass_a_day(edit rng)
+  with_empty_record(() => {
+    write_file("cells.csv", before.cells_file())
+    write_file("designs.csv", before.designs_file())
+    _ = run_command(saving)
+    var respelled: Text = read_file("packs.csv") else panic("it was saved")
+    for at, cell in before.cells {
+      respelled = respelled.replace(",{cell.id}\n", ",{after.cells[at].id}\n")
+    }
+
+    write_file("cells.csv", after.cells_file())
+    write_file("designs.csv", after.designs_file())
+    write_file("respelled.csv", respelled)
+    outcome = run_command(saving)
+    expect outcome.exit_code <= 1
+    expect outcome == run_command(saving.replace("packs", "respelled"))
+    expect read_file("packs.csv") == read_file("respelled.csv")
+  })
+}
+
 test "a damaged record is used or refused, and never crashes" (position: u16, new_byte: u8?)
     with scenarios {
   with_empty_record(() => {

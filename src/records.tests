@@ -94,6 +94,25 @@ test "a listed cell isn't taken for a shipped one because of its spelling" {
   }
 }
 
+type Digits = Int where 0 <= it <= 11
+type Width = Int where 1 <= it <= 30
+
+test "two ids are a repeat in either file just when they're the same number or the same name" (
+  numbers: [(Digits, Width); 2],
+) {
+  prefix = each("", "C", "-", "0.")
+  ids = numbers.map(((number, width)) => "{prefix}{number.zero_pad(width)}")
+  is_repeat = if prefix.is_empty() { numbers[0].0 == numbers[1].0 } else { ids[0] == ids[1] }
+  expected = if is_repeat { "line 3: cell {ids[1]} is already on line 2" } else { "no mistake" }
+  expect mistake_in("pack,1,1,{ids[0]} pack,1,2,{ids[1]}") == expected
+
+  list = "id,capacity_mah,resistance_mohm,batch,tray,slot,quarantined\n"
+    + "{ids[0]},1,1,B,T,1,no\n{ids[1]},1,1,B,T,2,no"
+  var found = "no mistake"
+  _ = stock.read_cells(list) catch e { found = e.message }
+  expect found == expected
+}
+
 fn saved_again(text: Str, cells: [Cell], wanted: [Design]) -> Text {
   text_of(plans.approve(cells, read_orders(text, cells, wanted)) else panic("nothing was changed"))
 }
