@@ -4,7 +4,7 @@
 None.
 
 ## Rules that must always hold
-1. No cell is in two packs at once, in one run or over any number of saved runs.
+1. No cell is in two packs at once, in one run or over any number of saved runs, even if its numeric id gains or loses leading zeros.
 2. Every pack has exactly its designed number of groups, and of cells in every group.
 3. A quarantined cell is never chosen.
 4. A pack outside its design's limits or spreads is never issued, even if the order is left short. Rules 2 to 4 hold for a repaired pack as for a new one.

@@ -12,7 +12,7 @@ Both are comma-separated UTF-8, with a line of headings. Columns may be in any o
 
 | Cells | |
 |-|-|
-| `id` | different for each cell |
+| `id` | different for each cell. In an id of only digits, leading zeros don't count, so 007 and 7 are one cell, here and in the record. C07 and C7 are two |
 | `capacity_mah`, `resistance_mohm` | as measured |
 | `batch` | names are taken to sort from oldest to newest, with B9 before B10 |
 | `tray`, `slot` | where the cell is |
@@ -31,7 +31,9 @@ Both are comma-separated UTF-8, with a line of headings. Columns may be in any o
     echo design,pack,group,cell > packs.csv
     tmp/main example/cells.csv example/designs.csv --record packs.csv --save
 
-`--record` reads the packs issued so far. The file is read like the other two, but has exactly those four columns, and a row for each cell, in any order. A design's quantity includes its recorded packs, and new ones are numbered on from the highest. When a pack ships, remove all its cells from the cell list.
+`--record` reads the packs issued so far. The file is read like the other two, but has exactly those four columns, and a row for each cell, in any order. A design's quantity includes its recorded packs, and new ones are numbered on from the highest. When a pack ships, remove all its cells from the cell list. A listed cell is printed and saved as the cell list spells it.
+
+Two kinds of damage can't be seen. A pack whose ids were all dropped from the cell list, or all changed by more than leading zeros, counts as shipped. And a whole pack that's cut from the record isn't noticed. Either way, any of its cells that are still listed can be issued again.
 
 A recorded cell that's now quarantined has failed, and a free cell takes its exact place. Repairs come before all new packs, by design and then by number, and the plan lists them under REPAIRS. Maps show only repaired and new packs, and the picking order has only newly chosen cells.
 - A pack's only failed cell is replaced by the oldest that fits. Ties go by the smallest group spread, and then by tray and slot.

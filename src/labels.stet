@@ -20,6 +20,15 @@ pub fn key_of(name: Str) -> Text {
   unicode.name_key(visible)
 }
 
+// Cells' ids are compared like other names, except that one of only digits loses its leading zeros,
+// as it may in a spreadsheet.
+pub fn key_of_id(id: Str) -> Text {
+  key = key_of(id)
+  if not key.bytes.all(byte => byte.is_digit()) { return key }
+  digits = key[key.bytes.skip(0, "0")..]
+  if digits.is_empty() { "0" } else { digits }
+}
+
 // Returns a key that sorts labels as a person would, with A2 before A10. It's the same for labels
 // that `key_of` doesn't tell apart, or that differ in leading zeros, such as a01 and A1.
 pub fn sort_key(label: Str) -> List<u8> {

@@ -38,11 +38,11 @@ pub fn read_orders(text: Str, cells: [Cell], wanted: [Design]) -> List<Order> {
   rows = sheets.read_rows<Entry>(text, allows_other_columns: false)
   sheets.refuse_repeats(
     members_of(rows),
-    member => labels.key_of(member.cell),
+    member => labels.key_of_id(member.cell),
     member => "cell {member.cell}",
   )
 
-  design_positions = positions_of(wanted.map(design => design.name))
+  design_positions = positions_of(wanted.map(design => labels.key_of(design.name)))
   var by_design = List.filled(wanted.size, List<Row<Entry>>())
   for row in rows {
     at = design_positions.get(labels.key_of(row.record.design))
@@ -50,16 +50,16 @@ pub fn read_orders(text: Str, cells: [Cell], wanted: [Design]) -> List<Order> {
     by_design[at].push(row)
   }
 
-  indexes = positions_of(cells.map(cell => cell.id))
+  indexes = positions_of(cells.map(cell => labels.key_of_id(cell.id)))
   List.filled_by(wanted.size, at => Order {
     design: wanted[at],
     recorded: packs_of(by_design[at], wanted[at], cells, indexes),
   })
 }
 
-fn positions_of(names: [Label]) -> Map<Text, Size> {
+fn positions_of(keys: [Text]) -> Map<Text, Size> {
   var positions = Map<Text, Size>()
-  for at, name in names { positions[labels.key_of(name)] = at }
+  for at, key in keys { positions[key] = at }
   positions
 }
 
@@ -115,7 +115,7 @@ fn state_of(
 
   members = members_of(rows)
   ids = groups_of(members, design, name)
-  unlisted = members.filter(row => not indexes.has(labels.key_of(row.record.cell)))
+  unlisted = members.filter(row => not indexes.has(labels.key_of_id(row.record.cell)))
   if unlisted.size == members.size { return :shipped(ids) }
   if unlisted.first() is some(row) {
     fail mistake_in_pack(
@@ -125,7 +125,7 @@ fn state_of(
     )
   }
 
-  pack = Pack { groups: ids.map(group => group.map(id => indexes[labels.key_of(id)])) }
+  pack = Pack { groups: ids.map(group => group.map(id => indexes[labels.key_of_id(id)])) }
   if pack.meets(design, cells) { :intact(pack) } else { :held(pack) }
 }
 

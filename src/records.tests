@@ -100,7 +100,7 @@ type Width = Int where 1 <= it <= 30
 test "two ids are a repeat in either file just when they're the same number or the same name" (
   numbers: [(Digits, Width); 2],
 ) {
-  prefix = each("", "C", "-", "0.")
+  prefix = each("", "X", "-", "0.")
   ids = numbers.map(((number, width)) => "{prefix}{number.zero_pad(width)}")
   is_repeat = if prefix.is_empty() { numbers[0].0 == numbers[1].0 } else { ids[0] == ids[1] }
   expected = if is_repeat { "line 3: cell {ids[1]} is already on line 2" } else { "no mistake" }

@@ -91,11 +91,11 @@ fn cells_of(rows: [Row<CellRecord>]) -> List<Cell> {
 
   // Nor do they differ only in how they're spelled.
   claim if succeeds {
-    result.all_distinct(cell => labels.key_of(cell.id))
+    result.all_distinct(cell => labels.key_of_id(cell.id))
       and result.all_distinct(cell => (labels.sort_key(cell.tray), labels.sort_key(cell.slot)))
   }
 
-  sheets.refuse_repeats(rows, cell => labels.key_of(cell.id), cell => "cell {cell.id}")
+  sheets.refuse_repeats(rows, cell => labels.key_of_id(cell.id), cell => "cell {cell.id}")
   sheets.refuse_repeats(
     rows,
     cell => (labels.sort_key(cell.tray), labels.sort_key(cell.slot)),
