@@ -258,3 +258,105 @@ test "a shipped pack is refused, and no other is dismantled" with scenarios {
     check_refusal("{inputs} --dismantle e-bike-2 --dismantle e-bike-1 --save", "e-bike-1")
   })
 }
+
+// The example has been saved, and then the order for two torches has been cut.
+fn with_torches_cut_to(quantity: Int, scene: fn()) {
+  scenarios.run(main.main, autostart: false, () => {
+    write_file(
+      "cells.csv",
+      """
+        id,capacity_mah,resistance_mohm,batch,tray,slot,quarantined
+        C01,2512,18.2,B9,T1,A1,no
+        C02,2488,19,B9,T1,A2,no
+        C03,2530,18.7,B9,T1,A3,no
+        C04,2501,18.4,B9,T1,A4,yes
+        C05,2495,19.6,B9,T1,A9,no
+        C06,2210,21.5,B9,T1,A10,no
+        C07,2521,18.9,B9,T1,B1,no
+        C08,2640,18.1,B9,T1,B2,no
+        C09,2507,17.8,B10,T2,A1,no
+        C10,2499,18.5,B10,T2,A2,no
+        C11,2516,34,B10,T2,A3,no
+        C12,2568,17.9,B10,T2,A4,no
+        C13,2574,18.3,B10,T2,A5,no
+        C14,2503,18.8,B10,T2,A6,no
+        """,
+    )
+    write_file(
+      "designs.csv",
+      """
+        design,quantity,series,parallel,min_cell_mah,max_cell_mah,max_cell_mohm,cell_spread_mah,cell_spread_mohm,group_spread_mah
+        drill,1,3,2,2400,2700,25,50,3,10
+        torch,{quantity},2,1,2400,2700,25,20,2,10
+        """,
+    )
+    write_file(
+      "packs.csv",
+      """
+        design,pack,group,cell
+        drill,1,1,C10
+        drill,1,1,C01
+        drill,1,2,C05
+        drill,1,2,C07
+        drill,1,3,C02
+        drill,1,3,C03
+        torch,1,1,C09
+        torch,1,2,C14
+        torch,2,1,C13
+        torch,2,2,C12
+        """,
+    )
+    scene()
+  })
+}
+
+test "an order is cut by dismantling the pack that's too many" with scenarios {
+  with_torches_cut_to(1, () => {
+    check_printout("{inputs} --dismantle torch-2 --save", 0, """
+      ORDERS
+      Design  Layout  Ordered  Issued  Short
+      drill   3s2p          1       1      0
+      torch   2s1p          1       1      0
+
+      BATCHES, OLDEST FIRST
+      Batch  Cells  Packed  Left over
+      B9         8       5          3
+      B10        6       3          3
+
+      REPAIRS
+      None.
+
+      ASSEMBLY MAPS
+      None.
+
+      PICKING ORDER
+      None.
+
+      LEFT OVER
+      Cells  Reason
+          3  not needed
+          1  quarantined
+          1  capacity too low
+          1  resistance too high
+
+      Tray  Slot  Cell  Batch   mAh  mOhm  Reason
+      T1    A4    C04   B9     2501  18.4  quarantined
+      T1    A10   C06   B9     2210  21.5  capacity too low
+      T1    B2    C08   B9     2640  18.1  not needed
+      T2    A3    C11   B10    2516    34  resistance too high
+      T2    A4    C12   B10    2568  17.9  not needed
+      T2    A5    C13   B10    2574  18.3  not needed
+      """)
+    expect read_file("packs.csv") is some(saved) and saved.ends_with("torch,1,2,C14\ntorch,2,,\n")
+  })
+}
+
+test "an order that still has too many packs is refused, naming one that remains" with scenarios {
+  with_torches_cut_to(
+    0,
+    () => check_refusal(
+      "{inputs} --dismantle torch-2 --save",
+      "packs.csv: line 8: pack torch-1 is more than the quantity of 0 allows",
+    ),
+  )
+}
