@@ -243,6 +243,42 @@ test "dismantling a pack doesn't excuse a mistake in the record" with scenarios 
   })
 }
 
+type Fate = intact | held | shipped | dismantled | named
+type UpToFive = Int where 0 <= it <= 5
+
+test "the quantity is judged by the packs that remain after dismantling" (
+  fates: [Fate; 4],
+  quantity: UpToFive,
+) with scenarios {
+  var cells = "{example_cells.utf8_lossy().lines()[0]}\n", record = "{record_headings}"
+  var command = "{saving}", remaining = List<Int>()
+  for at, fate in fates {
+    number = at + 1
+    if fate != :shipped {
+      cells.add("c{at},{if fate == :held { 9 } else { 1 }},1,B,T,{at},no\n")
+    }
+
+    record.add(if fate == :dismantled { "pen,{number},,\n" } else { "pen,{number},1,c{at}\n" })
+    if fate == :named { command.add(" --dismantle Pen-{number}") }
+    if fate is not :dismantled | :named { remaining.push(number) }
+  }
+
+  with_example(() => {
+    headings = "{example_designs.utf8_lossy().lines()[0]}"
+    write_file("cells.csv", cells)
+    write_file("designs.csv", "{headings}\npen,{quantity},1,1,1,1,1,0,0,0\n")
+    write_file("packs.csv", record)
+    outcome = run_command(command)
+    if remaining.get(quantity) is some(extra) {
+      problem = "line {extra + 1}: pack pen-{extra} is more than the quantity of {quantity} allows"
+      expect outcome == CommandResult { exit_code: 2, stderr: "cellmatch: packs.csv: {problem}\n" }
+      expect read_file("packs.csv") == record
+    } else {
+      expect outcome.exit_code == if fates.has(:held) or quantity > fates.size { 1 } else { 0 }
+    }
+  })
+}
+
 test "a run that saves at the same time doesn't bring a dismantled pack back" with scenarios {
   with_example(() => {
     write_file("packs.csv", one_torch)
