@@ -47,6 +47,8 @@ Only `--save` rewrites the record, whole or not at all, once the plan is printed
 
 `--dismantle` frees the cells of a recorded pack that hasn't shipped, whether it's on hold or not, and may be given several times. It comes before repairs, and the cells are then like any others in their listed trays and slots. The pack no longer counts toward the quantity, and the plan doesn't mention it. A pack that's unknown, shipped or already dismantled is a mistake.
 
+To cut an order, lower its quantity and dismantle the packs that are too many in the same run. The quantity is judged once they're dismantled. Any other mistake in the record refuses the run, even in a named pack.
+
 Without `--save`, the run only shows what would happen. With it, the pack's rows become one with no group or cell, as in `drill,1,,`. **Leave that row in the record,** since it keeps a later pack from getting the same name.
 
 ## How it chooses

@@ -112,6 +112,12 @@ fn main() -> u8 {
     return complain(2, e.message)
   }
 
+  if options.record is some(file) and as_read.bytes is some(bytes) {
+    records.refuse_extra_packs(orders, sheets.text_of(bytes)) catch e {
+      return complain(2, "{file.path()}: {e.message}")
+    }
+  }
+
   plan = planner.make_plan(cells, orders)
   io.with_stdout(add => add(report.text_of(plan, has_record: options.record is not none))) catch e {
     return complain(3, "the plan is incomplete: {e.text()}")

@@ -231,8 +231,8 @@ test "dismantling a pack doesn't excuse a mistake in the record" with scenarios 
       "line 5: pack torch-2 has some cells in the cell list, but not X",
     ),
     (
-      "torch,2,1,C01\ntorch,2,2,C02\ntorch,3,1,X\ntorch,3,2,Y\n",
-      "line 6: pack torch-3 is more than the quantity of 2 allows",
+      "torch,2,1,C01\ntorch,2,2,C02\ntorch,3,1,X\ntorch,3,2,Y\ntorch,4,1,V\ntorch,4,2,W\n",
+      "line 8: pack torch-4 is more than the quantity of 2 allows",
     ),
   )
   with_example(() => {

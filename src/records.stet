@@ -29,7 +29,7 @@ fn members_of(rows: [Row<Entry>]) -> List<Row<Member>> {
   members
 }
 
-// Returns an order for each design, with its recorded packs.
+// Returns an order for each design, with its recorded packs. Those may be more than its quantity.
 pub fn read_orders(text: Str, cells: [Cell], wanted: [Design]) -> List<Order> {
   claim if succeeds {
     plans.are_for(result, wanted) and plans.are_untouched(result)
@@ -57,6 +57,29 @@ pub fn read_orders(text: Str, cells: [Cell], wanted: [Design]) -> List<Order> {
   })
 }
 
+// Fails at the first pack that's more than its design's quantity allows. The orders are those that
+// were read from `text`, with any packs dismantled since.
+pub fn refuse_extra_packs(orders: [Order], text: Str) {
+  claim if succeeds {
+    every order in orders {
+      order.recorded.count(each => each.state is not :dismantled) <= order.design.quantity
+    }
+  }
+
+  for order in orders {
+    design = order.design
+    remaining = order.recorded.filter(each => each.state is not :dismantled)
+    extra = remaining.get(design.quantity) else continue
+    rows = sheets.read_rows<Entry>(text)
+    first = rows.first_where(
+      row => row.record.pack == extra.number
+        and labels.key_of(row.record.design) == labels.key_of(design.name)
+    ) else panic("a recorded pack has a row")
+    name = plans.pack_name(design, extra.number)
+    fail mistake_in_pack(first.line, name, "is more than the quantity of {design.quantity} allows")
+  }
+}
+
 fn positions_of(keys: [Text]) -> Map<Text, Size> {
   var positions = Map<Text, Size>()
   for at, key in keys { positions[key] = at }
@@ -76,17 +99,7 @@ fn packs_of(
 
   by_number = rows.sorted_by(row => row.record.pack)
   by_pack = by_number.chunks_by(row => row.record.pack)
-  counted = by_pack.filter(own => not own[0].record.is_dismantled())
-  if counted.get(design.quantity) is some(extra) {
-    name = plans.pack_name(design, extra[0].record.pack)
-    fail mistake_in_pack(
-      extra[0].line,
-      name,
-      "is more than the quantity of {design.quantity} allows",
-    )
-  }
-
-  wanted_count = design.quantity - counted.size
+  wanted_count = design.quantity - by_pack.count(own => not own[0].record.is_dismantled())
   if by_pack.last() is some(last)
       and plans.may_run_out_of_numbers(last[0].record.pack, wanted_count, design, cells) {
     name = plans.pack_name(design, last[0].record.pack)

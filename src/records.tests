@@ -11,7 +11,10 @@ fn listed() -> List<Cell> {
 
 // The rows have spaces between them.
 fn packs_in(rows: Str, design: Design = samples.design(2, 1, quantity: 2)) -> List<Recorded> {
-  read_orders("design,pack,group,cell\n{rows.replace(" ", "\n")}", listed(), [design])[0].recorded
+  text = "design,pack,group,cell\n{rows.replace(" ", "\n")}"
+  orders = read_orders(text, listed(), [design])
+  refuse_extra_packs(orders, text)
+  orders[0].recorded
 }
 
 fn mistake_in(rows: Str) -> Text {
@@ -48,8 +51,8 @@ test mistake_in {
 test "a row with no group or cell is a dismantled pack, which doesn't count toward the quantity" {
   expect packs_in("pack,7,, PACK,2,,", samples.design(2, 1, quantity: 0))
     == [Recorded { number: 2, state: :dismantled }, Recorded { number: 7, state: :dismantled }]
-  expect mistake_in("pack,1,, pack,2,1,x pack,3,1,y pack,4,1,z")
-    == "line 5: pack pack-4 is more than the quantity of 2 allows"
+  expect mistake_in("pack,1,, pack,2,1,u pack,2,2,v pack,3,1,w pack,3,2,x pack,4,1,y pack,4,2,z")
+    == "line 7: pack pack-4 is more than the quantity of 2 allows"
 }
 
 test "a pack isn't taken for a dismantled one because part of it was rubbed out" {
