@@ -14,6 +14,7 @@ None.
 8. A recorded cell keeps its pack, group and place, unless it's quarantined and replaced, or `--dismantle` names its pack. A pack's failed cells are all replaced, or none is.
 9. No two packs share a name, over any number of saved runs. A dismantled pack's name is never used again.
 10. Only `--save` changes the record: after the whole plan is printed, and whole or not at all.
+11. No new pack goes to a later design if, as it stands, it would serve an earlier one that still wants a new pack.
 
 ## Other rules
 - Filling an order comes before using older stock.

@@ -260,6 +260,14 @@ fn check_no_older_pack(left: [Int], packs: [ListedPack], trial: Trial) {
   }
 }
 
+fn check_priority(new_packs: [ListedPack], made: [Int], trial: Trial) {
+  for pack in new_packs {
+    for at, earlier in trial.designs[..pack.design] {
+      expect made[at] == earlier.quantity or not allows(earlier, pack.groups, trial.cells)
+    }
+  }
+}
+
 fn check_ending(outcome: CommandResult, issued: [Int], designs: [TestDesign]) {
   var short = List<Text>()
   for at, design in designs {
@@ -379,6 +387,7 @@ pub fn check_plan(outcome: CommandResult, trial: Trial) {
   check_ages(left, mapped, chosen, trial)
   check_no_older_pack(left, new_packs, trial)
   check_none_stranded(left, made, trial)
+  check_priority(new_packs, made, trial)
 
   check_orders(outcome.stdout, issued, trial.designs)
   check_batches(

@@ -10,6 +10,7 @@ import ./designs
 import ./dismantling
 import ./planner
 import ./plans
+import ./priority
 import ./records
 import ./repairs
 import ./report
@@ -65,13 +66,14 @@ fn complain(exit_code: u8, message: Str) -> u8 {
 }
 
 fn main() -> u8 {
-  // The plan that's written out is for the cells and designs that were read, and keeps rule 7.
+  // The plan that's printed is for the cells and designs that were read, and keeps rules 7 and 11.
   claim before report.text_of(shown, _) {
     any stock.read_cells(_) returned listed { shown.cells == listed }
       and any designs.read_designs(_) returned listed { plans.are_for(shown.orders, listed) }
       and stock.are_told_apart(shown.cells)
       and rotation.leaves_no_older_cell(shown.orders, shown.cells)
       and repairs.leaves_no_older_cell(shown.orders, shown.cells)
+      and priority.earlier_designs_come_first(shown.orders, shown.cells)
   }
 
   // It starts from the record that was read, less the packs that --dismantle names.

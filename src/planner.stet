@@ -2,6 +2,7 @@
 import ./designs { Design }
 import ./matching
 import ./plans { CellIndex, Order, Pack, Plan }
+import ./priority
 import ./readings { Reading }
 import ./repairs
 import ./rotation
@@ -199,6 +200,7 @@ pub fn make_plan(cells: [Cell], given: [Order]) -> Plan {
   claim result.cells == cells and plans.follow_from(result.orders, given)
   claim rotation.leaves_no_older_cell(result.orders, result.cells)
   claim if plans.are_untouched(given) { repairs.leaves_no_older_cell(result.orders, result.cells) }
+  claim priority.earlier_designs_come_first(result.orders, result.cells)
 
   var repaired = copy given
   repairs.repair_packs(edit repaired, cells)

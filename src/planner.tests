@@ -181,9 +181,42 @@ fn contest(seed: Int) -> (List<Cell>, List<Design>) {
   (cells, wanted)
 }
 
-test "adding a design to the end of the list costs no other design a pack" {
-  for seed in 0..500 {
+// The same, but the last three designs have one layout, so that one's pack may serve another.
+fn close_contest(seed: Int) -> (List<Cell>, List<Design>) {
+  (cells, drawn) = contest(seed)
+  alike =
+    drawn[1..].map(each => Design { ..each, series: drawn[1].series, parallel: drawn[1].parallel })
+  (cells, [drawn[0]] + alike)
+}
+
+fn contests(count: Size) -> List<(List<Cell>, List<Design>)> {
+  List.filled_by(count, seed => contest(seed)) + List.filled_by(count, seed => close_contest(seed))
+}
+
+test "no pack goes to a later design while an earlier one that it would serve is short" {
+  for seed in 0..3000 {
+    (cells, wanted) = close_contest(seed)
+    orders = plan_for(cells, wanted).orders
+    for at, order in orders {
+      later = orders[at + 1..].flat_map(each => each.packs)
+      expect order.shortfall() == 0 or not later.any(pack => pack.meets(order.design, cells))
+    }
+  }
+}
+
+test "ordering more of the last design never gets fewer" {
+  for seed in 0..1500 {
     (cells, wanted) = contest(seed)
+    counts = List.filled_by(8, quantity => {
+      plan_for(cells, [wanted[0], Design { ..wanted[1], quantity }]).orders[1].packs.size
+    })
+
+    expect counts == counts.sorted()
+  }
+}
+
+test "adding a design to the end of the list costs no other design a pack" {
+  for (cells, wanted) in contests(500) {
     for count in 1..wanted.size {
       before = plan_for(cells, wanted[..count]).orders
       after = plan_for(cells, wanted[..count + 1]).orders
@@ -193,8 +226,7 @@ test "adding a design to the end of the list costs no other design a pack" {
 }
 
 test "sharing the stock leaves no cell to rotate, and no single string to make" {
-  for seed in 0..3000 {
-    (cells, wanted) = contest(seed)
+  for (cells, wanted) in contests(3000) {
     var orders = share_stock(cells, plans.orders_for(wanted))
     expect not rotation.use_older_cells(edit orders, cells)
     for order in orders.filter(each => each.design.parallel == 1 and each.shortfall() > 0) {
