@@ -173,22 +173,41 @@ fn rotate_and_top_up(edit orders: List<Order>, cells: [Cell], first: Size, last:
   }
 }
 
-// Each design gets all the packs that it can before the next is looked at, and no step lowers an
-// order's count. So a design never loses one to those that are listed after it.
+// A pack that's handed to an earlier design may take older cells there, and the design that gave it
+// up wants another. Packs only ever move up the list, so this ends.
+fn settle(edit orders: List<Order>, cells: [Cell], first: Size, last: Size) {
+  claim plans.are_same_orders(orders, old orders)
+
+  var start = first
+  loop {
+    rotate_and_top_up(edit orders, cells, start, last)
+    if not priority.hand_over(edit orders, cells, start) { return }
+    start = 0
+    top_up(edit orders, cells, start, last)
+    add_packs(edit orders, last, cells, _ => false)
+  }
+}
+
+// Each design gets all the packs that it can before the next is looked at, and room is made for a
+// later one only if that lowers no earlier order's count.
 fn share_stock(cells: [Cell], given: [Order]) -> List<Order> {
   claim plans.are_same_orders(result, given)
 
   var orders = copy given, easy = List<Size>()
   for at in 0..given.size {
     add_packs(edit orders, at, cells, _ => false)
-    rotate_and_top_up(edit orders, cells, first: at, last: at)
+    settle(edit orders, cells, first: at, last: at)
     if orders[at].wanted_count() == 0 {
       easy.push(at)
-    } else if with_room_for_last(orders, at, easy, cells) is some(changed) {
-      // Only here are cells left over that the earlier orders haven't been offered.
+      continue
+    }
+
+    // Making room leaves cells over that the earlier orders haven't been offered.
+    var changed = with_room_for_last(orders, at, easy, cells) else continue
+    top_up(edit changed, cells, first: 0, last: at)
+    settle(edit changed, cells, first: 0, last: at)
+    if every earlier in 0..at { changed[earlier].packs.size >= orders[earlier].packs.size } {
       orders = changed
-      top_up(edit orders, cells, first: 0, last: at)
-      rotate_and_top_up(edit orders, cells, first: 0, last: at)
     }
   }
 
@@ -206,8 +225,12 @@ pub fn make_plan(cells: [Cell], given: [Order]) -> Plan {
   repairs.repair_packs(edit repaired, cells)
   var orders = share_stock(cells, repaired)
 
-  // Each order was rotated in its turn. The claim rests on this pass over them all.
-  _ = rotation.use_older_cells(edit orders, cells)
+  // Each order was settled in its turn. The claims rest on this pass over them all.
+  loop {
+    _ = rotation.use_older_cells(edit orders, cells)
+    if not priority.hand_over(edit orders, cells) { break }
+  }
+
   plan =
     plans.approve(cells, orders) else panic("the search only proposes packs that keep the rules")
   proof repairs.new_packs_unsettle_nothing(repaired, plan)
