@@ -54,7 +54,7 @@ Without `--save`, the run only shows what would happen. With it, the pack's rows
 ## How it chooses
 The designs are served one at a time, in the order that they're listed. Cells are laid out oldest first, and a pack is made as soon as enough similar ones are there and swapping has brought its groups' totals within the spread. Within one age the unusual cells go first, since they're the hardest to place later. Cells that couldn't be balanced are tried again in sets that are more alike.
 
-If that leaves the order short, it tries again without regard to age, and then with cells that the earlier orders can do without. Older leftovers replace newer cells wherever they fit, singly or as a whole pack.
+If that leaves the order short, it tries again without regard to age, and then with cells that the earlier orders can do without, for the whole order and for smaller parts of it. A pack that would serve an earlier design goes to that one, if it still wants a new pack. Older leftovers replace newer cells wherever they fit, singly or as a whole pack.
 
 The search doesn't try everything, so an order may be short when some other arrangement would have filled it. 100,000 cells usually take a few seconds, and up to half a minute for long packs of pairs such as 200s2p. A group spread that can hardly be met, such as 0 with measurements to three places, can make that minutes, and leave most cells unused. Repairs take about as long, though thousands of packs that have lost every cell can take minutes if their spreads are tight.
 

@@ -9,6 +9,10 @@ import ./rotation
 import ./similar { Tolerance }
 import ./stock { Cell }
 
+// Each smaller quantity that's tried for a short order is another pass over the stock. Together
+// they go over no more than this many cells, so that a large run stays quick.
+const retry_budget = 50_000
+
 // Unusual cells have the fewest partners, so they go first, while those partners are still free.
 // What's left at the end is then the middle of the stock, which is the easiest to match later.
 fn unusual_first(available: [Reading], design: Design) -> List<Reading> {
@@ -80,30 +84,33 @@ fn add_packs(
   orders[at].packs.append(packs)
 }
 
-// Returns the cells that the last order to be served would use if the easy ones gave theirs back,
-// or none if it wouldn't gain by that.
-fn cells_wanted_by_last(
+// Returns up to `count` packs that the last order to be served would make if the easy ones gave
+// their cells back.
+fn packs_within_reach(
+  count: Size,
   orders: [Order],
   last: Size,
   easy: [Size],
   cells: [Cell],
-) -> Set<CellIndex>? {
+) -> List<Pack> {
   var emptied = copy orders
   for at in easy + [last] { emptied[at].packs.clear() }
-  design = Design { ..orders[last].design, quantity: emptied[last].wanted_count() }
-  packs = fill_order(design, cells_left_for(design, emptied, cells), cells, _ => false)
-  if packs.size <= orders[last].packs.size { return none }
-  Set.of(packs.flat_map(pack => pack.groups.flatten()))
+  design = Design { ..orders[last].design, quantity: min(count, emptied[last].wanted_count()) }
+  fill_order(design, cells_left_for(design, emptied, cells), cells, _ => false)
 }
 
-// An easy order may have taken the only cells that the last one could use. So the packs that hold
-// them are made again, of other cells where that's possible. Returns none unless the easy orders
-// are all still filled, and the last one gains.
-fn with_room_for_last(orders: [Order], last: Size, easy: [Size], cells: [Cell]) -> List<Order>? {
+// The easy orders' packs that hold the wanted ones' cells are made again, of other cells where
+// that's possible, and then so are the last order's. Returns none if an easy order is left short.
+fn with_room_for(
+  wanted: [Pack],
+  orders: [Order],
+  last: Size,
+  easy: [Size],
+  cells: [Cell],
+) -> List<Order>? {
   claim if result is some(changed) { plans.are_same_orders(changed, orders) }
 
-  if easy.is_empty() { return none }
-  kept = try cells_wanted_by_last(orders, last, easy, cells)
+  kept = Set.of(wanted.flat_map(pack => pack.groups.flatten()))
   var changed = copy orders
   changed[last].packs.clear()
   for at in easy {
@@ -116,7 +123,40 @@ fn with_room_for_last(orders: [Order], last: Size, easy: [Size], cells: [Cell]) 
   }
 
   add_packs(edit changed, last, cells, index => not kept.has(index))
-  if changed[last].packs.size > orders[last].packs.size { changed } else { none }
+  changed
+}
+
+// An easy order may have taken the only cells that the last one could use. Returns none unless the
+// easy orders are all still filled, and the last one gains.
+//
+// Keeping room for too many packs can spoil it for all of them. So after the whole order, each
+// smaller count is tried while the budget lasts. The rest are sampled in strides, from the best up.
+fn with_room_for_last(orders: [Order], last: Size, easy: [Size], cells: [Cell]) -> List<Order>? {
+  claim if result is some(changed) { plans.are_same_orders(changed, orders) }
+
+  if easy.is_empty() { return none }
+  var best: List<Order>? = none, most = orders[last].packs.size, ceiling = cells.size
+  var retries_left = retry_budget / (cells.size + 1), stride = 1
+  while most < ceiling {
+    count = if retries_left >= 0 {
+      ceiling
+    } else {
+      most + min(stride, (ceiling - most).ceil_div(2))
+    }
+
+    wanted = packs_within_reach(count, orders, last, easy, cells)
+    if wanted.size <= most { break }
+    if with_room_for(wanted, orders, last, easy, cells) is some(changed)
+        and changed[last].packs.size > most {
+      most = changed[last].packs.size
+      best = changed
+    }
+
+    if most < count { ceiling = wanted.size - 1 } else { stride *= 2 }
+    retries_left -= 1
+  }
+
+  best
 }
 
 // Adds the packs that the unused cells can make for the short orders from `first` to `last`.
@@ -173,18 +213,20 @@ fn rotate_and_top_up(edit orders: List<Order>, cells: [Cell], first: Size, last:
   }
 }
 
-// A pack that's handed to an earlier design may take older cells there, and the design that gave it
-// up wants another. Packs only ever move up the list, so this ends.
+// Once a pack is handed to an earlier design, both designs search again, since one has lost a pack
+// and the other had missed it. Packs only ever move up the list, so this ends.
 fn settle(edit orders: List<Order>, cells: [Cell], first: Size, last: Size) {
   claim plans.are_same_orders(orders, old orders)
 
   var start = first
   loop {
     rotate_and_top_up(edit orders, cells, start, last)
+    counts = orders.map(order => order.packs.size)
     if not priority.hand_over(edit orders, cells, start) { return }
     start = 0
-    top_up(edit orders, cells, start, last)
-    add_packs(edit orders, last, cells, _ => false)
+    for at in 0..=last {
+      if orders[at].packs.size != counts[at] { add_packs(edit orders, at, cells, _ => false) }
+    }
   }
 }
 

@@ -113,6 +113,16 @@ test "an easy design leaves the best cells for a demanding one" {
   expect chosen(cells, [design(2, 1), demanding]) == [[2, 3], [0, 1]]
 }
 
+test "room is made for part of an order that's too large to try each quantity" {
+  // Each lot makes two strings and one square, but only if the square gets the older cells.
+  lots = List
+    .filled_by(5, at => 2100 + 200 * at)
+    .flat_map(low => List.filled(4, cell(low + 100)) + List.filled(6, cell(low, age_rank: 1)))
+  cells = lots + List.filled(retry_budget, cell(0))
+  plan = plan_for(cells, [design(3, 1, quantity: 10), design(2, 2, quantity: each(5, 10, 1000))])
+  expect plan.orders.map(order => order.packs.size) == [10, 5]
+}
+
 test "a loose design leaves the closest cells for a tight one" {
   cells = [cell(2500), cell(2500), cell(2600, age_rank: 1), cell(2608, age_rank: 1)]
   tight = Design { ..design(2, 1), group_spread: 1 }
