@@ -531,3 +531,184 @@ test "007 and 7 are one cell, but C07 and C7 are two" with scenarios {
     }
   })
 }
+
+test "a pack that has lost every cell is repaired, past older spares that don't fit"
+    with scenarios {
+  scenarios.run(main.main, autostart: false, () => {
+    write_file(
+      "cells.csv",
+      """
+        id,capacity_mah,resistance_mohm,batch,tray,slot,quarantined
+        F1,2500,20,B1,T1,A1,yes
+        F2,2500,20,B1,T1,A2,yes
+        F3,2500,20,B1,T1,A3,yes
+        F4,2500,20,B1,T1,A4,yes
+        O1,2450,20,B2,T2,A1,no
+        O2,2460,20,B2,T2,A2,no
+        N1,2500,20,B3,T3,A1,no
+        N2,2500,20,B3,T3,A2,no
+        N3,2500,20,B3,T3,A3,no
+        N4,2500,20,B3,T3,A4,no
+        """,
+    )
+    write_file(
+      "designs.csv",
+      """
+        design,quantity,series,parallel,min_cell_mah,max_cell_mah,max_cell_mohm,cell_spread_mah,cell_spread_mohm,group_spread_mah
+        drill,2,2,2,2400,2700,25,50,3,5
+        """,
+    )
+    write_file(
+      "packs.csv",
+      """
+        design,pack,group,cell
+        drill,1,1,F1
+        drill,1,1,F2
+        drill,1,2,F3
+        drill,1,2,F4
+        """,
+    )
+    check_printout("cells.csv designs.csv --record packs.csv", 1, """
+      ORDERS
+      Design  Layout  Ordered  Issued  Short
+      drill   2s2p          2       1      1
+
+      BATCHES, OLDEST FIRST
+      Batch  Cells  Packed  Left over
+      B1         4       0          4
+      B2         2       0          2
+      B3         4       4          0
+
+      REPAIRS
+      drill-1 group 1: F1 out, N1 in
+      drill-1 group 1: F2 out, N2 in
+      drill-1 group 2: F3 out, N3 in
+      drill-1 group 2: F4 out, N4 in
+
+      ASSEMBLY MAPS
+      Pack drill-1 (2s2p)
+      Group totals:     5000 to 5000 mAh, spread 0 (5 allowed)
+      Cell capacities:  2500 to 2500 mAh, spread 0 (50 allowed)
+      Cell resistances: 20 to 20 mOhm, spread 0 (3 allowed)
+      Group  Total mAh  Cells
+          1       5000  N1     N2
+          2       5000  N3     N4
+
+      PICKING ORDER
+      Tray  Slot  Cell  Pack     Group
+      T3    A1    N1    drill-1      1
+      T3    A2    N2    drill-1      1
+      T3    A3    N3    drill-1      2
+      T3    A4    N4    drill-1      2
+
+      LEFT OVER
+      Cells  Reason
+          4  quarantined
+          2  too few similar cells left
+
+      Tray  Slot  Cell  Batch   mAh  mOhm  Reason
+      T1    A1    F1    B1     2500    20  quarantined
+      T1    A2    F2    B1     2500    20  quarantined
+      T1    A3    F3    B1     2500    20  quarantined
+      T1    A4    F4    B1     2500    20  quarantined
+      T2    A1    O1    B2     2450    20  too few similar cells left
+      T2    A2    O2    B2     2460    20  too few similar cells left
+      """)
+  })
+}
+
+test "a pack that has lost a cell of each group is repaired, past older spares" with scenarios {
+  scenarios.run(main.main, autostart: false, () => {
+    write_file(
+      "cells.csv",
+      """
+        id,capacity_mah,resistance_mohm,batch,tray,slot,quarantined
+        K1,2482,20,B1,T1,A1,no
+        K2,2506,20,B1,T1,A2,no
+        K3,2488,20,B1,T1,A3,no
+        K4,2512,20,B1,T1,A4,no
+        F1,2518,20,B1,T1,B1,yes
+        F2,2494,20,B1,T1,B2,yes
+        F3,2512,20,B1,T1,B3,yes
+        F4,2488,20,B1,T1,B4,yes
+        O1,2479,20,B2,T2,A1,no
+        O2,2478,20,B2,T2,A2,no
+        O3,2479,20,B2,T2,A3,no
+        N1,2518,20,B3,T3,A1,no
+        N2,2494,20,B3,T3,A2,no
+        N3,2512,20,B3,T3,A3,no
+        N4,2488,20,B3,T3,A4,no
+        """,
+    )
+    write_file(
+      "designs.csv",
+      """
+        design,quantity,series,parallel,min_cell_mah,max_cell_mah,max_cell_mohm,cell_spread_mah,cell_spread_mohm,group_spread_mah
+        mower,1,4,2,2400,2700,25,50,3,5
+        """,
+    )
+    write_file(
+      "packs.csv",
+      """
+        design,pack,group,cell
+        mower,1,1,K1
+        mower,1,1,F1
+        mower,1,2,K2
+        mower,1,2,F2
+        mower,1,3,K3
+        mower,1,3,F3
+        mower,1,4,K4
+        mower,1,4,F4
+        """,
+    )
+    check_printout("cells.csv designs.csv --record packs.csv", 0, """
+      ORDERS
+      Design  Layout  Ordered  Issued  Short
+      mower   4s2p          1       1      0
+
+      BATCHES, OLDEST FIRST
+      Batch  Cells  Packed  Left over
+      B1         8       4          4
+      B2         3       0          3
+      B3         4       4          0
+
+      REPAIRS
+      mower-1 group 1: F1 out, N1 in
+      mower-1 group 2: F2 out, N2 in
+      mower-1 group 3: F3 out, N3 in
+      mower-1 group 4: F4 out, N4 in
+
+      ASSEMBLY MAPS
+      Pack mower-1 (4s2p)
+      Group totals:     5000 to 5000 mAh, spread 0 (5 allowed)
+      Cell capacities:  2482 to 2518 mAh, spread 36 (50 allowed)
+      Cell resistances: 20 to 20 mOhm, spread 0 (3 allowed)
+      Group  Total mAh  Cells
+          1       5000  K1     N1
+          2       5000  K2     N2
+          3       5000  K3     N3
+          4       5000  K4     N4
+
+      PICKING ORDER
+      Tray  Slot  Cell  Pack     Group
+      T3    A1    N1    mower-1      1
+      T3    A2    N2    mower-1      2
+      T3    A3    N3    mower-1      3
+      T3    A4    N4    mower-1      4
+
+      LEFT OVER
+      Cells  Reason
+          4  quarantined
+          3  not needed
+
+      Tray  Slot  Cell  Batch   mAh  mOhm  Reason
+      T1    B1    F1    B1     2518    20  quarantined
+      T1    B2    F2    B1     2494    20  quarantined
+      T1    B3    F3    B1     2512    20  quarantined
+      T1    B4    F4    B1     2488    20  quarantined
+      T2    A1    O1    B2     2479    20  not needed
+      T2    A2    O2    B2     2478    20  not needed
+      T2    A3    O3    B2     2479    20  not needed
+      """)
+  })
+}
