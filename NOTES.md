@@ -15,6 +15,7 @@ None.
 9. No two packs share a name, over any number of saved runs. A dismantled pack's name is never used again.
 10. Only `--save` changes the record: after the whole plan is printed, and whole or not at all.
 11. No new pack goes to a later design if, as it stands, it would serve an earlier one that still wants a new pack.
+12. A pack that has lost every cell is never on hold while a new pack of its design is made.
 
 ## Other rules
 - Filling an order comes before using older stock.

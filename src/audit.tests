@@ -260,8 +260,10 @@ fn check_no_older_pack(left: [Int], packs: [ListedPack], trial: Trial) {
   }
 }
 
-fn check_priority(new_packs: [ListedPack], made: [Int], trial: Trial) {
+fn check_priority(new_packs: [ListedPack], held: [ListedPack], made: [Int], trial: Trial) {
+  lost = held.filter(pack => pack.groups.flatten().all(at => trial.cells[at].is_quarantined))
   for pack in new_packs {
+    expect not lost.any(other => other.design == pack.design)
     for at, earlier in trial.designs[..pack.design] {
       expect made[at] == earlier.quantity or not allows(earlier, pack.groups, trial.cells)
     }
@@ -387,7 +389,7 @@ pub fn check_plan(outcome: CommandResult, trial: Trial) {
   check_ages(left, mapped, chosen, trial)
   check_no_older_pack(left, new_packs, trial)
   check_none_stranded(left, made, trial)
-  check_priority(new_packs, made, trial)
+  check_priority(new_packs, held, made, trial)
 
   check_orders(outcome.stdout, issued, trial.designs)
   check_batches(

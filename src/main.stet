@@ -66,7 +66,7 @@ fn complain(exit_code: u8, message: Str) -> u8 {
 }
 
 fn main() -> u8 {
-  // The plan that's printed is for the cells and designs that were read, and keeps rules 7 and 11.
+  // The printed plan is for the cells and designs that were read, and keeps rules 7, 11 and 12.
   claim before report.text_of(shown, _) {
     any stock.read_cells(_) returned listed { shown.cells == listed }
       and any designs.read_designs(_) returned listed { plans.are_for(shown.orders, listed) }
@@ -74,6 +74,7 @@ fn main() -> u8 {
       and rotation.leaves_no_older_cell(shown.orders, shown.cells)
       and repairs.leaves_no_older_cell(shown.orders, shown.cells)
       and priority.earlier_designs_come_first(shown.orders, shown.cells)
+      and priority.lost_packs_come_first(shown.orders, shown.cells)
   }
 
   // It starts from the record that was read, less the packs that --dismantle names.

@@ -262,6 +262,7 @@ pub fn make_plan(cells: [Cell], given: [Order]) -> Plan {
   claim rotation.leaves_no_older_cell(result.orders, result.cells)
   claim if plans.are_untouched(given) { repairs.leaves_no_older_cell(result.orders, result.cells) }
   claim priority.earlier_designs_come_first(result.orders, result.cells)
+  claim priority.lost_packs_come_first(result.orders, result.cells)
 
   var repaired = copy given
   repairs.repair_packs(edit repaired, cells)

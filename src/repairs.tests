@@ -104,8 +104,7 @@ fn can_be_repaired(members: List<CellIndex>, wanted: Design, cells: [Cell]) -> B
   false
 }
 
-// The search is a heuristic, so the floors in these two tests are what it finds today.
-test "finds nearly every repair of two or three cells that's possible" {
+test "finds every repair of two or three cells that's possible" {
   var possible = 0, found = 0
   for seed in 0..3000 {
     var rng = random.new(seed)
@@ -127,7 +126,7 @@ test "finds nearly every repair of two or three cells that's possible" {
     if after_repair(wanted, cells) is not none { found += 1 }
   }
 
-  expect possible == 1195 and found >= 1188
+  expect possible == 1195 and found == possible
 }
 
 // Returns how many of 100 packs of 13s4p are repaired, when each failed cell has one spare like it.
@@ -153,7 +152,42 @@ fn repaired_with_none_to_spare(failed_count: Size) -> Int {
   found
 }
 
+// The search gives up in the end, so these floors are what it finds today.
 test "repairs most large packs that have just enough spares" {
   (failed_count, floor) = each((4, 100), (13, 95), (26, 77), (52, 100))
   expect repaired_with_none_to_spare(failed_count) >= floor
+}
+
+// Returns a sound pack's cells, which are up to `variety` from 2500 mAh.
+fn level_pack(wanted: Design, variety: Int, edit rng: random.Rng) -> List<Cell> {
+  var cells = List<Cell>()
+  for _ in 0..wanted.series {
+    for _ in 0..wanted.parallel / 2 {
+      offset = rng.between(0, variety)
+      cells.append([cell(2500 - offset), cell(2500 + offset)])
+    }
+
+    if wanted.parallel % 2 == 1 { cells.push(cell(2500)) }
+  }
+
+  cells
+}
+
+test "a pack is repaired if there are spares just like its cells, whatever older ones there are" {
+  variety = each(0, 5, 25)
+  var held = List<Int>()
+  for seed in 0..600 {
+    var rng = random.new(seed)
+    wanted = Design { ..design(rng.between(2, 13), rng.between(2, 4)), group_spread: 5 }
+    var pack = level_pack(wanted, variety, edit rng)
+    alike = (pack + pack + pack).map(own => Cell { ..own, age_rank: 1 })
+    older = List.filled_by(rng.between(0, pack.size), _ => cell(rng.between(2450, 2490)))
+    for at in rng.sample(List.filled_by(pack.size, at => at), rng.between(2, pack.size)) {
+      pack[at] = failed()
+    }
+
+    if after_repair(wanted, pack + older + alike) is none { held.push(seed) }
+  }
+
+  expect held.size == 0
 }
