@@ -4,6 +4,7 @@ part proofs/repairs
 import ./balance { Gap }
 import ./benches { Bench }
 import ./designs { Design }
+import ./fitting
 import ./plans { CellIndex, Order, Pack, Place, Recorded, are_untouched, has_no_repairs }
 import ./readings { Reading }
 import ./rotation
@@ -168,9 +169,27 @@ fn several_for(
   }
 }
 
+// Swapping copes with large packs, but spares that don't fit can lead it astray.
+fn several_among(
+  candidates: [Reading],
+  remains: Remains,
+  design: Design,
+  cells: [Cell],
+) -> List<CellIndex>? {
+  if swapped_in(candidates, remains, design, cells) is some(chosen) { return chosen }
+  :found(fit) =
+    fitting.search(remains.gaps, remains.whole_totals, candidates, design) else return none
+
+  // The cells that fit go where they would have gone if there were no other spares.
+  indexes = fit.map(cell => cell.index)
+  members = Set.of(indexes)
+  swapped_in(candidates.filter(cell => members.has(cell.index)), remains, design, cells)
+    else indexes
+}
+
 // Each candidate is similar to the cells that stay, but the chosen ones have to be like each other
 // too.
-fn several_among(
+fn swapped_in(
   candidates: [Reading],
   remains: Remains,
   design: Design,

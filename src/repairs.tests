@@ -154,7 +154,7 @@ fn repaired_with_none_to_spare(failed_count: Size) -> Int {
 
 // The search gives up in the end, so these floors are what it finds today.
 test "repairs most large packs that have just enough spares" {
-  (failed_count, floor) = each((4, 100), (13, 95), (26, 77), (52, 100))
+  (failed_count, floor) = each((4, 100), (13, 100), (26, 81), (52, 100))
   expect repaired_with_none_to_spare(failed_count) >= floor
 }
 
