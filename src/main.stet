@@ -11,6 +11,7 @@ import ./dismantling
 import ./planner
 import ./plans
 import ./priority
+import ./rebuilding
 import ./records
 import ./repairs
 import ./report
@@ -74,7 +75,7 @@ fn main() -> u8 {
       and rotation.leaves_no_older_cell(shown.orders, shown.cells)
       and repairs.leaves_no_older_cell(shown.orders, shown.cells)
       and priority.earlier_designs_come_first(shown.orders, shown.cells)
-      and priority.lost_packs_come_first(shown.orders, shown.cells)
+      and rebuilding.lost_packs_come_first(shown.orders, shown.cells)
   }
 
   // It starts from the record that was read, less the packs that --dismantle names.

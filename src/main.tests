@@ -80,7 +80,9 @@ fn run_and_audit(trial: Trial) -> Text {
   scenarios.run(main, autostart: false, () => {
     write_file("cells.csv", trial.cells_file())
     write_file("designs.csv", trial.designs_file())
-    outcome = run_command("cells.csv designs.csv")
+    write_file("packs.csv", trial.record_file())
+    option = if trial.record is none { "" } else { " --record packs.csv" }
+    outcome = run_command("cells.csv designs.csv{option}")
     audit.check_plan(outcome, trial)
     printout = outcome.stdout
   })
@@ -110,6 +112,10 @@ test "the printed plan keeps every rule on even batches" with scenarios {
 
 test "the printed plan keeps every rule when there are barely enough cells" with scenarios {
   for seed in 0..100 { _ = run_and_audit(trials.barely_enough(seed)) }
+}
+
+test "the printed plan keeps every rule after a whole batch is recalled" with scenarios {
+  for seed in 0..150 { _ = run_and_audit(trials.recall(seed)) }
 }
 
 test "varied stock reaches large packs and every reason" with scenarios {

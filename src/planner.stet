@@ -4,6 +4,7 @@ import ./matching
 import ./plans { CellIndex, Order, Pack, Plan }
 import ./priority
 import ./readings { Reading }
+import ./rebuilding
 import ./repairs
 import ./rotation
 import ./similar { Tolerance }
@@ -262,11 +263,11 @@ pub fn make_plan(cells: [Cell], given: [Order]) -> Plan {
   claim rotation.leaves_no_older_cell(result.orders, result.cells)
   claim if plans.are_untouched(given) { repairs.leaves_no_older_cell(result.orders, result.cells) }
   claim priority.earlier_designs_come_first(result.orders, result.cells)
-  claim priority.lost_packs_come_first(result.orders, result.cells)
+  claim rebuilding.lost_packs_come_first(result.orders, result.cells)
 
   var repaired = copy given
   repairs.repair_packs(edit repaired, cells)
-  var orders = share_stock(cells, repaired)
+  var orders = share_stock(cells, rebuilding.without_lost_packs(repaired, cells))
 
   // Each order was settled in its turn. The claims rest on this pass over them all.
   loop {
@@ -274,8 +275,8 @@ pub fn make_plan(cells: [Cell], given: [Order]) -> Plan {
     if not priority.hand_over(edit orders, cells) { break }
   }
 
-  plan =
-    plans.approve(cells, orders) else panic("the search only proposes packs that keep the rules")
+  plan = plans.approve(cells, rebuilding.rebuilt(repaired, orders, cells))
+    else panic("the search only proposes packs that keep the rules")
   proof repairs.new_packs_unsettle_nothing(repaired, plan)
   plan
 }

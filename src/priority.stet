@@ -1,5 +1,5 @@
-// Sees that a pack goes to whoever has the first claim on it, whichever search found it.
-import ./plans { Order, Pack, Recorded }
+// Sees that a new pack goes to the first design that wants it, whichever one's search found it.
+import ./plans { Order, Pack }
 import ./stock { Cell }
 
 // No new pack, as it stands, would serve an earlier design that still wants one.
@@ -43,18 +43,4 @@ fn packs_for(earlier: Order, later: Order, cells: [Cell]) -> List<Pack> {
   wanted_count = earlier.wanted_count()
   if wanted_count <= 0 { return [] }
   later.packs.filter(pack => pack.meets(earlier.design, cells)).first_items(wanted_count)
-}
-
-// No pack that has lost every cell is on hold while a new pack of its design is made.
-pub spec fn lost_packs_come_first(orders: [Order], cells: [Cell]) -> Bool {
-  every order in orders {
-    order.packs.is_empty() or every each in order.recorded { not is_lost(each, cells) }
-  }
-}
-
-spec fn is_lost(recorded: Recorded, cells: [Cell]) -> Bool {
-  :held(pack) = recorded.state else return false
-  every group in pack.groups {
-    every index in group { index < cells.size and cells[index].is_quarantined }
-  }
 }

@@ -320,7 +320,7 @@ fn repair_order(edit order: Order, free: [CellIndex], cells: [Cell]) {
     :held(was) = recorded.state else continue
 
     // Packs that have lost every cell all need the same search, so it only has to fail once.
-    has_lost_all = was.groups.all(group => group.all(index => cells[index].is_quarantined))
+    has_lost_all = was.has_lost_every_cell(cells)
     if has_lost_all and not can_replace_all { continue }
     now = repaired(was, order.design, spares, cells) else {
       if has_lost_all { can_replace_all = false }

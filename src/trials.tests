@@ -302,3 +302,41 @@ pub fn barely_enough(seed: Int) -> Trial {
 
   Trial { cells, designs: [torch(quantity: rng.between(55, 65))] }
 }
+
+// Three packs have lost every cell, and two more are on order. The spares are the uneven remnants
+// of three batches.
+pub fn recall(seed: Int) -> Trial {
+  var rng = random.new(seed), cells = List<TestCell>()
+  design = TestDesign {
+    ..torch(quantity: 5),
+    series: rng.between(4, 13),
+    parallel: 2,
+    group_spread: 5000,
+  }
+
+  size = design.series * design.parallel
+  for batch in 0..4 {
+    offset = 1000 * rng.below(40)
+    count = if batch == 0 { 3 * size } else { rng.between(1, 2 * size) }
+    for _ in 0..count {
+      cell = varied_cell(cells.size, false, Scale { size: 1000, count: 30 }, edit rng)
+      cells.push(TestCell {
+        ..cell,
+        capacity: cell.capacity + offset,
+        resistance: base_resistance + rng.below(4000),
+        batch: batches[batch],
+        age: batch,
+        is_quarantined: batch == 0,
+      })
+    }
+  }
+
+  record = List.filled_by(3, at => TestPack {
+    design: 0,
+    number: at + 1,
+    groups: cells[at * size..(at + 1) * size].chunks(design.parallel)
+      .map(group => group.map(cell => cell.id)),
+  })
+
+  Trial { cells, designs: [design], record }
+}
