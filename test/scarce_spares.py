@@ -55,4 +55,13 @@ def test_a_stronger_batch():
     check_repairs(3257, new_mean=2500)
 
 
+def test_other_ways_for_few_spares_to_fit():
+    check_repairs(871, new_mean=2480)
+    check_repairs(727, new_mean=2520, places=3)
+    check_repairs(948, new_mean=2520, failed_share=0.2)
+    check_repairs(247, new_mean=2520, series=13, parallel=4, failed_share=0.05)
+    check_repairs(2951, new_mean=2520, series=2, parallel=5, failed_share=0.2)
+
+
+test_other_ways_for_few_spares_to_fit()
 test_a_stronger_batch()
