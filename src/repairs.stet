@@ -169,16 +169,18 @@ fn several_for(
   }
 }
 
-// Swapping copes with large packs, but spares that don't fit can lead it astray.
+// Swapping has the first say, since it copes with large packs, and leaves more of the rare cells
+// for later ones. But it's slow to give up, and spares that don't fit can lead it astray.
 fn several_among(
   candidates: [Reading],
   remains: Remains,
   design: Design,
   cells: [Cell],
 ) -> List<CellIndex>? {
+  outcome = fitting.search(remains.gaps, remains.whole_totals, candidates, design)
+  if outcome is :impossible { return none }
   if swapped_in(candidates, remains, design, cells) is some(chosen) { return chosen }
-  :found(fit) =
-    fitting.search(remains.gaps, remains.whole_totals, candidates, design) else return none
+  :found(fit) = outcome else return none
 
   // The cells that fit go where they would have gone if there were no other spares.
   indexes = fit.map(cell => cell.index)
