@@ -20,7 +20,7 @@ None.
 ## Other rules
 - Filling an order comes before using older stock.
 - Where there are too few cells for all, repairs come first, and then the design that's listed first. A design's new packs never cost an earlier design a pack.
-- A short order is also tried at smaller quantities, and gets the most packs that any of those does. They're all tried if its quantity times the number of cells is at most 50,000, and otherwise only some are.
+- A short order is also tried at smaller quantities, and gets the most packs that any of those does, unless an earlier design gains by its getting fewer. They're all tried if its quantity times the number of cells is at most 50,000, and otherwise only some are.
 - The search has no time limit, and gives no warning of a spread that's hard to meet.
 - A pack's worth of similar cells that are all within the group spread of each other is never left over while a new pack is wanted, or while the order has a new pack of only newer cells.
 - The same files always give the same plan. The lists of cells and designs are never changed, so without a record, remove the picked cells before the next run.

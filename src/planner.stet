@@ -101,7 +101,8 @@ fn packs_within_reach(
 }
 
 // The easy orders' packs that hold the wanted ones' cells are made again, of other cells where
-// that's possible, and then so are the last order's. Returns none if an easy order is left short.
+// that's possible, and then so are the last order's. Returns none unless that makes more packs, and
+// costs no earlier order one.
 fn with_room_for(
   wanted: [Pack],
   orders: [Order],
@@ -124,11 +125,19 @@ fn with_room_for(
   }
 
   add_packs(edit changed, last, cells, index => not kept.has(index))
+  if changed[last].packs.size <= orders[last].packs.size { return none }
+
+  // Cells are now left over that the earlier orders haven't been offered.
+  top_up(edit changed, cells, first: 0, last: last)
+  settle(edit changed, cells, first: 0, last: last)
+  if any at in 0..last { changed[at].packs.size < orders[at].packs.size } { return none }
   changed
 }
 
-// An easy order may have taken the only cells that the last one could use. Returns none unless the
-// easy orders are all still filled, and the last one gains.
+fn pack_counts(orders: [Order]) -> List<Int> { orders.map(order => order.packs.size) }
+
+// An easy order may have taken the only cells that the last one could use. Returns the best way
+// that was found to make room for it, if there's any.
 //
 // Keeping room for too many packs can spoil it for all of them. So after the whole order, each
 // smaller count is tried while the budget lasts. The rest are sampled in strides, from the best up.
@@ -136,24 +145,24 @@ fn with_room_for_last(orders: [Order], last: Size, easy: [Size], cells: [Cell]) 
   claim if result is some(changed) { plans.are_same_orders(changed, orders) }
 
   if easy.is_empty() { return none }
-  var best: List<Order>? = none, most = orders[last].packs.size, ceiling = cells.size
+  var best: List<Order>? = none, best_counts = pack_counts(orders), ceiling = cells.size
   var retries_left = retry_budget / (cells.size + 1), stride = 1
-  while most < ceiling {
+  while best_counts[last] < ceiling {
     count = if retries_left >= 0 {
       ceiling
     } else {
-      most + min(stride, (ceiling - most).ceil_div(2))
+      best_counts[last] + min(stride, (ceiling - best_counts[last]).ceil_div(2))
     }
 
     wanted = packs_within_reach(count, orders, last, easy, cells)
-    if wanted.size <= most { break }
+    if wanted.size <= best_counts[last] { break }
     if with_room_for(wanted, orders, last, easy, cells) is some(changed)
-        and changed[last].packs.size > most {
-      most = changed[last].packs.size
+        and pack_counts(changed) > best_counts {
+      best_counts = pack_counts(changed)
       best = changed
     }
 
-    if most < count { ceiling = wanted.size - 1 } else { stride *= 2 }
+    if best_counts[last] < count { ceiling = wanted.size - 1 } else { stride *= 2 }
     retries_left -= 1
   }
 
@@ -222,7 +231,7 @@ fn settle(edit orders: List<Order>, cells: [Cell], first: Size, last: Size) {
   var start = first
   loop {
     rotate_and_top_up(edit orders, cells, start, last)
-    counts = orders.map(order => order.packs.size)
+    counts = pack_counts(orders)
     if not priority.hand_over(edit orders, cells, start) { return }
     start = 0
     for at in 0..=last {
@@ -242,14 +251,7 @@ fn share_stock(cells: [Cell], given: [Order]) -> List<Order> {
     settle(edit orders, cells, first: at, last: at)
     if orders[at].wanted_count() == 0 {
       easy.push(at)
-      continue
-    }
-
-    // Making room leaves cells over that the earlier orders haven't been offered.
-    var changed = with_room_for_last(orders, at, easy, cells) else continue
-    top_up(edit changed, cells, first: 0, last: at)
-    settle(edit changed, cells, first: 0, last: at)
-    if every earlier in 0..at { changed[earlier].packs.size >= orders[earlier].packs.size } {
+    } else if with_room_for_last(orders, at, easy, cells) is some(changed) {
       orders = changed
     }
   }
