@@ -136,34 +136,34 @@ fn with_room_for(
 
 fn pack_counts(orders: [Order]) -> List<Int> { orders.map(order => order.packs.size) }
 
-// An easy order may have taken the only cells that the last one could use. Returns the best way
-// that was found to make room for it, if there's any.
+// An easy order may have taken the only cells that the last one could use.
 //
-// Keeping room for too many packs can spoil it for all of them. So after the whole order, each
-// smaller count is tried while the budget lasts. The rest are sampled in strides, from the best up.
-fn with_room_for_last(orders: [Order], last: Size, easy: [Size], cells: [Cell]) -> List<Order>? {
-  claim if result is some(changed) { plans.are_same_orders(changed, orders) }
+// Keeping room for too many packs can spoil it for all of them, and room for a few may let in more.
+// So after the whole order, each smaller count is tried while the budget lasts. The rest are
+// sampled in strides, from the best so far upward.
+fn with_room_for_last(orders: [Order], last: Size, easy: [Size], cells: [Cell]) -> List<Order> {
+  claim plans.are_same_orders(result, orders)
 
-  if easy.is_empty() { return none }
-  var best: List<Order>? = none, best_counts = pack_counts(orders), ceiling = cells.size
-  var retries_left = retry_budget / (cells.size + 1), stride = 1
-  while best_counts[last] < ceiling {
-    count = if retries_left >= 0 {
-      ceiling
-    } else {
-      best_counts[last] + min(stride, (ceiling - best_counts[last]).ceil_div(2))
-    }
-
+  var best = copy orders, ceiling = cells.size, stride = 1, budget = retry_budget
+  while best[last].wanted_count() > 0 {
+    tries_each = budget >= 0
+    floor = if tries_each { orders[last].packs.size } else { best[last].packs.size }
+    if ceiling <= floor { break }
+    count = if tries_each { ceiling } else { floor + min(stride, (ceiling - floor).ceil_div(2)) }
     wanted = packs_within_reach(count, orders, last, easy, cells)
-    if wanted.size <= best_counts[last] { break }
+    if wanted.size <= floor { break }
     if with_room_for(wanted, orders, last, easy, cells) is some(changed)
-        and pack_counts(changed) > best_counts {
-      best_counts = pack_counts(changed)
+        and pack_counts(changed) > pack_counts(best) {
       best = changed
     }
 
-    if best_counts[last] < count { ceiling = wanted.size - 1 } else { stride *= 2 }
-    retries_left -= 1
+    if tries_each or best[last].packs.size < count {
+      ceiling = wanted.size - 1
+    } else {
+      stride = 2 * (count - floor)
+    }
+
+    budget -= cells.size
   }
 
   best
@@ -251,8 +251,8 @@ fn share_stock(cells: [Cell], given: [Order]) -> List<Order> {
     settle(edit orders, cells, first: at, last: at)
     if orders[at].wanted_count() == 0 {
       easy.push(at)
-    } else if with_room_for_last(orders, at, easy, cells) is some(changed) {
-      orders = changed
+    } else if not easy.is_empty() {
+      orders = with_room_for_last(orders, at, easy, cells)
     }
   }
 

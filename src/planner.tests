@@ -214,15 +214,20 @@ test "no pack goes to a later design while an earlier one that it would serve is
   }
 }
 
-test "ordering more of the last design never gets fewer" {
-  for seed in 0..1500 {
-    (cells, wanted) = contest(seed)
-    counts = List.filled_by(8, quantity => {
-      plan_for(cells, [wanted[0], Design { ..wanted[1], quantity }]).orders[1].packs.size
-    })
+// Returns how many packs the second of two designs gets, as its order grows from 0.
+fn packs_by_quantity(seed: Int) -> List<Int> {
+  (cells, wanted) = contest(seed)
+  List.filled_by(12, quantity => {
+    plan_for(cells, [wanted[0], Design { ..wanted[1], quantity }]).orders[1].packs.size
+  })
+}
 
-    expect counts == counts.sorted()
-  }
+test "ordering more of the last design never gets fewer" {
+  for seed in 0..1500 { expect packs_by_quantity(seed).is_sorted() }
+}
+
+test "room for a few packs may let in more than room for them all does" {
+  expect packs_by_quantity(each(15392, 29556, 36260)).is_sorted()
 }
 
 test "adding a design to the end of the list costs no other design a pack" {
