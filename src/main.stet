@@ -112,10 +112,12 @@ fn main() -> u8 {
     }
   }
 
+  prove plans.are_for(orders, wanted) and plans.are_untouched(orders)
   orders = dismantling.dismantle(options.dismantle, orders, cells) catch e {
     return complain(2, e.message)
   }
 
+  prove plans.are_for(orders, wanted) and plans.are_untouched(orders)
   if options.record is some(file) and as_read.bytes is some(bytes) {
     records.refuse_extra_packs(orders, sheets.text_of(bytes)) catch e {
       return complain(2, "{file.path()}: {e.message}")

@@ -277,8 +277,13 @@ pub fn make_plan(cells: [Cell], given: [Order]) -> Plan {
     if not priority.hand_over(edit orders, cells) { break }
   }
 
-  plan = plans.approve(cells, rebuilding.rebuilt(repaired, orders, cells))
-    else panic("the search only proposes packs that keep the rules")
-  proof repairs.new_packs_unsettle_nothing(repaired, plan)
+  draft = approved(cells, orders)
+  proof repairs.new_packs_unsettle_nothing(repaired, draft)
+  plan = approved(cells, rebuilding.rebuilt(repaired, draft.orders, cells))
+  proof rebuilding.rules_still_hold(plan.orders, repaired, draft.orders, cells)
   plan
+}
+
+fn approved(cells: [Cell], take orders: List<Order>) -> Plan {
+  plans.approve(cells, orders) else panic("the search only proposes packs that keep the rules")
 }

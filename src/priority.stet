@@ -23,8 +23,16 @@ pub fn hand_over(edit orders: List<Order>, cells: [Cell], first: Size = 0) -> Bo
 
   var has_changed = false
   for later in first..orders.size {
+    invariant if not has_changed and first == 0 {
+      earlier_designs_come_first(orders[..later], cells)
+    }
+
     if orders[later].packs.is_empty() { continue }
     for earlier in 0..later {
+      invariant if not has_changed {
+        every done in 0..earlier { not has_pack_for(orders[done], orders[later], cells) }
+      }
+
       packs = packs_for(orders[earlier], orders[later], cells)
       if packs.is_empty() { continue }
       leaving = Set.of(packs)

@@ -1,6 +1,11 @@
 // A pack that has lost every cell needs just what a new pack does. So if the search for repairs
 // leaves it on hold, its order asks for one more new pack, and the first that's made repairs it.
-import ./plans { Order, Pack, Recorded }
+part proofs/rebuilding
+
+import ./plans { CellIndex, Order, Pack, Plan, Recorded }
+import ./priority
+import ./repairs
+import ./rotation
 import ./stock { Cell }
 
 // No pack that has lost every cell is on hold while a new pack of its design is made.
@@ -24,6 +29,8 @@ fn lost_pack(recorded: Recorded, cells: [Cell]) -> Pack? {
 
 // Returns the orders as they would be if their lost packs were dismantled.
 pub fn without_lost_packs(orders: [Order], cells: [Cell]) -> List<Order> {
+  claim are_set_aside(result, orders, cells)
+
   orders.map(order => Order {
     ..order,
     recorded: order.recorded.map(each => {
@@ -34,13 +41,30 @@ pub fn without_lost_packs(orders: [Order], cells: [Cell]) -> List<Order> {
 
 // `served` is the orders without their lost packs, once they've been given new ones.
 pub fn rebuilt(orders: [Order], served: [Order], cells: [Cell]) -> List<Order> {
+  claim are_rebuilt(result, orders, served, cells)
+
   List.filled_by(orders.size, at => rebuilt_with(served[at].packs, orders[at], cells))
 }
 
 // The first packs repair the order's lost ones, by number, and the rest are its new packs.
 fn rebuilt_with(packs: [Pack], order: Order, cells: [Cell]) -> Order {
+  claim is_rebuilt(result, order, packs, cells)
+
   var recorded = copy order.recorded, used = 0
   for at, each in order.recorded {
+    invariant 0 <= used <= packs.size and recorded.size == order.recorded.size
+    invariant every later in at..recorded.size { recorded[later] == order.recorded[later] }
+    invariant every done in 0..at {
+      is_kept_or_rebuilt(recorded[done], order.recorded[done], packs, cells)
+        and (used == packs.size or not is_lost(recorded[done], cells))
+    }
+
+    invariant every taken in 0..used {
+      any done in 0..at { is_repaired_as(recorded[done], packs[taken]) }
+    }
+
+    invariant used <= order.recorded[..at].count(done => is_lost(done, cells))
+
     if used < packs.size and lost_pack(each, cells) is some(was) {
       recorded[at].state = :repaired(was, packs[used])
       used += 1

@@ -7,6 +7,7 @@ import ./designs { Design }
 import ./fitting
 import ./plans { CellIndex, Order, Pack, Place, Recorded, are_untouched, has_no_repairs }
 import ./readings { Reading }
+import ./rebuilding
 import ./rotation
 import ./similar { Tolerance }
 import ./stock { Cell }
