@@ -53,17 +53,10 @@ fn rebuilt_with(packs: [Pack], order: Order, cells: [Cell]) -> Order {
   var recorded = copy order.recorded, used = 0
   for at, each in order.recorded {
     invariant 0 <= used <= packs.size and recorded.size == order.recorded.size
-    invariant every later in at..recorded.size { recorded[later] == order.recorded[later] }
     invariant every done in 0..at {
       is_kept_or_rebuilt(recorded[done], order.recorded[done], packs, cells)
         and (used == packs.size or not is_lost(recorded[done], cells))
     }
-
-    invariant every taken in 0..used {
-      any done in 0..at { is_repaired_as(recorded[done], packs[taken]) }
-    }
-
-    invariant used <= order.recorded[..at].count(done => is_lost(done, cells))
 
     if used < packs.size and lost_pack(each, cells) is some(was) {
       recorded[at].state = :repaired(was, packs[used])

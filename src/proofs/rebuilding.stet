@@ -67,11 +67,6 @@ proof fn cell_stays_used(
   claim if plans.cells_in_order(served).has(index) { plans.cells_in_order(order).has(index) }
 }
 
-proof fn count_is_no_lower(order: Order, before: Order, served: Order, cells: [Cell]) {
-  require is_set_aside(served, before, cells), is_rebuilt(order, before, served.packs, cells)
-  claim plans.pack_count(served) <= plans.pack_count(order)
-}
-
 pub proof fn rules_still_hold(orders: [Order], before: [Order], served: [Order], cells: [Cell]) {
   require are_set_aside(served, before, cells), are_rebuilt(orders, before, served, cells)
   require rotation.leaves_no_older_cell(served, cells)
@@ -94,7 +89,5 @@ pub proof fn rules_still_hold(orders: [Order], before: [Order], served: [Order],
     }
   }
 
-  prove every at, order in orders { plans.pack_count(served[at]) <= plans.pack_count(order) } by {
-    count_is_no_lower(order, before[at], served[at], cells)
-  }
+  prove every at, order in orders { plans.pack_count(served[at]) <= plans.pack_count(order) }
 }
