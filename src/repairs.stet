@@ -159,7 +159,11 @@ fn several_for(
       and spread_with(resistances, spare.resistance) <= tolerance.resistance
   )
 
+  // Most repairs need no more than this, which is quicker than asking if there's any.
   var count = design.cell_count() - remains.kept.size
+  easy = swapped_in(candidates.first_items(count * widening), remains, design, cells)
+  if easy is not none { return easy }
+
   loop {
     count *= widening
     if several_among(candidates.first_items(count), remains, design, cells) is some(chosen) {
