@@ -32,7 +32,7 @@ None.
 - Packs are named after their design and numbered from 1, as in drill-1. Gaps in the record's numbers aren't filled. A recorded number so near 2^63 that the new packs might run out of numbers is a mistake, and so is dismantling a pack if they then might.
 - A mistake in a whole recorded pack names the row that doesn't belong, or the first cell that isn't listed, or else the pack's first row.
 - A dismantled pack is saved for good as one row with no group or cell, as in `drill,1,,`. Another row for that pack is a mistake. Its design has to stay listed, if only with a quantity of 0.
-- In `--dismantle PACK`, the number follows the last hyphen, and is spelled as the plan prints it, so drill-01 is unknown. Of several wrong names, the first is reported.
+- In `--dismantle PACK`, the number follows the last hyphen, and is spelled as the plan prints it, so drill-01 is unknown. Of several wrong names, the first is reported. Too many packs for a quantity are reported only if the names and the rest of the record are right.
 - Once a pack that has lost every cell can't be repaired, its design's later such packs stay on hold too.
 - A hold isn't saved. Each run judges every pack that's neither shipped nor dismantled by that day's cells and designs.
 - A replaced cell leaves the record, so it's free again if its quarantine is lifted.

@@ -38,6 +38,7 @@ Two kinds of damage can't be seen. A pack whose ids were all dropped from the ce
 A recorded cell that's now quarantined has failed, and a free cell takes its exact place. Repairs come before all new packs, by design and then by number, and the plan lists them under REPAIRS. Maps show only repaired and new packs, and the picking order has only newly chosen cells.
 - A pack's only failed cell is replaced by the oldest that fits. Ties go by the smallest group spread, and then by tray and slot.
 - Several are all replaced, or none is. That search doesn't try everything.
+- A pack that has lost every cell is never on hold while a new pack of its design is made. Those cells repair it instead.
 - An unshipped pack that still has a failed cell, or is outside its limits or spreads, is on hold. It keeps its cells and counts as short, and no new pack is made in its place.
 
 Only `--save` rewrites the record, whole or not at all, once the plan is printed. It won't save over a record that has changed since it was read. **Don't use the plan of a run that exits with 3,** since its packs may not be in the record.
@@ -56,7 +57,7 @@ The designs are served one at a time, in the order that they're listed. Cells ar
 
 If that leaves the order short, it tries again without regard to age, and then with cells that the earlier orders can do without, for the whole order and for smaller parts of it. A pack that would serve an earlier design goes to that one, if it still wants a new pack. Older leftovers replace newer cells wherever they fit, singly or as a whole pack.
 
-The search doesn't try everything, so an order may be short when some other arrangement would have filled it. 100,000 cells usually take a few seconds, and up to half a minute for long packs of pairs such as 200s2p. A group spread that can hardly be met, such as 0 with measurements to three places, can make that minutes, and leave most cells unused. Repairs take about as long, though thousands of packs that have lost every cell can take minutes if their spreads are tight.
+The search doesn't try everything, so an order may be short when some other arrangement would have filled it. 100,000 cells usually take a few seconds, and up to about a minute for long packs of pairs such as 200s2p. A group spread that can hardly be met, such as 0 with measurements to three places, can make that minutes, and leave most cells unused. Repairs take about as long, even when few of the spares fit, though thousands of packs that have lost every cell can take minutes if their spreads are tight.
 
 ## What's proved, and what's tested
 **Checked on every run.** The check is proved to accept a plan just when:
@@ -77,6 +78,8 @@ If the search ever proposed anything else, the program would stop without printi
 - No two packs of a design have the same number, counting the dismantled ones.
 - Nothing is saved without `--save`, or before the plan has been printed, and the plan that's saved is the one that was printed.
 - No leftover cell could take the place of a newer cell in a new pack, or of a newer replacement, with the pack still within its limits and spreads.
+- No pack that has lost every cell is on hold while a new pack of its design is made.
+- No new pack goes to a later design if, as it stands, it would serve an earlier one that still wants a new pack.
 - The picking order has each replacement and each cell of a new pack once, bound for the group that it's in, and no other cell. It goes by tray and then by slot.
 - Every cell is either in a pack or among the leftovers, and never both.
 - Each leftover has a true reason for each design. The reasons concern new packs alone, so a cell that's "not needed" might still help to repair a pack on hold. "No balanced groups found" means that enough similar cells are left, and not that balancing them is impossible.
@@ -85,17 +88,18 @@ If the search ever proposed anything else, the program would stop without printi
 **Only tested:**
 - Reading the files: splitting them into rows, reading numbers and dates, and accepting every valid file and option.
 - Reading the record: which cells are in which pack, and which packs have shipped or were dismantled earlier. A pack counts as shipped whenever none of its cells is listed, and nothing checks its limits or spreads after that.
-- Comparing names, such as that B9 is before B10, and that A01 is a1.
+- Comparing names, such as that B9 is before B10, that A01 is a1, and that 007 is 7.
 - Writing the plan and the record as text, and the exit codes.
 - That `--save` does save, whole or not at all, and never over a record that has changed.
 - That a later run uses no cell or pack name again. The proofs cover one run.
 - That the search ends, and that it makes or repairs any pack. A pack on hold may be one that could have been repaired.
-- That repairs come first and in order, and how ties between replacements are settled. With several failed cells, a repair can be missed and its cells go into a new pack: see [REVIEWS.md](REVIEWS.md).
+- That repairs come first and in order, and how ties between replacements are settled. With several failed cells, a repair can be missed and its cells go into a new pack, though only of another design if every cell failed.
 - That no design loses a pack to a later design's new packs, and that older stock goes first beyond the single swaps above.
+- That ordering more of a design doesn't get fewer. A large run tries only some of the smaller quantities, so there it still might.
 
 **How it's tested:**
-- An audit that shares no code with the program checks every printed word against the rules in [NOTES.md](NOTES.md). Its generated stock has up to 360 cells, with decimals, dates, several trays, even batches and packs up to 13s10p. A script checks the packs made from 100,000 cells, and their repairs, and dismantles 10,000.
+- An audit that shares no code with the program checks every printed word against the rules in [NOTES.md](NOTES.md). Its generated stock has up to 360 cells, with decimals, dates, several trays, even batches and packs up to 13s10p. A script checks the packs made from 100,000 cells, and their repairs, and dismantles 10,000. Another times and counts the repairs from 50,000 spares that are a little too strong or too weak.
 - The audit follows four saved runs in a row, between which packs ship, cells fail or are measured again, and orders grow, both with and without dismantling. It checks each saved record exactly, and each single replacement against all the free cells. Saving is also tried with kills, power cuts, a failing disk and two runs at once.
 - The audit also looks for a pack's worth of leftovers that are sure to balance, being similar and all within the group spread of each other. There's none while a new pack is wanted, or while the order has a new pack of only newer cells.
 - That few cells are stranded is measured against the most packs possible. Single strings with equal resistances get the most. With parallel groups, 518 of 600 small trays do, and the rest get one pack fewer. When the cells of ten packs are mixed together with none to spare, 8 to 9 packs are made again on average, and at least 7 in each lot that's tried.
-- Of 1,195 small packs with two or three failed cells that can be repaired, 1,188 are. With 4, 13 or 26 failed cells in a 13s4p pack and only as many spares, 100, 95 and 77 of 100 are.
+- All of 1,195 small packs with two or three failed cells that can be repaired are. So are all of 1,800 packs from 2s2p to 13s4p that have spares like their own cells, behind older ones that are weaker. With 4, 13 or 26 failed cells in a 13s4p pack and only as many spares, 100, 100 and 81 of 100 are.
