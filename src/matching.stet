@@ -12,6 +12,7 @@ const cells_per_skipped_try = 32
 
 type Matcher {
   design: Design,
+  count: Size,  // how many packs to make
   bench: Bench,
   packs: List<Pack> = [],
   packed: Set<CellIndex> = Set(),
@@ -19,7 +20,7 @@ type Matcher {
 
 type Outcome = packed | too_few | unbalanced(List<Reading>)
 
-fn Matcher.is_done(self) -> Bool { @packs.size >= @design.quantity }
+fn Matcher.is_done(self) -> Bool { @packs.size >= @count }
 
 fn Matcher.try_around(edit self, cell: Reading) -> Outcome {
   matches = @bench.matches_for(cell) else return :too_few
@@ -31,22 +32,19 @@ fn Matcher.try_around(edit self, cell: Reading) -> Outcome {
   :packed
 }
 
+// Makes up to `count` packs.
+//
 // A few unlike cells, such as the last of a batch, can spoil every try that they're part of. So the
 // cells that couldn't be balanced are matched again within narrower spreads. The last is the group
 // spread, since cells that are so close always balance.
-pub fn make_packs(design: Design, queue: [Reading]) -> List<Pack> {
+pub fn make_packs(design: Design, count: Size, queue: [Reading]) -> List<Pack> {
   widest = design.capacity_spread.units
   narrowest = min(widest, design.group_spread.units)
   spreads = [widest, widest / 2, widest / 4].filter(spread => spread > narrowest) + [narrowest]
   var packs = List<Pack>(), waiting = copy queue
   for spread in spreads {
-    narrowed = Design {
-      ..design,
-      quantity: design.quantity - packs.size,
-      capacity_spread: stock.Mah.units(spread),
-    }
-
-    (made, unbalanced) = match_once(narrowed, waiting)
+    narrowed = Design { ..design, capacity_spread: stock.Mah.units(spread) }
+    (made, unbalanced) = match_once(narrowed, count - packs.size, waiting)
     packs.append(made)
     waiting = unbalanced
   }
@@ -57,8 +55,8 @@ pub fn make_packs(design: Design, queue: [Reading]) -> List<Pack> {
 // Lays the cells on a bench one at a time, and makes a pack as soon as one can be made there. So
 // the cells at the front of the queue are used first. Returns the packs, and the rest of the cells
 // that had enough similar ones.
-fn match_once(design: Design, queue: [Reading]) -> (List<Pack>, List<Reading>) {
-  var matcher = Matcher { design, bench: Bench.new(design) }, tries_to_skip = 0
+fn match_once(design: Design, count: Size, queue: [Reading]) -> (List<Pack>, List<Reading>) {
+  var matcher = Matcher { design, count, bench: Bench.new(design) }, tries_to_skip = 0
   for cell in queue {
     if matcher.is_done() { break }
     matcher.bench.add(cell)

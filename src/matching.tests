@@ -4,7 +4,7 @@ import ./stock { Cell }
 // Returns the positions of each pack's cells, with the queue in the order given.
 fn packed(wanted: Design, cells: [Cell]) -> List<List<CellIndex>> {
   queue = List.filled_by(cells.size, index => readings.reading_of(index, cells))
-  make_packs(wanted, queue).map(pack => pack.groups.flatten().sorted())
+  make_packs(wanted, wanted.quantity, queue).map(pack => pack.groups.flatten().sorted())
 }
 
 test "similar cells go together, however they're mixed" {

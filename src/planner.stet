@@ -49,21 +49,26 @@ fn cells_left_for(design: Design, orders: [Order], cells: [Cell]) -> List<Readin
   readings.accepted_by(design, plans.unused_cells(cells, orders), cells)
 }
 
-// Going by age can strand cells that newer ones would have matched. So if it leaves the order
-// short, other sequences are tried, and one is kept only if it makes more packs.
-fn fill_order(
+fn is_never_last_resort(_index: CellIndex) -> Bool { false }
+
+// Returns up to `count` packs of the available cells. Going by age can strand cells that newer ones
+// would have matched. So while there are too few packs, the next sequence is tried, and it's kept
+// only if it makes more. In each, the cells that are a last resort go to the back of the queue.
+fn packs_of(
   design: Design,
+  count: Int,
   available: [Reading],
+  sequences: [Sequence],
   cells: [Cell],
-  is_last_resort: fn(CellIndex) -> Bool,
+  is_last_resort: fn(CellIndex) -> Bool = is_never_last_resort,
 ) -> List<Pack> {
-  most_possible = min(design.quantity, available.size / design.cell_count())
+  most_possible = min(count, available.size / design.cell_count())
   var best = List<Pack>()
-  for sequence in Sequence.all {
+  for sequence in sequences {
     if best.size == most_possible { break }
     var queue = queue_of(sequence, available, design, cells)
     queue.sort_by_int(cell => Int(is_last_resort(cell.index)))
-    packs = matching.make_packs(design, queue)
+    packs = matching.make_packs(design, count, queue)
     if packs.size > best.size { best = packs }
   }
 
@@ -74,15 +79,25 @@ fn fill_order(
 fn add_packs(
   edit orders: List<Order>,
   at: Size,
+  sequences: [Sequence],
   cells: [Cell],
-  is_last_resort: fn(CellIndex) -> Bool,
+  is_last_resort: fn(CellIndex) -> Bool = is_never_last_resort,
 ) {
   claim plans.are_same_orders(orders, old orders)
 
-  if orders[at].wanted_count() == 0 { return }
-  missing = Design { ..orders[at].design, quantity: orders[at].wanted_count() }
-  packs = fill_order(missing, cells_left_for(missing, orders, cells), cells, is_last_resort)
+  count = orders[at].wanted_count()
+  if count == 0 { return }
+  design = orders[at].design
+  available = cells_left_for(design, orders, cells)
+  packs = packs_of(design, count, available, sequences, cells, is_last_resort)
   orders[at].packs.append(packs)
+}
+
+// Does that for each order from `first` to `last`, but only tries the oldest cells first.
+fn add_packs_by_age(edit orders: List<Order>, cells: [Cell], first: Size, last: Size) {
+  claim plans.are_same_orders(orders, old orders)
+
+  for at in first..=last { add_packs(edit orders, at, [:oldest], cells) }
 }
 
 // Returns up to `count` packs that the last order to be served would make if the easy ones gave
@@ -96,8 +111,9 @@ fn packs_within_reach(
 ) -> List<Pack> {
   var emptied = copy orders
   for at in easy + [last] { emptied[at].packs.clear() }
-  design = Design { ..orders[last].design, quantity: min(count, emptied[last].wanted_count()) }
-  fill_order(design, cells_left_for(design, emptied, cells), cells, _ => false)
+  design = orders[last].design
+  available = cells_left_for(design, emptied, cells)
+  packs_of(design, min(count, emptied[last].wanted_count()), available, Sequence.all, cells)
 }
 
 // The easy orders' packs that hold the wanted ones' cells are made again, of other cells where
@@ -120,15 +136,15 @@ fn with_room_for(
   }
 
   for at in easy {
-    add_packs(edit changed, at, cells, index => kept.has(index))
+    add_packs(edit changed, at, Sequence.all, cells, index => kept.has(index))
     if changed[at].wanted_count() > 0 { return none }
   }
 
-  add_packs(edit changed, last, cells, index => not kept.has(index))
+  add_packs(edit changed, last, Sequence.all, cells, index => not kept.has(index))
   if changed[last].packs.size <= orders[last].packs.size { return none }
 
   // Cells are now left over that the earlier orders haven't been offered.
-  top_up(edit changed, cells, first: 0, last: last)
+  add_packs_by_age(edit changed, cells, first: 0, last: last)
   settle(edit changed, cells, first: 0, last: last)
   if any at in 0..last { changed[at].packs.size < orders[at].packs.size } { return none }
   changed
@@ -169,19 +185,6 @@ fn with_room_for_last(orders: [Order], last: Size, easy: [Size], cells: [Cell]) 
   best
 }
 
-// Adds the packs that the unused cells can make for the short orders from `first` to `last`.
-fn top_up(edit orders: List<Order>, cells: [Cell], first: Size, last: Size) {
-  claim plans.are_same_orders(orders, old orders)
-
-  for at in first..=last {
-    if orders[at].wanted_count() == 0 { continue }
-    missing = Design { ..orders[at].design, quantity: orders[at].wanted_count() }
-    available = cells_left_for(missing, orders, cells)
-    packs = matching.make_packs(missing, queue_of(:oldest, available, missing, cells))
-    orders[at].packs.append(packs)
-  }
-}
-
 // Returns the age ranks of the pack's oldest cell and its newest.
 fn ages_of(pack: Pack, cells: [Cell]) -> (Size, Size) {
   ranks = pack.groups.flatten().map(index => cells[index].age_rank).sorted()
@@ -197,11 +200,11 @@ fn replace_newer_packs(edit orders: List<Order>, cells: [Cell], first: Size) -> 
   for at in first..orders.size {
     starts = orders[at].packs.map(pack => ages_of(pack, cells).0)
     latest_start = starts.max() else continue
-    design = Design { ..orders[at].design, quantity: starts.size }
+    design = orders[at].design
     older = cells_left_for(design, orders, cells)
       .filter(cell => cells[cell.index].age_rank < latest_start)
     newest_first = List.filled_by(starts.size, place => place).sorted_by(place => -starts[place])
-    for turn, pack in matching.make_packs(design, queue_of(:oldest, older, design, cells)) {
+    for turn, pack in packs_of(design, starts.size, older, [:oldest], cells) {
       place = newest_first[turn]
       if ages_of(pack, cells).1 < starts[place] {
         orders[at].packs[place] = pack
@@ -214,12 +217,12 @@ fn replace_newer_packs(edit orders: List<Order>, cells: [Cell], first: Size) -> 
 }
 
 // The newer cells that are taken out may complete another pack, which may have newer cells too.
-fn rotate_and_top_up(edit orders: List<Order>, cells: [Cell], first: Size, last: Size) {
+fn rotate_and_refill(edit orders: List<Order>, cells: [Cell], first: Size, last: Size) {
   claim plans.are_same_orders(orders, old orders)
 
   while rotation.use_older_cells(edit orders, cells, first)
       or replace_newer_packs(edit orders, cells, first) {
-    top_up(edit orders, cells, first, last)
+    add_packs_by_age(edit orders, cells, first, last)
   }
 }
 
@@ -230,12 +233,12 @@ fn settle(edit orders: List<Order>, cells: [Cell], first: Size, last: Size) {
 
   var start = first
   loop {
-    rotate_and_top_up(edit orders, cells, start, last)
+    rotate_and_refill(edit orders, cells, start, last)
     counts = pack_counts(orders)
     if not priority.hand_over(edit orders, cells, start) { return }
     start = 0
     for at in 0..=last {
-      if orders[at].packs.size != counts[at] { add_packs(edit orders, at, cells, _ => false) }
+      if orders[at].packs.size != counts[at] { add_packs(edit orders, at, Sequence.all, cells) }
     }
   }
 }
@@ -247,7 +250,7 @@ fn share_stock(cells: [Cell], given: [Order]) -> List<Order> {
 
   var orders = copy given, easy = List<Size>()
   for at in 0..given.size {
-    add_packs(edit orders, at, cells, _ => false)
+    add_packs(edit orders, at, Sequence.all, cells)
     settle(edit orders, cells, first: at, last: at)
     if orders[at].wanted_count() == 0 {
       easy.push(at)

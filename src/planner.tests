@@ -69,7 +69,7 @@ test "each sequence finds two packs where the other three find one" {
   // If this part fails because the search got better, the case needs harder stock.
   available = List.filled_by(8, index => readings.reading_of(index, cells))
   expect Sequence.all.filter(
-    other => matching.make_packs(wanted, queue_of(other, available, wanted, cells)).size == 2
+    other => matching.make_packs(wanted, 2, queue_of(other, available, wanted, cells)).size == 2
   ) == [sequence]
 }
 
@@ -79,7 +79,8 @@ test "older cells are also offered to a pack that was made of replaced ones" {
   age_ranks = [2, 0, 2, 0, 2, 0, 1, 2, 2, 2, 0, 0, 2]
   cells = List.filled_by(13, at => cell(capacities[at], resistances[at], age_ranks[at]))
   wanted = [design(2, 2, quantity: 9)]
-  expect fill_order(wanted[0], cells_left_for(wanted[0], [], cells), cells, _ => false).size == 2
+  available = cells_left_for(wanted[0], [], cells)
+  expect packs_of(wanted[0], 9, available, Sequence.all, cells).size == 2
   expect plans.unused_cells(cells, plan_for(cells, wanted).orders).map(at => age_ranks[at]) == [2]
 }
 
@@ -150,9 +151,9 @@ test "age doesn't give way to keep cells for a design that gains nothing" {
   expect chosen(cells, [design(2, 1, quantity: 2), demanding]) == [[0, 1, 2, 3], []]
 }
 
-test "the design that's listed first is topped up first" {
+test "the design that's listed first is the first to get more packs" {
   var orders = List.filled(2, Order { design: design(2, 1), packs: [] })
-  top_up(edit orders, List.filled(3, cell(2500)), first: 0, last: 1)
+  add_packs_by_age(edit orders, List.filled(3, cell(2500)), first: 0, last: 1)
   expect orders.map(order => order.packs.size) == [1, 0]
 }
 
@@ -246,7 +247,7 @@ test "sharing the stock leaves no cell to rotate, and no single string to make" 
     expect not rotation.use_older_cells(edit orders, cells)
     for order in orders.filter(each => each.design.parallel == 1 and each.shortfall() > 0) {
       left = cells_left_for(order.design, orders, cells)
-      expect matching.make_packs(order.design, left).is_empty()
+      expect matching.make_packs(order.design, order.design.quantity, left).is_empty()
     }
   }
 }
