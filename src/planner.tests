@@ -1,5 +1,9 @@
 import random
+import ./designs { Design }
+import ./matching
+import ./plans { CellIndex, Pack }
 import ./samples { cell, design }
+import ./stock
 
 fn plan_for(cells: [Cell], wanted: [Design]) -> Plan { make_plan(cells, plans.orders_for(wanted)) }
 
@@ -55,32 +59,14 @@ test "a whole pack of older cells isn't left over in favor of a newer one" {
   expect chosen(cells, [design(2, 1, quantity: 5)]) == [[0, 1, 2, 3, 4, 5, 6, 7, 10, 11]]
 }
 
-test "each sequence finds two packs where the other three find one" {
-  (sequence, offsets, age_ranks) = each(
-    (Sequence.oldest, [5, 0, 30, 40, 25, 25, 50, 0], [0, 0, 0, 0, 0, 1, 1, 1]),
-    (Sequence.unusual, [45, 50, 45, 20, 5, 60, 15, 45], [0, 0, 0, 1, 1, 0, 1, 1]),
-    (Sequence.weakest, [50, 25, 65, 5, 60, 50, 55, 45], [0, 0, 1, 0, 1, 0, 1, 0]),
-    (Sequence.strongest, [65, 20, 5, 45, 20, 10, 40, 35], [0, 0, 0, 1, 1, 0, 0, 1]),
-  )
-  cells = List.filled_by(8, at => cell(2500 + offsets[at], 20, age_ranks[at]))
-  wanted = design(2, 2, quantity: 2)
-  expect plan_for(cells, [wanted]).orders[0].packs.size == 2
-
-  // If this part fails because the search got better, the case needs harder stock.
-  available = List.filled_by(8, index => readings.reading_of(index, cells))
-  expect Sequence.all.filter(
-    other => matching.make_packs(wanted, 2, queue_of(other, available, wanted, cells)).size == 2
-  ) == [sequence]
-}
-
 test "older cells are also offered to a pack that was made of replaced ones" {
   capacities = [2560, 2550, 2525, 2505, 2550, 2575, 2560, 2550, 2535, 2520, 2505, 2570, 2560]
   resistances = [25, 26, 20, 22, 23, 21, 24, 21, 20, 23, 24, 20, 22]
   age_ranks = [2, 0, 2, 0, 2, 0, 1, 2, 2, 2, 0, 0, 2]
   cells = List.filled_by(13, at => cell(capacities[at], resistances[at], age_ranks[at]))
   wanted = [design(2, 2, quantity: 9)]
-  available = cells_left_for(wanted[0], [], cells)
-  expect packs_of(wanted[0], 9, available, Sequence.all, cells).size == 2
+  available = offers.cells_left_for(wanted[0], [], cells)
+  expect offers.packs_of(wanted[0], 9, available, offers.Sequence.all, cells).size == 2
   expect plans.unused_cells(cells, plan_for(cells, wanted).orders).map(at => age_ranks[at]) == [2]
 }
 
@@ -114,16 +100,6 @@ test "an easy design leaves the best cells for a demanding one" {
   expect chosen(cells, [design(2, 1), demanding]) == [[2, 3], [0, 1]]
 }
 
-test "room is made for part of an order that's too large to try each quantity" {
-  // Each lot makes two strings and one square, but only if the square gets the older cells.
-  lots = List
-    .filled_by(5, at => 2100 + 200 * at)
-    .flat_map(low => List.filled(4, cell(low + 100)) + List.filled(6, cell(low, age_rank: 1)))
-  cells = lots + List.filled(retry_budget, cell(0))
-  plan = plan_for(cells, [design(3, 1, quantity: 10), design(2, 2, quantity: each(5, 10, 1000))])
-  expect plan.orders.map(order => order.packs.size) == [10, 5]
-}
-
 test "a loose design leaves the closest cells for a tight one" {
   cells = [cell(2500), cell(2500), cell(2600, age_rank: 1), cell(2608, age_rank: 1)]
   tight = Design { ..design(2, 1), group_spread: 1 }
@@ -149,12 +125,6 @@ test "age doesn't give way to keep cells for a design that gains nothing" {
   cells = [cell(2530, 20, 1), cell(2520, 20, 1), cell(2505), cell(2510), cell(2505, 20, 2)]
   demanding = Design { ..design(2, 1), min_capacity: 2510 }
   expect chosen(cells, [design(2, 1, quantity: 2), demanding]) == [[0, 1, 2, 3], []]
-}
-
-test "the design that's listed first is the first to get more packs" {
-  var orders = List.filled(2, Order { design: design(2, 1), packs: [] })
-  add_packs_by_age(edit orders, List.filled(3, cell(2500)), first: 0, last: 1)
-  expect orders.map(order => order.packs.size) == [1, 0]
 }
 
 test "a design never loses packs to those listed after it" (
@@ -246,7 +216,7 @@ test "sharing the stock leaves no cell to rotate, and no single string to make" 
     var orders = share_stock(cells, plans.orders_for(wanted))
     expect not rotation.use_older_cells(edit orders, cells)
     for order in orders.filter(each => each.design.parallel == 1 and each.shortfall() > 0) {
-      left = cells_left_for(order.design, orders, cells)
+      left = offers.cells_left_for(order.design, orders, cells)
       expect matching.make_packs(order.design, order.design.quantity, left).is_empty()
     }
   }

@@ -108,6 +108,8 @@ pub data Order { design: Design, recorded: List<Recorded> = [], packs: List<Pack
 
 pub fn orders_for(wanted: [Design]) -> List<Order> { wanted.map(design => Order { design }) }
 
+pub fn new_pack_counts(orders: [Order]) -> List<Int> { orders.map(order => order.packs.size) }
+
 // How many packs count toward the quantity.
 pub spec fn pack_count(order: Order) -> Int {
   order.recorded.count(each => each.state is not :dismantled) + order.packs.size
