@@ -21,7 +21,7 @@ fn share_stock(cells: [Cell], given: [Order]) -> List<Order> {
     if orders[at].wanted_count() == 0 {
       easy.push(at)
     } else if not easy.is_empty() {
-      orders = room.with_room_for_last(orders, at, easy, cells)
+      orders = room.Shortage { orders, last: at, easy, cells }.with_most_room()
     }
   }
 
@@ -40,12 +40,15 @@ pub fn make_plan(cells: [Cell], given: [Order]) -> Plan {
   repairs.repair_packs(edit repaired, cells)
   var orders = share_stock(cells, rebuilding.without_lost_packs(repaired, cells))
 
-  // Each order was settled in its turn. The claims rest on this pass over them all.
+  // Each order was rearranged in its turn. The claims rest on this pass over them all.
   loop {
     _ = rotation.use_older_cells(edit orders, cells)
     if not priority.hand_over(edit orders, cells) { break }
   }
 
+  // The search isn't proved to keep the rules, and the proofs about older cells need to know that
+  // it has: no cell is used twice, and no repair has moved a good one. So the draft is approved for
+  // their sake, and then the plan that's rebuilt from it is approved in order to be issued.
   draft = approved(cells, orders)
   proof repairs.new_packs_unsettle_nothing(repaired, draft)
   plan = approved(cells, rebuilding.rebuilt(repaired, draft.orders, cells))
