@@ -1,8 +1,10 @@
 // Takes apart the recorded packs that the user names, so that their cells are free again.
+import ./designs { Design }
 import ./labels
 import ./plans { Order, Recorded, State }
-import ./sheets { Mistake }
-import ./stock { Cell }
+
+// Why a pack can't be dismantled. It's a mistake on the command line, and not in a file.
+pub data Refusal { message: Text }
 
 spec fn is_name_of(name: Str, recorded: Recorded, order: Order) -> Bool {
   (design, some(number)) = name.cut_last('-') else return false
@@ -96,9 +98,15 @@ fn look_up(names: [Text], orders: [Order]) -> Set<NameKey> {
   named
 }
 
-fn refusal(name: Str, why: Str) -> Mistake { Mistake { message: "can't dismantle {name}: {why}" } }
+fn refusal(name: Str, why: Str) -> Refusal { Refusal { message: "can't dismantle {name}: {why}" } }
 
-pub fn dismantle(names: [Text], orders: [Order], cells: [Cell]) -> List<Order> {
+// Refuses all the names of one design's packs together.
+pub fn refusal_for(design: Design, names: [Text], why: Str) -> Refusal {
+  own = names.filter(name => key_of_name(name)?.design == labels.key_of(design.name))
+  refusal(own.join(", "), why)
+}
+
+pub fn dismantle(names: [Text], orders: [Order]) -> List<Order> {
   claim if succeeds { are_dismantled_as_named(result, orders, names) }
   claim if succeeds {
     every name in names { can_dismantle(name, orders) }
@@ -115,7 +123,7 @@ pub fn dismantle(names: [Text], orders: [Order], cells: [Cell]) -> List<Order> {
 
   if names.is_empty() { return orders }
   named = look_up(names, orders)
-  changed = orders.map(order => Order {
+  orders.map(order => Order {
     ..order,
     recorded: order.recorded.map(each => {
       if named.has(key_of_pack(each, order)) {
@@ -125,19 +133,4 @@ pub fn dismantle(names: [Text], orders: [Order], cells: [Cell]) -> List<Order> {
       }
     }),
   })
-
-  // Each pack that's made in a dismantled one's stead needs a new number.
-  for order in changed {
-    if plans.may_run_out_of_numbers(
-      order.highest_recorded(),
-      order.wanted_count(),
-      order.design,
-      cells,
-    ) {
-      own = names.filter(name => key_of_name(name)?.design == labels.key_of(order.design.name))
-      fail refusal(own.join(", "), "that leaves too few numbers for new packs")
-    }
-  }
-
-  changed
 }

@@ -1,4 +1,3 @@
-import ./designs { Design }
 import ./plans { Number, Pack }
 import ./samples
 
@@ -22,30 +21,28 @@ fn sample_orders() -> List<Order> {
   ]
 }
 
-fn listed() -> List<Cell> { [samples.cell(2500), samples.cell(0), samples.cell(2500)] }
-
 fn with_dismantled(order_at: Size, pack_at: Size) -> List<Order> {
   var orders = sample_orders()
   orders[order_at].recorded[pack_at].state = :dismantled
   orders
 }
 
-fn mistake_in(names: [Text], orders: [Order] = sample_orders()) -> Text {
-  _ = dismantle(names, orders, listed()) catch e { return e.message }
+fn mistake_in(names: [Text]) -> Text {
+  _ = dismantle(names, sample_orders()) catch e { return e.message }
   "no mistake"
 }
 
 test "only the named pack is dismantled, whether it's on hold or not" {
-  expect dismantle([], sample_orders(), listed()) == sample_orders()
-  expect dismantle(["e-bike-1"], sample_orders(), listed()) == with_dismantled(0, 0)
-  expect dismantle(["e-bike-11"], sample_orders(), listed()) == with_dismantled(0, 3)
-  expect dismantle(["e-bike-1-1"], sample_orders(), listed()) == with_dismantled(1, 0)
+  expect dismantle([], sample_orders()) == sample_orders()
+  expect dismantle(["e-bike-1"], sample_orders()) == with_dismantled(0, 0)
+  expect dismantle(["e-bike-11"], sample_orders()) == with_dismantled(0, 3)
+  expect dismantle(["e-bike-1-1"], sample_orders()) == with_dismantled(1, 0)
 }
 
 test "a design's name is compared as in the files, and naming a pack twice is naming it once" {
   for design in samples.look_alikes("E-Bike") {
-    expect dismantle(["{design}-1"], sample_orders(), listed()) == with_dismantled(0, 0)
-    expect dismantle(["e-bike-1", "{design}-1"], sample_orders(), listed()) == with_dismantled(0, 0)
+    expect dismantle(["{design}-1"], sample_orders()) == with_dismantled(0, 0)
+    expect dismantle(["e-bike-1", "{design}-1"], sample_orders()) == with_dismantled(0, 0)
   }
 }
 
@@ -61,17 +58,4 @@ test "the first name that's unknown, shipped or already dismantled is refused as
   for name in ["", "1", "saw"] {
     expect mistake_in([name]) == "can't dismantle {name}: a pack is named as in drill-1"
   }
-}
-
-test "a pack isn't dismantled if no number would be left for one in its stead" {
-  orders = [
-    order_of("saw", [
-      (1, :intact(Pack { groups: [[0]] })),
-      (Int.max_value() - 1, :intact(Pack { groups: [[2]] })),
-    ]),
-  ]
-  last = "saw-{Int.max_value() - 1}"
-  expect mistake_in([last], orders) == "no mistake"
-  expect mistake_in(["Saw-1", last], orders)
-    == "can't dismantle Saw-1, {last}: that leaves too few numbers for new packs"
 }

@@ -7,9 +7,10 @@ import file_changes { Snapshot }
 import io
 import system
 import ./designs
-import ./dismantling
+import ./dismantling { Refusal }
+import ./judging
 import ./planner
-import ./plans
+import ./plans { Plan }
 import ./priority
 import ./rebuilding
 import ./records
@@ -46,20 +47,56 @@ Options is cli.Cli {
   cells as "CELLS", designs as "DESIGNS", record as "--record FILE", dismantle as "--dismantle PACK"
 }
 
+// Why a run ends early.
+data Stop { exit_code: u8, message: Text }
+
 // Returns what the file says, and the bytes that said it.
-fn load<T: Owned>(file: cli.File, read: fn(Str) -> T fails Mistake) -> (T, Snapshot) {
-  bytes = io.read(file.path()) catch e { fail Mistake { message: "{e.unquoted()}" } }
+fn load<T: Owned>(file: cli.File, read: fn(Str) -> T fails Mistake | Refusal) -> (T, Snapshot) {
+  bytes = io.read(file.path()) catch e { fail Stop { exit_code: 2, message: "{e.unquoted()}" } }
   value = read(sheets.text_of(bytes)) catch e {
-    fail Mistake { message: "{file.path()}: {e.message}" }
+    message = match e {
+      Mistake(mistake) => "{file.path()}: {mistake.message}"
+      Refusal(refusal) => refusal.message
+    }
+
+    fail Stop { exit_code: 2, message }
   }
 
   (value, Snapshot { bytes })
 }
 
+fn print_plan(plan: Plan, has_record: Bool) {
+  io.with_stdout(add => add(report.text_of(plan, has_record))) catch e {
+    fail Stop { exit_code: 3, message: "the plan is incomplete: {e.text()}" }
+  }
+}
+
 // Fails if the file has changed since it was read. Saving over another run's packs would free their
 // cells and their numbers to be issued again.
-fn save_record(file: cli.File, as_read: Snapshot, plan: plans.Plan) {
-  as_read.replace_if_unchanged(file.path(), records.text_of(plan))
+fn save_record(file: cli.File, as_read: Snapshot, plan: Plan) {
+  as_read.replace_if_unchanged(file.path(), records.text_of(plan)) catch e {
+    message = "couldn't save the record, so don't use this plan: {e.unquoted()}"
+    fail Stop { exit_code: 3, message }
+  }
+}
+
+// Returns the plan once it has been printed, and saved if that's asked for.
+fn run(options: Options) -> Plan {
+  (cells, _) = load(options.cells, stock.read_cells)
+  (wanted, _) = load(options.designs, designs.read_designs)
+  file = options.record else {
+    plan = planner.make_plan(cells, plans.orders_for(wanted))
+    print_plan(plan, has_record: false)
+    return plan
+  }
+
+  (orders, as_read) =
+    load(file, text => judging.starting_orders(text, cells, wanted, options.dismantle))
+  prove plans.are_for(orders, wanted) and plans.are_untouched(orders)
+  plan = planner.make_plan(cells, orders)
+  print_plan(plan, has_record: true)
+  if options.save { save_record(file, as_read, plan) }
+  plan
 }
 
 fn complain(exit_code: u8, message: Str) -> u8 {
@@ -80,13 +117,19 @@ fn main() -> u8 {
 
   // It starts from the record that was read, less the packs that --dismantle names.
   claim before report.text_of(shown, _) {
-    any dismantling.dismantle(names, whole, _) returned left {
-      any cli.read<Options> returned options { names == options.dismantle }
-        and every records.read_orders(_, cells, _) returned given {
-          cells == shown.cells and given == whole
+    any cli.read<Options> returned options {
+      if options.record is none {
+        options.dismantle.is_empty() and every order in shown.orders { order.recorded.is_empty() }
+      } else {
+        any dismantling.dismantle(names, whole) returned left {
+          names == options.dismantle
+            and every judging.recorded_orders(_, cells, _) returned given {
+              cells == shown.cells and given == whole
+            }
+            and dismantling.are_dismantled_as_named(left, whole, names)
+            and plans.follow_from(shown.orders, left)
         }
-        and dismantling.are_dismantled_as_named(left, whole, names)
-        and plans.follow_from(shown.orders, left)
+      }
     }
   }
 
@@ -100,41 +143,7 @@ fn main() -> u8 {
   claim never uses files except [files.read, save_record]
 
   options = cli.read<Options>("cellmatch") catch e { return cli.report(e) }
-  (cells, _) = load(options.cells, stock.read_cells) catch e { return complain(2, e.message) }
-  (wanted, _) = load(options.designs, designs.read_designs) catch e {
-    return complain(2, e.message)
-  }
-
-  var orders = plans.orders_for(wanted), as_read = Snapshot { bytes: none }
-  if options.record is some(file) {
-    (orders, as_read) = load(file, text => records.read_orders(text, cells, wanted)) catch e {
-      return complain(2, e.message)
-    }
-  }
-
-  prove plans.are_for(orders, wanted) and plans.are_untouched(orders)
-  orders = dismantling.dismantle(options.dismantle, orders, cells) catch e {
-    return complain(2, e.message)
-  }
-
-  prove plans.are_for(orders, wanted) and plans.are_untouched(orders)
-  if options.record is some(file) and as_read.bytes is some(bytes) {
-    records.refuse_extra_packs(orders, sheets.text_of(bytes)) catch e {
-      return complain(2, "{file.path()}: {e.message}")
-    }
-  }
-
-  plan = planner.make_plan(cells, orders)
-  io.with_stdout(add => add(report.text_of(plan, has_record: options.record is not none))) catch e {
-    return complain(3, "the plan is incomplete: {e.text()}")
-  }
-
-  if options.save and options.record is some(file) {
-    save_record(file, as_read, plan) catch e {
-      return complain(3, "couldn't save the record, so don't use this plan: {e.unquoted()}")
-    }
-  }
-
+  plan = run(options) catch e { return complain(e.exit_code, e.message) }
   short = plan.orders.filter(order => order.shortfall() > 0)
   if short.is_empty() { return 0 }
   counts = short.map(order => "{order.design.name} by {order.shortfall()}")

@@ -70,6 +70,8 @@ pub type State =
   | repaired(was: Pack, now: Pack)
   | dismantled  // Only its number is left, so that no later pack gets its name.
 
+pub fn Recorded.counts_toward_quantity(self) -> Bool { @state is not :dismantled }
+
 // Returns none if the pack has shipped or been dismantled.
 pub fn Recorded.pack(self) -> read Pack? {
   match @state {
@@ -117,7 +119,7 @@ pub spec fn pack_count(order: Order) -> Int {
 
 // How many more new packs may be made. None is made in place of one that's on hold.
 pub fn Order.wanted_count(self) -> Int {
-  @design.quantity - @recorded.count(each => each.state is not :dismantled) - @packs.size
+  @design.quantity - @recorded.count(each => each.counts_toward_quantity()) - @packs.size
 }
 
 pub fn Order.issued_count(self) -> Int {
@@ -129,16 +131,6 @@ pub fn Order.shortfall(self) -> Int { @design.quantity - @issued_count() }
 pub fn Order.highest_recorded(self) -> Int { @recorded.last()?.number else 0 }
 
 pub fn Order.number_of_new(self, at: Size) -> Number { @highest_recorded() + at + 1 }
-
-// Whether the new packs that the cells might make could need a number that an Int can't hold.
-pub fn may_run_out_of_numbers(
-  highest: Int,
-  wanted_count: Int,
-  design: Design,
-  cells: [Cell],
-) -> Bool {
-  highest.checked_add(min(wanted_count, cells.size / design.cell_count())) is none
-}
 
 pub type Plan { pub readonly cells: List<Cell>, pub readonly orders: List<Order> }
   claim no_cell_is_used_twice(@orders)

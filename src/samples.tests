@@ -43,3 +43,12 @@ pub fn look_alikes(name: Str) -> List<Text> {
 
   spellings
 }
+
+// The cells are c0 to c5. The last but one is far too strong, and the last is quarantined.
+pub fn six_cells() -> List<Cell> {
+  List.filled_by(6, at => Cell {
+    ..cell(if at == 4 { 2600 } else { 2500 }),
+    id: "c{at}",
+    is_quarantined: at == 5,
+  })
+}

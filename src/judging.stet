@@ -1,0 +1,162 @@
+// Judges the record against the cells, the designs and --dismantle. Only one mistake is reported,
+// so the order of the checks here is part of what the user sees.
+import ./designs { Design }
+import ./dismantling
+import ./labels
+import ./plans { CellIndex, Number, Order, Pack, Recorded, State }
+import ./records { Listing, Member }
+import ./sheets { Mistake, Row }
+import ./stock { Cell }
+
+// Returns an order for each design, with its recorded packs, of which the named ones are
+// dismantled.
+pub fn starting_orders(text: Str, cells: [Cell], wanted: [Design], names: [Text]) -> List<Order> {
+  claim if succeeds {
+    plans.are_for(result, wanted) and plans.are_untouched(result)
+  }
+
+  listings = records.read_listings(text, wanted)
+  orders = dismantling.dismantle(names, recorded_orders(listings, cells, wanted))
+
+  // Each pack that's made in a dismantled one's stead needs a new number.
+  if orders.first_where(order => may_run_out_of_numbers(order, cells)) is some(order) {
+    fail dismantling.refusal_for(order.design, names, "that leaves too few numbers for new packs")
+  }
+
+  // This comes last, so that an order can be cut by dismantling the packs that are too many.
+  refuse_extra_packs(orders, listings)
+  orders
+}
+
+// Returns an order for each design, with its recorded packs. Those may be more than its quantity.
+pub fn recorded_orders(listings: [List<Listing>], cells: [Cell], wanted: [Design]) -> List<Order> {
+  claim if succeeds {
+    plans.are_for(result, wanted) and plans.are_untouched(result)
+  }
+
+  var indexes = Map<Text, CellIndex>()
+  for index, cell in cells { indexes[labels.key_of_id(cell.id)] = index }
+  List.filled_by(wanted.size, at => order_of(listings[at], wanted[at], cells, indexes))
+}
+
+fn order_of(
+  listings: [Listing],
+  design: Design,
+  cells: [Cell],
+  indexes: Map<Text, CellIndex>,
+) -> Order {
+  claim if succeeds {
+    result.design == design and result.packs.is_empty() and plans.has_no_repairs(result)
+  }
+
+  order = Order {
+    design,
+    recorded: listings.map(listing => Recorded {
+      number: listing.number,
+      state: state_of(listing, design, cells, indexes),
+    }),
+  }
+
+  if listings.last() is some(last) and may_run_out_of_numbers(order, cells) {
+    fail mistake_in_pack(
+      design,
+      last.number,
+      last.rows[0].line,
+      "leaves too few numbers for new packs",
+    )
+  }
+
+  for listing in listings { refuse_damage(listing, design, indexes) }
+  order
+}
+
+// Takes the rows at their word. If they're wrong, `refuse_damage` says so.
+fn state_of(
+  listing: Listing,
+  design: Design,
+  cells: [Cell],
+  indexes: Map<Text, CellIndex>,
+) -> State {
+  claim result is not :repaired(_, _)
+
+  if listing.rows[0].record is none { return :dismantled }
+  members = listing.rows.filter_map(row => row.record).sorted_by(member => member.group)
+  ids = members.chunks_by(member => member.group).map(group => group.map(member => member.cell))
+  pack = pack_of(ids, indexes) else return :shipped(ids)
+  if pack.meets(design, cells) { :intact(pack) } else { :held(pack) }
+}
+
+// Returns none unless every cell is listed.
+fn pack_of(ids: [List<labels.Label>], indexes: Map<Text, CellIndex>) -> Pack? {
+  var groups = List.filled(ids.size, List<CellIndex>())
+  for at, group in ids {
+    for id in group { groups[at].push(try indexes.get(labels.key_of_id(id))) }
+  }
+
+  Pack { groups }
+}
+
+// Whether the new packs that the cells might make could need a number that an Int can't hold.
+fn may_run_out_of_numbers(order: Order, cells: [Cell]) -> Bool {
+  most_new = min(order.wanted_count(), cells.size / order.design.cell_count())
+  order.highest_recorded().checked_add(most_new) is none
+}
+
+// Fails unless the pack is one dismantled row, or has its design's shape, with all of its cells
+// listed or none.
+fn refuse_damage(listing: Listing, design: Design, indexes: Map<Text, CellIndex>) {
+  Listing { number, rows } = listing
+  if rows.last_where(row => row.record is none) is some(row) {
+    if rows.size == 1 { return }
+    fail mistake_in_pack(design, number, row.line, "can't be dismantled and have another row")
+  }
+
+  members = records.members_of(rows)
+  refuse_wrong_shape(members, design, number)
+  unlisted = members.filter(row => not indexes.has(labels.key_of_id(row.record.cell)))
+  if unlisted.size < members.size and unlisted.first() is some(row) {
+    problem = "has some cells in the cell list, but not {row.record.cell}"
+    fail mistake_in_pack(design, number, row.line, problem)
+  }
+}
+
+fn refuse_wrong_shape(rows: [Row<Member>], design: Design, number: Number) {
+  var sizes = List.filled(design.series, 0)
+  for row in rows {
+    group = row.record.group
+    edit size = sizes.get(group - 1)
+      else fail mistake_in_pack(design, number, row.line, "can't have a group {group}")
+    if size == design.parallel {
+      fail mistake_in_pack(design, number, row.line, "has too many cells in group {group}")
+    }
+
+    size += 1
+  }
+
+  if sizes.find_where(size => size < design.parallel) is some(at) {
+    fail mistake_in_pack(design, number, rows[0].line, "has too few cells in group {at + 1}")
+  }
+}
+
+// Fails at the first pack that's more than its design's quantity allows.
+fn refuse_extra_packs(orders: [Order], listings: [List<Listing>]) {
+  claim if succeeds {
+    every order in orders {
+      order.recorded.count(each => each.state is not :dismantled) <= order.design.quantity
+    }
+  }
+
+  for at, order in orders {
+    design = order.design
+    counted = order.recorded.filter(each => each.counts_toward_quantity())
+    extra = counted.get(design.quantity) else continue
+    listing = listings[at].first_where(each => each.number == extra.number)
+      else panic("a recorded pack has rows")
+    problem = "is more than the quantity of {design.quantity} allows"
+    fail mistake_in_pack(design, extra.number, listing.rows[0].line, problem)
+  }
+}
+
+fn mistake_in_pack(design: Design, number: Number, line: Int, problem: Str) -> Mistake {
+  sheets.mistake_on(line, "pack {plans.pack_name(design, number)} {problem}")
+}
