@@ -1,22 +1,23 @@
 // Shares similar cells among a pack's groups, and swaps them until the groups' totals are close.
+// The search for repairs in repairs/swapping.stet makes the same moves.
 import random
 import ./designs { Design }
-import ./plans { CellIndex, Pack }
+import ./plans { Pack }
 import ./readings { Reading }
 
 // How often an arrangement that no single swap improves is shaken up before it's given up on.
-const shake_count = 40
+pub const shake_count = 40
 
-// The cells are kept in order of capacity, which `best_swap` relies on. In a repair, the total
-// also counts cells that can't be moved, and aren't listed.
-type Group { cells: List<Reading>, total: Int }
+// The cells are kept in order of capacity, which `best_swap` relies on.
+pub type Group { cells: List<Reading>, pub readonly total: Int }
 
 // The positions of one cell in each of two groups. The larger `gain` is, the more the swap helps.
 data Swap { heavy_at: Size, light_at: Size, gain: Int }
 
-fn Group.of(take cells: List<Reading>) -> Group {
+// The `fixed_total` is that of any other cells in the group, which can't be moved.
+pub fn Group.of(take cells: List<Reading>, fixed_total: Int = 0) -> Group {
   cells.sort_by(cell => cell.capacity)
-  total = cells.sum(cell => cell.capacity)
+  total = fixed_total + cells.sum(cell => cell.capacity)
   Group { cells, total }
 }
 
@@ -78,7 +79,7 @@ fn deal(cells: [Reading], series: designs.Count) -> List<Group> {
 
 // Swaps cells until no swap brings the heaviest or the lightest group closer to any other. Each
 // swap lowers the sum of the totals' squares, so this ends, and none widens the spread.
-fn level(edit groups: List<Group>) {
+pub fn level(edit groups: List<Group>) {
   loop {
     heaviest = find_heaviest(groups)
     lightest = find_lightest(groups)
@@ -105,7 +106,7 @@ fn level(edit groups: List<Group>) {
 
 // Makes the trade with a spare that brings the group's total nearest to `target`. Returns false if
 // none brings it any nearer. There may be far more spares than cells, so they're bisected.
-fn Group.trade_toward(edit self, target: Int, edit spares: Group) -> Bool {
+pub fn Group.trade_toward(edit self, target: Int, edit spares: Group) -> Bool {
   var best: (Size, Size)? = none, least_miss = (@total - target).abs()
   for at, cell in @cells {
     ideal = cell.capacity + target - @total
@@ -126,7 +127,7 @@ fn Group.trade_toward(edit self, target: Int, edit spares: Group) -> Bool {
 
 // Trades a spare for a cell of the heaviest or the lightest group, if that brings the group closer
 // to the median total. Returns false if no trade does.
-fn trade_spare(edit groups: List<Group>, edit spares: Group) -> Bool {
+pub fn trade_toward_median(edit groups: List<Group>, edit spares: Group) -> Bool {
   // With an even number of groups there are two medians, and each group aims for the farther.
   totals = groups.map(group => group.total).sorted()
   heaviest = find_heaviest(groups)
@@ -136,7 +137,7 @@ fn trade_spare(edit groups: List<Group>, edit spares: Group) -> Bool {
 }
 
 // Swaps a random cell of the heaviest group, and one of the lightest, for any other cell or spare.
-fn shake(edit groups: List<Group>, edit spares: Group, edit rng: random.Rng) {
+pub fn shake(edit groups: List<Group>, edit spares: Group, edit rng: random.Rng) {
   for extreme in [find_heaviest(groups), find_lightest(groups)] {
     at = rng.below(groups[extreme].cells.size)
     other = rng.below(groups.size)
@@ -150,7 +151,7 @@ fn shake(edit groups: List<Group>, edit spares: Group, edit rng: random.Rng) {
   }
 }
 
-fn pack_of(groups: [Group]) -> Pack {
+pub fn pack_of(groups: [Group]) -> Pack {
   Pack { groups: groups.map(group => group.cells.map(cell => cell.index)) }
 }
 
@@ -173,67 +174,9 @@ pub fn arrange(candidates: [Reading], design: Design) -> Pack? {
   loop {
     level(edit groups)
     if spread_of(groups) <= design.group_spread.units { return pack_of(groups) }
-    if trade_spare(edit groups, edit spares) { continue }
+    if trade_toward_median(edit groups, edit spares) { continue }
     if shakes_left == 0 { return none }
     shakes_left -= 1
     shake(edit groups, edit spares, edit rng)
   }
-}
-
-// A group that's `missing` some cells, with the total of those that it still has.
-pub data Gap { total: Int, missing: Size }
-
-// Fills the gaps so that their totals match each other's, and those of the pack's whole groups.
-// Only candidates are moved, and the first are preferred. Returns the chosen ones gap by gap, or
-// none if it finds no way, though there may be one.
-pub fn fill_gaps(
-  gaps: [Gap],
-  whole_totals: [Int],
-  candidates: [Reading],
-  spread: Int,
-) -> List<CellIndex>? {
-  require plans.is_within(whole_totals, spread)
-
-  var groups = List<Group>(), dealt = 0
-  for gap in gaps {
-    var group = Group.of(copy candidates[dealt..dealt + gap.missing])
-    group.total += gap.total
-    groups.push(group)
-    dealt += gap.missing
-  }
-
-  var spares = Group.of(copy candidates[dealt..]), rng = random.new(1)
-  for _ in 0..=shake_count {
-    target = draw_target(whole_totals, spread, edit rng)
-    loop {
-      level(edit groups)
-      if plans.is_within(whole_totals + groups.map(group => group.total), spread) {
-        return pack_of(groups).groups.flatten()
-      }
-
-      if not trade_spares(edit groups, target, edit spares) { break }
-    }
-
-    shake(edit groups, edit spares, edit rng)
-  }
-
-  none
-}
-
-// Whole groups can't change, so the others aim for the middle of some spread that covers them all.
-fn draw_target(whole_totals: [Int], spread: Int, edit rng: random.Rng) -> Int? {
-  lowest = try whole_totals.min()
-  highest = try whole_totals.max()
-  rng.between(highest - spread, lowest) + spread / 2
-}
-
-// With no target, the groups only have to meet each other. Returns false if no trade helps.
-fn trade_spares(edit groups: List<Group>, target: Int?, edit spares: Group) -> Bool {
-  total = target else return trade_spare(edit groups, edit spares)
-  var has_traded = false
-  for edit group in groups {
-    if group.trade_toward(total, edit spares) { has_traded = true }
-  }
-
-  has_traded
 }

@@ -1,19 +1,15 @@
 // Puts free cells in the places of recorded ones that have failed. No other cell moves.
 part proofs/repairs
 
-import ./balance { Gap }
-import ./benches { Bench }
 import ./designs { Design }
-import ./fitting
 import ./plans { CellIndex, Order, Pack, Place, Recorded, are_untouched, has_no_repairs }
 import ./readings { Reading }
 import ./rebuilding
+import ./repairs/damage
+import ./repairs/ranges { Range, range_of, spread_with }
+import ./repairs/several
 import ./rotation
-import ./similar { Tolerance }
 import ./stock { Cell }
-
-// Each search for several cells looks at this many times as many spares as the one before.
-const widening = 4
 
 // No unused cell could take the place of a newer replacement.
 pub spec fn leaves_no_older_cell(orders: [Order], cells: [Cell]) -> Bool {
@@ -53,19 +49,6 @@ spec fn could_take(
     and spare < cells.size
     and cells[spare].age_rank < cells[index].age_rank
     and plans.is_sound(rotation.with_cell_at(pack, place.group, place.at, spare), design, cells)
-}
-
-data Range { low: Int, high: Int }
-
-fn range_of(values: [Int]) -> Range? {
-  claim if result is some(range) { values.has(range.low) and values.has(range.high) }
-
-  Range { low: try values.min(), high: try values.max() }
-}
-
-fn spread_with(others: Range?, value: Int) -> Int {
-  range = others else return 0
-  max(range.high, value) - min(range.low, value)
 }
 
 // What a cell has to match, to take one place in a pack.
@@ -117,103 +100,6 @@ fn older_than(age_rank: Int, spares: [Reading], cells: [Cell]) -> [Reading] {
   }
 
   spares[..spares.partition_point(spare => cells[spare.index].age_rank < age_rank)]
-}
-
-// What's left of a pack without its failed cells.
-data Remains { kept: List<Reading> = [], gaps: List<Gap> = [], whole_totals: List<Int> = [] }
-
-// Returns none if what's left already breaks a rule, so that no replacement could help.
-fn remains_of(pack: Pack, design: Design, cells: [Cell]) -> Remains? {
-  var remains = Remains {}
-  for group in pack.groups {
-    good = group.filter(index => not cells[index].is_quarantined)
-    if not good.all(index => design.accepts(cells[index])) { return none }
-    remains.kept.append(good.map(index => readings.reading_of(index, cells)))
-    total = plans.group_total(good, cells).units
-    if good.size == group.size {
-      remains.whole_totals.push(total)
-    } else {
-      remains.gaps.push(Gap { total, missing: group.size - good.size })
-    }
-  }
-
-  tolerance = Tolerance.of(design)
-  is_sound = plans.is_within(remains.kept.map(cell => cell.capacity), tolerance.capacity)
-    and plans.is_within(remains.kept.map(cell => cell.resistance), tolerance.resistance)
-    and plans.is_within(remains.whole_totals, design.group_spread.units)
-  if is_sound { remains } else { none }
-}
-
-// Returns a cell for each failed one. It looks among the oldest few spares first, and then at more.
-fn several_for(
-  remains: Remains,
-  design: Design,
-  spares: [Reading],
-  cells: [Cell],
-) -> List<CellIndex>? {
-  tolerance = Tolerance.of(design)
-  capacities = range_of(remains.kept.map(cell => cell.capacity))
-  resistances = range_of(remains.kept.map(cell => cell.resistance))
-  candidates = spares.filter(
-    spare => spread_with(capacities, spare.capacity) <= tolerance.capacity
-      and spread_with(resistances, spare.resistance) <= tolerance.resistance
-  )
-
-  // Most repairs need no more than this, which is quicker than asking if there's any.
-  var count = design.cell_count() - remains.kept.size
-  easy = swapped_in(candidates.first_items(count * widening), remains, design, cells)
-  if easy is not none { return easy }
-
-  loop {
-    count *= widening
-    if several_among(candidates.first_items(count), remains, design, cells) is some(chosen) {
-      return chosen
-    }
-
-    if count >= candidates.size { return none }
-  }
-}
-
-// Swapping has the first say, since it copes with large packs, and leaves more of the rare cells
-// for later ones. But it's slow to give up, and spares that don't fit can lead it astray.
-fn several_among(
-  candidates: [Reading],
-  remains: Remains,
-  design: Design,
-  cells: [Cell],
-) -> List<CellIndex>? {
-  outcome = fitting.search(remains.gaps, remains.whole_totals, candidates, design)
-  if outcome is :impossible { return none }
-  if swapped_in(candidates, remains, design, cells) is some(chosen) { return chosen }
-  :found(fit) = outcome else return none
-
-  // The cells that fit go where they would have gone if there were no other spares.
-  indexes = fit.map(cell => cell.index)
-  members = Set.of(indexes)
-  swapped_in(candidates.filter(cell => members.has(cell.index)), remains, design, cells)
-    else indexes
-}
-
-// Each candidate is similar to the cells that stay, but the chosen ones have to be like each other
-// too.
-fn swapped_in(
-  candidates: [Reading],
-  remains: Remains,
-  design: Design,
-  cells: [Cell],
-) -> List<CellIndex>? {
-  var bench = Bench.new(design, kept_count: remains.kept.size), tried = Set<CellIndex>()
-  for cell in candidates { bench.add(cell) }
-  for cell in benches.scattered(candidates).sorted_by(each => cells[each.index].age_rank) {
-    if tried.has(cell.index) { continue }
-    matches = bench.matches_for(cell) else continue
-    chosen =
-      balance.fill_gaps(remains.gaps, remains.whole_totals, matches, design.group_spread.units)
-    if chosen is not none { return chosen }
-    tried.extend(matches.map(each => each.index))
-  }
-
-  none
 }
 
 // Puts an older spare in each of these places that one fits, and returns true if any did. That
@@ -275,10 +161,10 @@ fn repaired(pack: Pack, design: Design, spares: [Reading], cells: [Cell]) -> Pac
 
   places = pack.failed_places(cells)
   if places.is_empty() { return none }
-  remains = try remains_of(pack, design, cells)
+  remains = try damage.remains_of(pack, design, cells)
   chosen: List<CellIndex> = match places {
     [only] => [try best_for(opening_at(only, pack, cells), design, spares, cells)]
-    else => try several_for(remains, design, spares, cells)
+    else => try several.replacements_for(remains, design, spares, cells)
   }
 
   var changed = copy pack

@@ -1,10 +1,10 @@
 // Fills a damaged pack's gaps a cell at a time, and goes back on a choice that leads nowhere.
 // Unlike swapping, this isn't led astray by spares that don't fit, and it can tell that no repair
 // exists.
-import ./balance { Gap }
-import ./designs { Design }
-import ./readings { Reading }
-import ./similar { Tolerance }
+import ../designs { Design }
+import ../readings { Reading }
+import ../similar { Tolerance }
+import ./damage { Gap }
 
 // A poor first choice can take too long to undo. So a try ends after this many steps for each cell
 // that's missing, and one for each candidate, and the next aims for another group total.

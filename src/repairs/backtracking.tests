@@ -1,7 +1,7 @@
 import random
-import ./plans
-import ./samples
-import ./stock
+import ../plans
+import ../samples
+import ../stock
 
 data Puzzle { gaps: List<Gap>, whole_totals: List<Int>, candidates: List<Reading>, design: Design }
 
