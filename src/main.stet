@@ -14,7 +14,7 @@ import ./plans { Plan }
 import ./priority
 import ./rebuilding
 import ./records
-import ./repairs
+import ./repairs/older_spares
 import ./report
 import ./rotation
 import ./sheets { Mistake }
@@ -110,7 +110,7 @@ fn main() -> u8 {
       and any designs.read_designs(_) returned listed { plans.are_for(shown.orders, listed) }
       and stock.are_told_apart(shown.cells)
       and rotation.leaves_no_older_cell(shown.orders, shown.cells)
-      and repairs.leaves_no_older_cell(shown.orders, shown.cells)
+      and older_spares.leaves_no_older_cell(shown.orders, shown.cells)
       and priority.earlier_designs_come_first(shown.orders, shown.cells)
       and rebuilding.lost_packs_come_first(shown.orders, shown.cells)
   }

@@ -5,6 +5,7 @@ import ./priority
 import ./rearranging
 import ./rebuilding
 import ./repairs
+import ./repairs/older_spares
 import ./room
 import ./rotation
 import ./stock { Cell }
@@ -32,7 +33,10 @@ pub fn make_plan(cells: [Cell], given: [Order]) -> Plan {
   // The packs are judged by the cells and designs that were given, and not by altered copies.
   claim result.cells == cells and plans.follow_from(result.orders, given)
   claim rotation.leaves_no_older_cell(result.orders, result.cells)
-  claim if plans.are_untouched(given) { repairs.leaves_no_older_cell(result.orders, result.cells) }
+  claim if plans.are_untouched(given) {
+    older_spares.leaves_no_older_cell(result.orders, result.cells)
+  }
+
   claim priority.earlier_designs_come_first(result.orders, result.cells)
   claim rebuilding.lost_packs_come_first(result.orders, result.cells)
 

@@ -4,7 +4,7 @@ part proofs/rebuilding
 
 import ./plans { CellIndex, Order, Pack, Plan, Recorded }
 import ./priority
-import ./repairs
+import ./repairs/older_spares
 import ./rotation
 import ./stock { Cell }
 

@@ -73,8 +73,8 @@ pub proof fn rules_still_hold(orders: [Order], before: [Order], served: [Order],
   require priority.earlier_designs_come_first(served, cells)
   claim plans.follow_from(orders, before) and lost_packs_come_first(orders, cells)
   claim rotation.leaves_no_older_cell(orders, cells)
-  claim if repairs.leaves_no_older_cell(served, cells) {
-    repairs.leaves_no_older_cell(orders, cells)
+  claim if older_spares.leaves_no_older_cell(served, cells) {
+    older_spares.leaves_no_older_cell(orders, cells)
   }
 
   claim priority.earlier_designs_come_first(orders, cells)

@@ -1,102 +1,11 @@
-// Why a repair misses no older spare: if one could take a replacement's place, then that place's
-// opening admits it. And the cells that are left over in the end were all among the spares.
+// Why the repairs leave no older cell: those that are left over in the end were all among the
+// spares that each repair was offered.
 part of repairs
 
+// The spare couldn't take the place of any newer replacement in this pack.
 spec fn is_settled(spare: CellIndex, recorded: Recorded, design: Design, cells: [Cell]) -> Bool {
   opaque
-  not could_replace_newer(spare, recorded, design, cells)
-}
-
-spec fn are_spares(spares: [Reading], cells: [Cell]) -> Bool {
-  every spare in spares { readings.is_true(spare, cells) } and every later in 0..spares.size {
-    every earlier in 0..later {
-      age_of(spares[earlier].index, cells) <= age_of(spares[later].index, cells)
-    }
-  }
-}
-
-spec fn age_of(index: CellIndex, cells: [Cell]) -> Int {
-  if index < cells.size { cells[index].age_rank } else { 0 }
-}
-
-spec fn is_near(others: Range?, value: Int, spread: Int) -> Bool {
-  range = others else return true
-  max(range.high, value) - min(range.low, value) <= spread
-}
-
-spec fn is_open(opening: Opening, spare: Cell, design: Design) -> Bool {
-  is_near(opening.totals, opening.rest_of_group + spare.capacity.units, design.group_spread.units)
-    and is_near(opening.capacities, spare.capacity.units, design.capacity_spread.units)
-    and is_near(opening.resistances, spare.resistance.units, design.resistance_spread.units)
-}
-
-spec fn stays(index: CellIndex, place: Place, pack: Pack) -> Bool {
-  plans.has_place(pack, place)
-    and plans.cells_in_pack(pack).has(index)
-    and index != pack.groups[place.group][place.at]
-}
-
-spec fn is_other_capacity(value: Int, place: Place, pack: Pack, cells: [Cell]) -> Bool {
-  any index in 0..cells.size {
-    stays(index, place, pack) and cells[index].capacity.units == value
-  }
-}
-
-spec fn is_other_resistance(value: Int, place: Place, pack: Pack, cells: [Cell]) -> Bool {
-  any index in 0..cells.size {
-    stays(index, place, pack) and cells[index].resistance.units == value
-  }
-}
-
-spec fn is_other_total(value: Int, place: Place, pack: Pack, cells: [Cell]) -> Bool {
-  any at, group in pack.groups { at != place.group and plans.total_of(group, cells) == value }
-}
-
-// Each end of each range is a value that the pack still has once the place is filled.
-spec fn is_opening_at(opening: Opening, place: Place, pack: Pack, cells: [Cell]) -> Bool {
-  if not plans.has_place(pack, place) { return false }
-  leaving = pack.groups[place.group][place.at]
-  if opening.capacities is some(range)
-      and not (is_other_capacity(range.low, place, pack, cells)
-        and is_other_capacity(range.high, place, pack, cells)) {
-    return false
-  }
-
-  if opening.resistances is some(range)
-      and not (is_other_resistance(range.low, place, pack, cells)
-        and is_other_resistance(range.high, place, pack, cells)) {
-    return false
-  }
-
-  if opening.totals is some(range)
-      and not (is_other_total(range.low, place, pack, cells)
-        and is_other_total(range.high, place, pack, cells)) {
-    return false
-  }
-
-  leaving < cells.size
-    and opening.rest_of_group
-      == plans.total_of(pack.groups[place.group], cells) - cells[leaving].capacity.units
-}
-
-proof fn no_fit_is_missed(
-  opening: Opening,
-  spare: CellIndex,
-  place: Place,
-  pack: Pack,
-  design: Design,
-  cells: [Cell],
-) {
-  require is_opening_at(opening, place, pack, cells), could_take(spare, place, pack, design, cells)
-  claim is_open(opening, cells[spare], design)
-
-  after = rotation.with_cell_at(pack, place.group, place.at, spare)
-  prove plans.cells_in_pack(after).has(spare)
-  prove every index in 0..cells.size {
-    if stays(index, place, pack) { plans.cells_in_pack(after).has(index) }
-  }
-
-  prove every at, group in pack.groups { at == place.group or after.groups[at] == group }
+  not older_spares.could_replace_newer(spare, recorded, design, cells)
 }
 
 proof fn refused_cells_are_settled(
@@ -120,20 +29,6 @@ spec fn is_recorded_in(order: Order, index: CellIndex) -> Bool {
 
 spec fn is_order_settled(spare: CellIndex, order: Order, cells: [Cell]) -> Bool {
   every each in order.recorded { is_settled(spare, each, order.design, cells) }
-}
-
-spec fn none_could_take(
-  spares: [Reading],
-  place: Place,
-  pack: Pack,
-  design: Design,
-  cells: [Cell],
-) -> Bool {
-  opaque
-  every spare in spares {
-    plans.cells_in_pack(pack).has(spare.index)
-      or not could_take(spare.index, place, pack, design, cells)
-  }
 }
 
 spec fn keeps_good_cells(recorded: Recorded, cells: [Cell]) -> Bool {
@@ -217,7 +112,9 @@ proof fn one_more_order(
 pub proof fn new_packs_unsettle_nothing(before: [Order], plan: plans.Plan) {
   require rebuilding.are_set_aside(plan.orders, before, plan.cells)
   claim keep_good_cells(before, plan.cells)
-  claim if are_settled(before, plan.cells) { leaves_no_older_cell(plan.orders, plan.cells) }
+  claim if are_settled(before, plan.cells) {
+    older_spares.leaves_no_older_cell(plan.orders, plan.cells)
+  }
 
   if are_settled(before, plan.cells) {
     prove every order in plan.orders {
