@@ -9,10 +9,10 @@ import system
 import ./designs
 import ./dismantling { Refusal }
 import ./judging
+import ./lost_packs
 import ./planner
 import ./plans { Plan }
 import ./priority
-import ./rebuilding
 import ./records
 import ./repairs/older_spares
 import ./report
@@ -112,7 +112,7 @@ fn main() -> u8 {
       and rotation.leaves_no_older_cell(shown.orders, shown.cells)
       and older_spares.leaves_no_older_cell(shown.orders, shown.cells)
       and priority.earlier_designs_come_first(shown.orders, shown.cells)
-      and rebuilding.lost_packs_come_first(shown.orders, shown.cells)
+      and lost_packs.lost_packs_come_first(shown.orders, shown.cells)
   }
 
   // It starts from the record that was read, less the packs that --dismantle names.

@@ -1,9 +1,9 @@
 // Makes the whole plan: first the repairs, and then each design's new packs in its turn.
+import ./lost_packs
 import ./offers
 import ./plans { Order, Plan }
 import ./priority
 import ./rearranging
-import ./rebuilding
 import ./repairs
 import ./repairs/older_spares
 import ./room
@@ -38,11 +38,11 @@ pub fn make_plan(cells: [Cell], given: [Order]) -> Plan {
   }
 
   claim priority.earlier_designs_come_first(result.orders, result.cells)
-  claim rebuilding.lost_packs_come_first(result.orders, result.cells)
+  claim lost_packs.lost_packs_come_first(result.orders, result.cells)
 
   var repaired = copy given
   repairs.repair_packs(edit repaired, cells)
-  var orders = share_stock(cells, rebuilding.without_lost_packs(repaired, cells))
+  var orders = share_stock(cells, lost_packs.set_aside(repaired, cells))
 
   // Each order was rearranged in its turn. The claims rest on this pass over them all.
   loop {
@@ -55,8 +55,8 @@ pub fn make_plan(cells: [Cell], given: [Order]) -> Plan {
   // their sake, and then the plan that's rebuilt from it is approved in order to be issued.
   draft = approved(cells, orders)
   proof repairs.new_packs_unsettle_nothing(repaired, draft)
-  plan = approved(cells, rebuilding.rebuilt(repaired, draft.orders, cells))
-  proof rebuilding.rules_still_hold(plan.orders, repaired, draft.orders, cells)
+  plan = approved(cells, lost_packs.rebuilt(repaired, draft.orders, cells))
+  proof lost_packs.rules_still_hold(plan.orders, repaired, draft.orders, cells)
   plan
 }
 

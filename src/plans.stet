@@ -46,16 +46,6 @@ pub fn Pack.failed_places(self, cells: [Cell]) -> List<Place> {
   places
 }
 
-pub spec fn have_all_failed(pack: Pack, cells: [Cell]) -> Bool {
-  every index in cells_in_pack(pack) { index < cells.size and cells[index].is_quarantined }
-}
-
-pub fn Pack.has_lost_every_cell(self, cells: [Cell]) -> Bool {
-  claim result == have_all_failed(self, cells)
-
-  @groups.flatten().all(index => cells[index].is_quarantined)
-}
-
 pub type Number = Int where it >= 1, "must be 1 or more"
 
 pub fn pack_name(design: Design, number: Number) -> Text { "{design.name}-{number}" }

@@ -3,9 +3,9 @@
 part proofs/repairs
 
 import ./designs { Design }
+import ./lost_packs
 import ./plans { CellIndex, Order, Pack, Place, Recorded, are_untouched, has_no_repairs }
 import ./readings { Reading }
-import ./rebuilding
 import ./repairs/damage
 import ./repairs/older_spares
 import ./repairs/several
@@ -53,7 +53,7 @@ fn repair_order(edit order: Order, free: [CellIndex], cells: [Cell]) {
 
   var spares = readings.accepted_by(order.design, free, cells)
   spares.sort_by(spare => (cells[spare.index].age_rank, cells[spare.index].place()))
-  var is_taken = List.filled(cells.size, false), can_replace_all = true
+  var is_taken = List.filled(cells.size, false), attempts = lost_packs.Attempts.new()
   for at, edit recorded in order.recorded {
     invariant are_spares(spares, cells)
 
@@ -73,12 +73,9 @@ fn repair_order(edit order: Order, free: [CellIndex], cells: [Cell]) {
     }
 
     :held(was) = recorded.state else continue
-
-    // Packs that have lost every cell all need the same search, so it only has to fail once.
-    has_lost_all = was.has_lost_every_cell(cells)
-    if has_lost_all and not can_replace_all { continue }
+    if attempts.should_skip(was, cells) { continue }
     now = repaired(was, order.design, spares, cells) else {
-      if has_lost_all { can_replace_all = false }
+      attempts.note_failure(was, cells)
       continue
     }
 

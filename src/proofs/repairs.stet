@@ -110,7 +110,7 @@ proof fn one_more_order(
 
 // New packs only use up more cells, and setting a lost pack aside only frees quarantined ones.
 pub proof fn new_packs_unsettle_nothing(before: [Order], plan: plans.Plan) {
-  require rebuilding.are_set_aside(plan.orders, before, plan.cells)
+  require lost_packs.are_set_aside(plan.orders, before, plan.cells)
   claim keep_good_cells(before, plan.cells)
   claim if are_settled(before, plan.cells) {
     older_spares.leaves_no_older_cell(plan.orders, plan.cells)

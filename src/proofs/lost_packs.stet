@@ -1,8 +1,8 @@
 // Why turning new packs into repairs breaks no rule that held of them: no cell becomes unused, and
 // no order comes to want a pack that it didn't.
-part of rebuilding
+part of lost_packs
 
-// Apart from their new packs, the orders differ only in that the lost packs are dismantled.
+// Apart from their new packs, the orders differ only in that the lost packs are left out.
 pub spec fn are_set_aside(orders: [Order], before: [Order], cells: [Cell]) -> Bool {
   orders.size == before.size
     and every at, order in orders { is_set_aside(order, before[at], cells) }
@@ -10,14 +10,7 @@ pub spec fn are_set_aside(orders: [Order], before: [Order], cells: [Cell]) -> Bo
 
 spec fn is_set_aside(order: Order, before: Order, cells: [Cell]) -> Bool {
   order.design == before.design
-    and order.recorded.size == before.recorded.size
-    and every at, each in before.recorded {
-      if is_lost(each, cells) {
-        order.recorded[at].state is :dismantled
-      } else {
-        order.recorded[at] == each
-      }
-    }
+    and order.recorded == before.recorded.filter(each => not is_lost(each, cells))
 }
 
 pub spec fn are_rebuilt(orders: [Order], before: [Order], served: [Order], cells: [Cell]) -> Bool {

@@ -1,6 +1,8 @@
-// A pack that has lost every cell needs just what a new pack does. So if the search for repairs
-// leaves it on hold, its order asks for one more new pack, and the first that's made repairs it.
-part proofs/rebuilding
+// All that's special about a pack that's lost, which means that it's on hold and every one of its
+// cells has failed. It needs just what a new pack does, and gets two chances:
+// - The search for repairs tries it in its turn, unless an earlier lost pack's search has failed.
+// - If it's still on hold, its order wants one more new pack, and the first one made rebuilds it.
+part proofs/lost_packs
 
 import ./plans { CellIndex, Order, Pack, Plan, Recorded }
 import ./priority
@@ -17,25 +19,46 @@ pub spec fn lost_packs_come_first(orders: [Order], cells: [Cell]) -> Bool {
 
 spec fn is_lost(recorded: Recorded, cells: [Cell]) -> Bool {
   :held(pack) = recorded.state else return false
-  plans.have_all_failed(pack, cells)
+  have_all_failed(pack, cells)
+}
+
+spec fn have_all_failed(pack: Pack, cells: [Cell]) -> Bool {
+  every index in plans.cells_in_pack(pack) { index < cells.size and cells[index].is_quarantined }
+}
+
+fn has_lost_every_cell(pack: Pack, cells: [Cell]) -> Bool {
+  claim result == have_all_failed(pack, cells)
+
+  pack.groups.flatten().all(index => cells[index].is_quarantined)
 }
 
 fn lost_pack(recorded: Recorded, cells: [Cell]) -> Pack? {
   claim (result is not none) == is_lost(recorded, cells)
   claim if result is some(pack) { recorded.state is :held(held) and held == pack }
 
-  if recorded.state is :held(pack) and pack.has_lost_every_cell(cells) { pack } else { none }
+  if recorded.state is :held(pack) and has_lost_every_cell(pack, cells) { pack } else { none }
 }
 
-// Returns the orders as they would be if their lost packs were dismantled.
-pub fn without_lost_packs(orders: [Order], cells: [Cell]) -> List<Order> {
+// One design's lost packs all need the same search for repairs, so it only has to fail once.
+pub type Attempts { has_given_up: Bool }
+
+pub fn Attempts.new() -> Attempts { Attempts { has_given_up: false } }
+
+pub fn Attempts.should_skip(self, pack: Pack, cells: [Cell]) -> Bool {
+  @has_given_up and has_lost_every_cell(pack, cells)
+}
+
+pub fn Attempts.note_failure(edit self, pack: Pack, cells: [Cell]) {
+  if has_lost_every_cell(pack, cells) { @has_given_up = true }
+}
+
+// Returns the orders with their lost packs left out, so that each wants that many more new ones.
+pub fn set_aside(orders: [Order], cells: [Cell]) -> List<Order> {
   claim are_set_aside(result, orders, cells)
 
   orders.map(order => Order {
     ..order,
-    recorded: order.recorded.map(each => {
-      if lost_pack(each, cells) is none { each } else { Recorded { ..each, state: :dismantled } }
-    }),
+    recorded: order.recorded.filter(each => lost_pack(each, cells) is none),
   })
 }
 
