@@ -5,7 +5,7 @@ import ./plans { CellIndex, Plan }
 pub data BatchUse { name: Text, oldest: CellIndex, cell_count: Int = 0, packed_count: Int = 0 }
 
 // The counts are right for the first `count` cells.
-spec fn is_true(batch: BatchUse, plan: Plan, count: Size) -> Bool {
+spec fn has_right_counts(batch: BatchUse, plan: Plan, count: Size) -> Bool {
   require count <= plan.cells.size
 
   used = plans.cells_in_orders(plan.orders)
@@ -23,7 +23,7 @@ spec fn is_true(batch: BatchUse, plan: Plan, count: Size) -> Bool {
 pub fn oldest_first(plan: Plan) -> List<BatchUse> {
   claim every cell in plan.cells { result.any(batch => batch.name == cell.batch) }
   claim result.all_distinct(batch => batch.name)
-  claim every batch in result { is_true(batch, plan, plan.cells.size) }
+  claim every batch in result { has_right_counts(batch, plan, plan.cells.size) }
   claim every at in 1..result.size {
     plan.cells[result[at - 1].oldest].age_rank <= plan.cells[result[at].oldest].age_rank
   }
@@ -32,7 +32,9 @@ pub fn oldest_first(plan: Plan) -> List<BatchUse> {
   var by_name = Map<Text, BatchUse>()
   for index, cell in plan.cells {
     invariant every done in plan.cells[..index] { by_name.has(done.batch) }
-    invariant every name, batch in by_name { batch.name == name and is_true(batch, plan, index) }
+    invariant every name, batch in by_name {
+      batch.name == name and has_right_counts(batch, plan, index)
+    }
 
     edit batch = by_name.get_or_insert(cell.batch, BatchUse { name: cell.batch, oldest: index })
     if cell.age_rank < plan.cells[batch.oldest].age_rank { batch.oldest = index }

@@ -19,7 +19,7 @@ pub type Reason =
 pub data Leftover { index: CellIndex, reasons: List<Reason> }
 
 // A reason is true only if none that's listed before it applies. `left` is all the leftovers.
-spec fn is_true(
+spec fn is_right_reason(
   reason: Reason,
   cell: Cell,
   order: Order,
@@ -79,7 +79,7 @@ pub fn leftovers_of(plan: Plan) -> List<Leftover> {
     each.index < plan.cells.size
       and each.reasons.size == plan.orders.size
       and every at, reason in each.reasons {
-        is_true(
+        is_right_reason(
           reason,
           plan.cells[each.index],
           plan.orders[at],

@@ -104,13 +104,15 @@ fn complain(exit_code: u8, message: Str) -> u8 {
 }
 
 fn main() -> u8 {
-  // The printed plan is for the cells and designs that were read, and keeps rules 7, 11 and 12.
+  // The printed plan is for the cells and designs that were read. No leftover could take the place
+  // of a newer cell that it chose. No new pack would serve an earlier design that still wants one,
+  // and none is made while a pack of its design that has lost every cell is on hold.
   claim before report.text_of(shown, _) {
     any stock.read_cells(_) returned listed { shown.cells == listed }
       and any designs.read_designs(_) returned listed { plans.are_for(shown.orders, listed) }
       and stock.are_told_apart(shown.cells)
-      and rotation.leaves_no_older_cell(shown.orders, shown.cells)
-      and older_spares.leaves_no_older_cell(shown.orders, shown.cells)
+      and rotation.no_older_cell_fits_a_new_pack(shown.orders, shown.cells)
+      and older_spares.no_older_cell_fits_a_repair(shown.orders, shown.cells)
       and priority.earlier_designs_come_first(shown.orders, shown.cells)
       and lost_packs.lost_packs_come_first(shown.orders, shown.cells)
   }

@@ -32,9 +32,9 @@ fn share_stock(cells: [Cell], given: [Order]) -> List<Order> {
 pub fn make_plan(cells: [Cell], given: [Order]) -> Plan {
   // The packs are judged by the cells and designs that were given, and not by altered copies.
   claim result.cells == cells and plans.follow_from(result.orders, given)
-  claim rotation.leaves_no_older_cell(result.orders, result.cells)
+  claim rotation.no_older_cell_fits_a_new_pack(result.orders, result.cells)
   claim if plans.are_untouched(given) {
-    older_spares.leaves_no_older_cell(result.orders, result.cells)
+    older_spares.no_older_cell_fits_a_repair(result.orders, result.cells)
   }
 
   claim priority.earlier_designs_come_first(result.orders, result.cells)

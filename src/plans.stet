@@ -200,11 +200,11 @@ spec fn follows_design(order: Order, cells: [Cell]) -> Bool {
     and every at in 1..order.recorded.size {
       order.recorded[at - 1].number < order.recorded[at].number
     }
-    and every each in order.recorded { is_true(each.state, order.design, cells) }
+    and every each in order.recorded { is_right_state(each.state, order.design, cells) }
     and every pack in order.packs { is_sound(pack, order.design, cells) }
 }
 
-spec fn is_true(state: State, design: Design, cells: [Cell]) -> Bool {
+spec fn is_right_state(state: State, design: Design, cells: [Cell]) -> Bool {
   match state {
     :shipped(_) | :dismantled => true
     :intact(pack) => is_sound(pack, design, cells)
@@ -293,7 +293,7 @@ fn Order.meets_design(self, cells: [Cell]) -> Bool {
 }
 
 fn State.agrees_with(self, design: Design, cells: [Cell]) -> Bool {
-  claim result == is_true(self, design, cells)
+  claim result == is_right_state(self, design, cells)
 
   match self {
     :shipped(_) | :dismantled => true

@@ -6,7 +6,7 @@ import ./stock { Cell }
 // The capacity and the resistance are in thousandths of their units.
 pub data Reading { index: CellIndex, capacity: Int, resistance: Int }
 
-pub spec fn is_true(reading: Reading, cells: [Cell]) -> Bool {
+pub spec fn matches_its_cell(reading: Reading, cells: [Cell]) -> Bool {
   reading.index < cells.size
     and reading.capacity == cells[reading.index].capacity.units
     and reading.resistance == cells[reading.index].resistance.units
@@ -21,7 +21,7 @@ pub fn reading_of(index: CellIndex, cells: [Cell]) -> Reading {
 }
 
 pub fn accepted_by(design: Design, indexes: [CellIndex], cells: [Cell]) -> List<Reading> {
-  claim every reading in result { is_true(reading, cells) }
+  claim every reading in result { matches_its_cell(reading, cells) }
   claim every index in indexes {
     index < cells.size
       and (not design.accepts(cells[index]) or any reading in result { reading.index == index })

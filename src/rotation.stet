@@ -10,7 +10,7 @@ import ./similar { Tolerance }
 import ./stock { Cell }
 
 // No unused cell could take a newer cell's place in any new pack.
-pub spec fn leaves_no_older_cell(orders: [Order], cells: [Cell]) -> Bool {
+pub spec fn no_older_cell_fits_a_new_pack(orders: [Order], cells: [Cell]) -> Bool {
   every order in orders {
     every pack in order.packs {
       every spare in 0..cells.size {
@@ -120,7 +120,7 @@ fn rotate_pack(edit pack: Pack, design: Design, edit spares: [Reading], cells: [
   claim if not result { pack == old pack and spares == old spares }
   claim if not result {
     every spare in spares {
-      not readings.is_true(spare, cells) or is_settled(spare.index, pack, design, cells)
+      not readings.matches_its_cell(spare, cells) or is_settled(spare.index, pack, design, cells)
     }
   }
 
@@ -188,7 +188,7 @@ fn rotate_order(edit order: Order, unused: [CellIndex], cells: [Cell]) -> Bool {
 // alone.
 pub fn use_older_cells(edit orders: List<Order>, cells: [Cell], first: Size = 0) -> Bool {
   claim if first == 0 and plans.no_cell_is_used_twice(orders) {
-    leaves_no_older_cell(orders, cells)
+    no_older_cell_fits_a_new_pack(orders, cells)
   }
 
   claim plans.are_same_orders(orders, old orders)

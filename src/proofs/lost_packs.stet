@@ -62,12 +62,12 @@ proof fn cell_stays_used(
 
 pub proof fn rules_still_hold(orders: [Order], before: [Order], served: [Order], cells: [Cell]) {
   require are_set_aside(served, before, cells), are_rebuilt(orders, before, served, cells)
-  require rotation.leaves_no_older_cell(served, cells)
+  require rotation.no_older_cell_fits_a_new_pack(served, cells)
   require priority.earlier_designs_come_first(served, cells)
   claim plans.follow_from(orders, before) and lost_packs_come_first(orders, cells)
-  claim rotation.leaves_no_older_cell(orders, cells)
-  claim if older_spares.leaves_no_older_cell(served, cells) {
-    older_spares.leaves_no_older_cell(orders, cells)
+  claim rotation.no_older_cell_fits_a_new_pack(orders, cells)
+  claim if older_spares.no_older_cell_fits_a_repair(served, cells) {
+    older_spares.no_older_cell_fits_a_repair(orders, cells)
   }
 
   claim priority.earlier_designs_come_first(orders, cells)

@@ -8,7 +8,8 @@ proof fn readings_tell_the_same(
   left: [CellIndex],
   cells: [Cell],
 ) {
-  require accepted.has(cell), every reading in accepted { readings.is_true(reading, cells) }
+  require accepted.has(cell),
+    every reading in accepted { readings.matches_its_cell(reading, cells) }
   require accepted.map(reading => reading.index)
     == left.filter(index => index < cells.size and design.accepts(cells[index]))
   claim benches.is_among(design.cell_count(), accepted, cell, Tolerance.of(design))

@@ -113,7 +113,7 @@ pub proof fn new_packs_unsettle_nothing(before: [Order], plan: plans.Plan) {
   require lost_packs.are_set_aside(plan.orders, before, plan.cells)
   claim keep_good_cells(before, plan.cells)
   claim if are_settled(before, plan.cells) {
-    older_spares.leaves_no_older_cell(plan.orders, plan.cells)
+    older_spares.no_older_cell_fits_a_repair(plan.orders, plan.cells)
   }
 
   if are_settled(before, plan.cells) {

@@ -33,7 +33,7 @@ spec fn is_seat_in_group(seat: Seat, at: Size, pack: Pack, design: Design, cells
   rest = plans.total_of(group, cells) - seat.cell.capacity
   spread = design.group_spread.units
   group.has(seat.cell.index)
-    and readings.is_true(seat.cell, cells)
+    and readings.matches_its_cell(seat.cell, cells)
     and seat.age_rank == cells[seat.cell.index].age_rank
     and (seat.lowest == Int.min_value() or any other_at, other in pack.groups {
       other_at != at and rest + seat.lowest <= plans.total_of(other, cells) - spread
@@ -68,12 +68,12 @@ proof fn no_seat_is_missed(
   design: Design,
   cells: [Cell],
 ) {
-  claim if are_seats_of(seats, pack, design, cells) and readings.is_true(spare, cells) {
+  claim if are_seats_of(seats, pack, design, cells) and readings.matches_its_cell(spare, cells) {
     is_settled(spare.index, pack, design, cells) or has_open_seat(seats, spare, design, cells)
   }
 
   if are_seats_of(seats, pack, design, cells)
-      and readings.is_true(spare, cells)
+      and readings.matches_its_cell(spare, cells)
       and plans.cells_in_pack(pack).all_distinct(index => index) {
     prove every group_at, group in pack.groups {
       every at, index in group {
@@ -104,7 +104,7 @@ proof fn seat_is_open(
   design: Design,
   cells: [Cell],
 ) {
-  require are_seats_of(seats, pack, design, cells), readings.is_true(spare, cells)
+  require are_seats_of(seats, pack, design, cells), readings.matches_its_cell(spare, cells)
   require plans.cells_in_pack(pack).all_distinct(index => index)
   require group_at < pack.groups.size, at < pack.groups[group_at].size
   require pack.groups[group_at][at] < cells.size
@@ -172,7 +172,7 @@ proof fn others_are_like(
 ) {
   require group_at < pack.groups.size, at < pack.groups[group_at].size
   require is_seat_in(seat, pack, design, cells), seat.cell.index != pack.groups[group_at][at]
-  require readings.is_true(spare, cells)
+  require readings.matches_its_cell(spare, cells)
   require plans.is_sound(with_cell_at(pack, group_at, at, spare.index), design, cells)
   claim is_like(seat.cell, spare, Tolerance.of(design))
 
@@ -188,7 +188,7 @@ proof fn all_settled(orders: [Order], cells: [Cell]) {
   claim if plans.no_cell_is_used_twice(orders) and every order in orders {
     is_order_settled(order, plans.cells_in_orders(orders), cells)
   } {
-    leaves_no_older_cell(orders, cells)
+    no_older_cell_fits_a_new_pack(orders, cells)
   }
 
   if plans.no_cell_is_used_twice(orders) { orders_have_no_repeats(orders) }

@@ -7,7 +7,7 @@ import ../stock { Cell }
 import ./single { Opening, are_spares }
 
 // No unused cell could take the place of a newer replacement.
-pub spec fn leaves_no_older_cell(orders: [Order], cells: [Cell]) -> Bool {
+pub spec fn no_older_cell_fits_a_repair(orders: [Order], cells: [Cell]) -> Bool {
   every order in orders {
     every recorded in order.recorded {
       every spare in 0..cells.size {

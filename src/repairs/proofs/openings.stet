@@ -2,11 +2,12 @@
 part of single
 
 pub spec fn are_spares(spares: [Reading], cells: [Cell]) -> Bool {
-  every spare in spares { readings.is_true(spare, cells) } and every later in 0..spares.size {
-    every earlier in 0..later {
-      age_of(spares[earlier].index, cells) <= age_of(spares[later].index, cells)
+  every spare in spares { readings.matches_its_cell(spare, cells) }
+    and every later in 0..spares.size {
+      every earlier in 0..later {
+        age_of(spares[earlier].index, cells) <= age_of(spares[later].index, cells)
+      }
     }
-  }
 }
 
 spec fn age_of(index: CellIndex, cells: [Cell]) -> Int {
