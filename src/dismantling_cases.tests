@@ -1,56 +1,35 @@
 // The owner's own cases for dismantling, each with its whole printout.
-import server/scenarios { read_file, run_command, write_file }
-import ./main
-import ./record_cases { check_printout }
-
-const inputs = "cells.csv designs.csv --record packs.csv"
-
-fn check_refusal(command: Str, words: Str) {
-  before = read_file("packs.csv")
-  outcome = run_command(command)
-  expect outcome.exit_code == 2 and outcome.stdout.is_empty() and outcome.stderr.contains(words)
-  expect read_file("packs.csv") == before
+import server/scenarios { read_file }
+import ./runs/machine {
+  check_printout, check_refusal, planning, reading, with_machine, write_cells, write_designs,
+  write_record,
 }
 
 fn with_drills(scene: fn()) {
-  scenarios.run(main.main, autostart: false, () => {
-    write_file(
-      "cells.csv",
-      """
-        id,capacity_mah,resistance_mohm,batch,tray,slot,quarantined
-        C01,2480,19,B9,T1,A1,no
-        C02,2520,19.2,B9,T1,A2,yes
-        C03,2490,19.4,B9,T1,A3,no
-        C04,2510,18.8,B9,T1,A4,no
-        C05,2600,18,B9,T1,A5,no
-        C06,2620,18.1,B9,T1,A6,no
-        C07,2605,18.2,B9,T1,A7,no
-        C08,2612,18.3,B9,T1,A8,no
-        C09,2501,19.1,B10,T1,A9,no
-        C10,2210,21.5,B10,T1,A10,no
-        """,
-    )
-    write_file(
-      "designs.csv",
-      """
-        design,quantity,series,parallel,min_cell_mah,max_cell_mah,max_cell_mohm,cell_spread_mah,cell_spread_mohm,group_spread_mah
-        drill,2,2,2,2400,2700,25,50,3,5
-        """,
-    )
-    write_file(
-      "packs.csv",
-      """
-        design,pack,group,cell
-        drill,1,1,C01
-        drill,1,1,C02
-        drill,1,2,C03
-        drill,1,2,C04
-        drill,2,1,C05
-        drill,2,1,C06
-        drill,2,2,C07
-        drill,2,2,C08
-        """,
-    )
+  with_machine(() => {
+    write_cells("""
+      C01,2480,19,B9,T1,A1,no
+      C02,2520,19.2,B9,T1,A2,yes
+      C03,2490,19.4,B9,T1,A3,no
+      C04,2510,18.8,B9,T1,A4,no
+      C05,2600,18,B9,T1,A5,no
+      C06,2620,18.1,B9,T1,A6,no
+      C07,2605,18.2,B9,T1,A7,no
+      C08,2612,18.3,B9,T1,A8,no
+      C09,2501,19.1,B10,T1,A9,no
+      C10,2210,21.5,B10,T1,A10,no
+      """)
+    write_designs("drill,2,2,2,2400,2700,25,50,3,5")
+    write_record("""
+      drill,1,1,C01
+      drill,1,1,C02
+      drill,1,2,C03
+      drill,1,2,C04
+      drill,2,1,C05
+      drill,2,1,C06
+      drill,2,2,C07
+      drill,2,2,C08
+      """)
     scene()
   })
 }
@@ -96,8 +75,8 @@ test "a pack on hold is made again under a new number, and stays so only with --
       T1    A2    C02   B9     2520  19.2  quarantined
       T1    A10   C10   B10    2210  21.5  capacity too low
       """
-    check_printout("{inputs} --dismantle drill-1", 0, remade)
-    check_printout(inputs, 1, """
+    check_printout("{reading} --dismantle drill-1", 0, remade)
+    check_printout(reading, 1, """
       ORDERS
       Design  Layout  Ordered  Issued  Short
       drill   2s2p          2       1      1
@@ -126,8 +105,8 @@ test "a pack on hold is made again under a new number, and stays so only with --
       T1    A10   C10   B10    2210  21.5  capacity too low
       """)
 
-    check_printout("{inputs} --dismantle drill-1 --save", 0, remade)
-    check_printout(inputs, 0, """
+    check_printout("{reading} --dismantle drill-1 --save", 0, remade)
+    check_printout(reading, 0, """
       ORDERS
       Design  Layout  Ordered  Issued  Short
       drill   2s2p          2       2      0
@@ -155,52 +134,36 @@ test "a pack on hold is made again under a new number, and stays so only with --
       T1    A2    C02   B9     2520  19.2  quarantined
       T1    A10   C10   B10    2210  21.5  capacity too low
       """)
-    check_refusal("{inputs} --dismantle drill-1", "drill-1")
+    check_refusal("{reading} --dismantle drill-1", "drill-1")
   })
 }
 
 test "--dismantle needs a record" with scenarios {
-  with_drills(() => {
-    check_refusal("cells.csv designs.csv --dismantle drill-1", "--record")
-  })
+  with_drills(() => { check_refusal("{planning} --dismantle drill-1", "--record") })
 }
 
 fn with_e_bikes(scene: fn()) {
-  scenarios.run(main.main, autostart: false, () => {
-    write_file(
-      "cells.csv",
-      """
-        id,capacity_mah,resistance_mohm,batch,tray,slot,quarantined
-        C01,2500,19,B8,T1,A1,no
-        C02,2504,19.1,B8,T1,A2,yes
-        C03,2650,18,B9,T1,A3,no
-        C04,2652,18.2,B9,T1,A4,yes
-        C05,2503,19.3,B9,T1,A5,no
-        C06,2506,19.2,B9,T1,A6,yes
-        C07,2503,19.3,B11,T1,A7,no
-        """,
-    )
-    write_file(
-      "designs.csv",
-      """
-        design,quantity,series,parallel,min_cell_mah,max_cell_mah,max_cell_mohm,cell_spread_mah,cell_spread_mohm,group_spread_mah
-        e-bike,4,2,1,2400,2700,25,20,2,10
-        """,
-    )
-    write_file(
-      "packs.csv",
-      """
-        design,pack,group,cell
-        e-bike,1,1,C91
-        e-bike,1,2,C92
-        e-bike,2,1,C01
-        e-bike,2,2,C02
-        e-bike,3,1,C03
-        e-bike,3,2,C04
-        e-bike,4,1,C05
-        e-bike,4,2,C06
-        """,
-    )
+  with_machine(() => {
+    write_cells("""
+      C01,2500,19,B8,T1,A1,no
+      C02,2504,19.1,B8,T1,A2,yes
+      C03,2650,18,B9,T1,A3,no
+      C04,2652,18.2,B9,T1,A4,yes
+      C05,2503,19.3,B9,T1,A5,no
+      C06,2506,19.2,B9,T1,A6,yes
+      C07,2503,19.3,B11,T1,A7,no
+      """)
+    write_designs("e-bike,4,2,1,2400,2700,25,20,2,10")
+    write_record("""
+      e-bike,1,1,C91
+      e-bike,1,2,C92
+      e-bike,2,1,C01
+      e-bike,2,2,C02
+      e-bike,3,1,C03
+      e-bike,3,2,C04
+      e-bike,4,1,C05
+      e-bike,4,2,C06
+      """)
     scene()
   })
 }
@@ -208,7 +171,7 @@ fn with_e_bikes(scene: fn()) {
 test "a dismantled pack's cell repairs another pack" with scenarios {
   with_e_bikes(() => {
     check_printout(
-      "{inputs} --dismantle e-bike-3 --dismantle E-Bike-2 --dismantle e-bike-2",
+      "{reading} --dismantle e-bike-3 --dismantle E-Bike-2 --dismantle e-bike-2",
       1,
       """
         ORDERS
@@ -255,64 +218,52 @@ test "a dismantled pack's cell repairs another pack" with scenarios {
 
 test "a shipped pack is refused, and no other is dismantled" with scenarios {
   with_e_bikes(() => {
-    check_refusal("{inputs} --dismantle e-bike-2 --dismantle e-bike-1 --save", "e-bike-1")
+    check_refusal("{reading} --dismantle e-bike-2 --dismantle e-bike-1 --save", "e-bike-1")
   })
 }
 
 // The example has been saved, and then the order for two torches has been cut.
 fn with_torches_cut_to(quantity: Int, scene: fn()) {
-  scenarios.run(main.main, autostart: false, () => {
-    write_file(
-      "cells.csv",
-      """
-        id,capacity_mah,resistance_mohm,batch,tray,slot,quarantined
-        C01,2512,18.2,B9,T1,A1,no
-        C02,2488,19,B9,T1,A2,no
-        C03,2530,18.7,B9,T1,A3,no
-        C04,2501,18.4,B9,T1,A4,yes
-        C05,2495,19.6,B9,T1,A9,no
-        C06,2210,21.5,B9,T1,A10,no
-        C07,2521,18.9,B9,T1,B1,no
-        C08,2640,18.1,B9,T1,B2,no
-        C09,2507,17.8,B10,T2,A1,no
-        C10,2499,18.5,B10,T2,A2,no
-        C11,2516,34,B10,T2,A3,no
-        C12,2568,17.9,B10,T2,A4,no
-        C13,2574,18.3,B10,T2,A5,no
-        C14,2503,18.8,B10,T2,A6,no
-        """,
-    )
-    write_file(
-      "designs.csv",
-      """
-        design,quantity,series,parallel,min_cell_mah,max_cell_mah,max_cell_mohm,cell_spread_mah,cell_spread_mohm,group_spread_mah
-        drill,1,3,2,2400,2700,25,50,3,10
-        torch,{quantity},2,1,2400,2700,25,20,2,10
-        """,
-    )
-    write_file(
-      "packs.csv",
-      """
-        design,pack,group,cell
-        drill,1,1,C10
-        drill,1,1,C01
-        drill,1,2,C05
-        drill,1,2,C07
-        drill,1,3,C02
-        drill,1,3,C03
-        torch,1,1,C09
-        torch,1,2,C14
-        torch,2,1,C13
-        torch,2,2,C12
-        """,
-    )
+  with_machine(() => {
+    write_cells("""
+      C01,2512,18.2,B9,T1,A1,no
+      C02,2488,19,B9,T1,A2,no
+      C03,2530,18.7,B9,T1,A3,no
+      C04,2501,18.4,B9,T1,A4,yes
+      C05,2495,19.6,B9,T1,A9,no
+      C06,2210,21.5,B9,T1,A10,no
+      C07,2521,18.9,B9,T1,B1,no
+      C08,2640,18.1,B9,T1,B2,no
+      C09,2507,17.8,B10,T2,A1,no
+      C10,2499,18.5,B10,T2,A2,no
+      C11,2516,34,B10,T2,A3,no
+      C12,2568,17.9,B10,T2,A4,no
+      C13,2574,18.3,B10,T2,A5,no
+      C14,2503,18.8,B10,T2,A6,no
+      """)
+    write_designs("""
+      drill,1,3,2,2400,2700,25,50,3,10
+      torch,{quantity},2,1,2400,2700,25,20,2,10
+      """)
+    write_record("""
+      drill,1,1,C10
+      drill,1,1,C01
+      drill,1,2,C05
+      drill,1,2,C07
+      drill,1,3,C02
+      drill,1,3,C03
+      torch,1,1,C09
+      torch,1,2,C14
+      torch,2,1,C13
+      torch,2,2,C12
+      """)
     scene()
   })
 }
 
 test "an order is cut by dismantling the pack that's too many" with scenarios {
   with_torches_cut_to(1, () => {
-    check_printout("{inputs} --dismantle torch-2 --save", 0, """
+    check_printout("{reading} --dismantle torch-2 --save", 0, """
       ORDERS
       Design  Layout  Ordered  Issued  Short
       drill   3s2p          1       1      0
@@ -355,7 +306,7 @@ test "an order that still has too many packs is refused, naming one that remains
   with_torches_cut_to(
     0,
     () => check_refusal(
-      "{inputs} --dismantle torch-2 --save",
+      "{reading} --dismantle torch-2 --save",
       "packs.csv: line 8: pack torch-1 is more than the quantity of 0 allows",
     ),
   )

@@ -2,32 +2,24 @@
 import random
 import server/scenarios { CommandResult, read_file, run_command, write_file }
 import ./audit
+import ./runs/machine {
+  example_cells, example_designs, planning, reading, record_headings, saving, with_example,
+  with_machine, write_cells, write_designs, write_record,
+}
 import ./trials { SmallCell, SmallDesign, Trial }
 
-const example_cells: [u8] = embed "../example/cells.csv"
-const example_designs: [u8] = embed "../example/designs.csv"
 const example_plan: [u8] = embed "../example/plan.txt"
-
-// Runs a test's commands on a machine that has the example's two files.
-fn with_example(scene: fn()) {
-  scenarios.run(main, autostart: false, () => {
-    write_file("cells.csv", example_cells)
-    write_file("designs.csv", example_designs)
-    scene()
-  })
-}
 
 test "prints the example's plan" with scenarios {
   with_example(() => {
-    expect run_command("cells.csv designs.csv")
-      == CommandResult { stdout: example_plan.utf8_lossy() }
+    expect run_command(planning) == CommandResult { stdout: example_plan.utf8_lossy() }
   })
 }
 
 test "a short order exits with 1, and the packs that were made are still printed" with scenarios {
   with_example(() => {
     write_file("designs.csv", example_designs.replace("torch,2", "torch,5"))
-    outcome = run_command("cells.csv designs.csv")
+    outcome = run_command(planning)
     expect outcome.exit_code == 1 and outcome.stderr == "cellmatch: orders are short: torch by 3\n"
     expect outcome.stdout.contains("Pack torch-2") and not outcome.stdout.contains("Pack torch-3")
   })
@@ -40,7 +32,7 @@ test "a mistake in the input exits with 2, and prints no plan" with scenarios {
       == CommandResult { exit_code: 2, stderr: "cellmatch: x: no such file or folder\n" }
 
     write_file("cells.csv", example_cells.replace("C14", "C01"))
-    expect run_command("cells.csv designs.csv") == CommandResult {
+    expect run_command(planning) == CommandResult {
       exit_code: 2,
       stderr: "cellmatch: cells.csv: line 15: cell C01 is already on line 2\n",
     }
@@ -51,7 +43,7 @@ test "text that isn't UTF-8 is refused with its line" with scenarios {
   with_example(() => {
     // This is how a spreadsheet on Windows may save the Ä in TÄ.
     write_file("cells.csv", example_cells.replace("T2,A1", [u8('T'), 0xc4, ',', 'A', '1']))
-    expect run_command("cells.csv designs.csv") == CommandResult {
+    expect run_command(planning) == CommandResult {
       exit_code: 2,
       stderr: "cellmatch: cells.csv: line 10: the text isn't UTF-8\n",
     }
@@ -68,7 +60,7 @@ test "a damaged file is planned or refused, and never crashes" (
   if new_byte is some(byte) { damaged[at] = byte } else { damaged.truncate(at) }
   with_example(() => {
     write_file(if is_in_cells { "cells.csv" } else { "designs.csv" }, damaged)
-    outcome = run_command("cells.csv designs.csv")
+    outcome = run_command(planning)
     expect outcome.exit_code <= 2
     expect outcome.stdout.is_empty() == (outcome.exit_code == 2)
   })
@@ -77,12 +69,12 @@ test "a damaged file is planned or refused, and never crashes" (
 // Returns what was printed.
 fn run_and_audit(trial: Trial) -> Text {
   var printout = ""
-  scenarios.run(main, autostart: false, () => {
+  with_machine(() => {
     write_file("cells.csv", trial.cells_file())
     write_file("designs.csv", trial.designs_file())
     write_file("packs.csv", trial.record_file())
     option = if trial.record is none { "" } else { " --record packs.csv" }
-    outcome = run_command("cells.csv designs.csv{option}")
+    outcome = run_command("{planning}{option}")
     audit.check_plan(outcome, trial)
     printout = outcome.stdout
   })
@@ -135,16 +127,11 @@ test "varied stock reaches large packs and every reason" with scenarios {
   }
 }
 
-const record_headings = "design,pack,group,cell\n"
-
 test "recorded packs are counted but not shown again, and one on hold is short" with scenarios {
   with_example(() => {
     write_file("designs.csv", example_designs.replace("torch,2", "torch,3"))
-    write_file(
-      "packs.csv",
-      "{record_headings}torch,4,1,C12\ntorch,4,2,C08\ntorch,2,1,X\ntorch,2,2,Y\n",
-    )
-    outcome = run_command("cells.csv designs.csv --record packs.csv")
+    write_record("torch,4,1,C12\ntorch,4,2,C08\ntorch,2,1,X\ntorch,2,2,Y\n")
+    outcome = run_command(reading)
     expect outcome.exit_code == 1 and outcome.stderr == "cellmatch: orders are short: torch by 1\n"
     expect outcome.stdout.contains("\n\nREPAIRS\ntorch-4 on hold\n\nASSEMBLY MAPS\n")
     expect outcome.stdout.lines().filter(line => line.starts_with("Pack "))
@@ -154,45 +141,36 @@ test "recorded packs are counted but not shown again, and one on hold is short" 
 
 test "a missing record is a mistake" with scenarios {
   with_example(() => {
-    expect run_command("cells.csv designs.csv --record packs.csv")
-      == CommandResult { exit_code: 2, stderr: "cellmatch: packs.csv: no such file or folder\n" }
+    expect run_command("{planning} --record new.csv")
+      == CommandResult { exit_code: 2, stderr: "cellmatch: new.csv: no such file or folder\n" }
   })
 }
 
 test "a repair is listed, mapped and picked" with scenarios {
   with_example(() => {
-    write_file("packs.csv", "{record_headings}torch,1,1,C14\ntorch,1,2,C04\n")
-    printout = run_command("cells.csv designs.csv --record packs.csv").stdout
+    write_record("torch,1,1,C14\ntorch,1,2,C04\n")
+    printout = run_command(reading).stdout
     expect printout.contains("REPAIRS\ntorch-1 group 2: C04 out, C05 in\n\n")
     expect printout.contains("    1       2503  C14\n    2       2495  C05\n")
     expect printout.contains("C05   torch-1      2") and not printout.contains("C14   torch-1")
   })
 }
 
-const saving = "cells.csv designs.csv --record packs.csv --save"
-
-fn with_empty_record(scene: fn()) {
-  with_example(() => {
-    write_file("packs.csv", record_headings)
-    scene()
-  })
-}
-
 test "only --save changes the record, and it needs one" with scenarios {
-  with_empty_record(() => {
-    expect run_command("cells.csv designs.csv --record packs.csv").exit_code == 0
-    outcome = run_command("cells.csv designs.csv --save")
+  with_example(() => {
+    expect run_command(reading).exit_code == 0
+    outcome = run_command("{planning} --save")
     expect outcome.exit_code == 2 and outcome.stdout.is_empty()
     expect outcome.stderr.contains("--save needs --record")
     expect read_file("packs.csv") == record_headings
 
-    expect run_command("cells.csv designs.csv --record new.csv --save").exit_code == 2
+    expect run_command("{planning} --record new.csv --save").exit_code == 2
     expect read_file("new.csv") is none
   })
 }
 
 test "a save that fails exits with 3, and leaves the old record" with scenarios {
-  with_empty_record(() => {
+  with_example(() => {
     scenarios.set_disk_fault(:full)
     outcome = run_command(saving)
     expect outcome.exit_code == 3 and outcome.stderr.contains("don't use this plan: packs.csv")
@@ -201,11 +179,11 @@ test "a save that fails exits with 3, and leaves the old record" with scenarios 
 }
 
 test "whatever fails, the record is the old one or the new one" with scenarios {
-  with_empty_record(() => scenarios.check_all_or_nothing(saving))
+  with_example(() => scenarios.check_all_or_nothing(saving))
 }
 
 test "of two runs that save at once, neither loses the other's packs" with scenarios {
-  with_empty_record(() => {
+  with_example(() => {
     write_file("fewer.csv", example_designs.replace("drill,1", "drill,0"))
     scenarios.check_concurrent(saving, saving.replace("designs", each("designs", "fewer")), busy: [
       "changed",
@@ -256,7 +234,7 @@ test "the quantity is judged by the packs that remain after dismantling" (
   fates: [Fate; 4],
   quantity: UpToFive,
 ) with scenarios {
-  var cells = "{example_cells.utf8_lossy().lines()[0]}\n", record = "{record_headings}"
+  var cells = "", record = "{record_headings}"
   var command = "{saving}", remaining = List<Int>()
   for at, fate in fates {
     number = at + 1
@@ -269,10 +247,9 @@ test "the quantity is judged by the packs that remain after dismantling" (
     if fate is not :dismantled | :named { remaining.push(number) }
   }
 
-  with_example(() => {
-    headings = "{example_designs.utf8_lossy().lines()[0]}"
-    write_file("cells.csv", cells)
-    write_file("designs.csv", "{headings}\npen,{quantity},1,1,1,1,1,0,0,0\n")
+  with_machine(() => {
+    write_cells(cells)
+    write_designs("pen,{quantity},1,1,1,1,1,0,0,0\n")
     write_file("packs.csv", record)
     outcome = run_command(command)
     if remaining.get(quantity) is some(extra) {
@@ -296,7 +273,7 @@ test "a run that saves at the same time doesn't bring a dismantled pack back" wi
 fn run_for_days(take trial: Trial, seed: Int, dismantles: Bool = false) -> Text {
   var rng = random.new(seed), printouts = ""
   trial.record = List<trials.TestPack>()
-  with_empty_record(() => {
+  with_example(() => {
     for _ in 0..4 {
       write_file("cells.csv", trial.cells_file())
       write_file("designs.csv", trial.designs_file())
@@ -353,7 +330,7 @@ test "leading zeros in the record change neither the plan nor what's saved" (see
   before = with_numeric_ids(trials.varied(seed), edit rng)
   var after = with_numeric_ids(before, edit rng)
   after.pass_a_day(edit rng)
-  with_empty_record(() => {
+  with_example(() => {
     write_file("cells.csv", before.cells_file())
     write_file("designs.csv", before.designs_file())
     _ = run_command(saving)
@@ -374,7 +351,7 @@ test "leading zeros in the record change neither the plan nor what's saved" (see
 
 test "a damaged record is used or refused, and never crashes" (position: u16, new_byte: u8?)
     with scenarios {
-  with_empty_record(() => {
+  with_example(() => {
     _ = run_command(saving)
     var damaged = scenarios.read_file_bytes("packs.csv") else panic("it was saved")
     at = Int(position) % damaged.size

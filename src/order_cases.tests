@@ -1,38 +1,29 @@
 // The owner's own cases for designs that compete, each with its whole printout.
-import server/scenarios { write_file }
-import ./main
-import ./record_cases { check_printout }
+import server/scenarios
+import ./runs/machine { check_printout, planning, with_machine, write_cells, write_designs }
 
 const square = "2,2,2400,2700,25,50,3,10"
 
 // With these rows after the torches', the older cells make drill-1.
 fn check_one_drill(rows: Str, exit_code: Int, orders: Str) {
-  scenarios.run(main.main, autostart: false, () => {
-    write_file(
-      "cells.csv",
-      """
-        id,capacity_mah,resistance_mohm,batch,tray,slot,quarantined
-        O1,2650,20,B1,T1,A1,no
-        O2,2650,20,B1,T1,A2,no
-        O3,2650,20,B1,T1,A3,no
-        O4,2650,20,B1,T1,A4,no
-        N1,2500,20,B2,T2,A1,no
-        N2,2500,20,B2,T2,A2,no
-        N3,2500,20,B2,T2,A3,no
-        N4,2500,20,B2,T2,A4,no
-        N5,2500,20,B2,T2,A5,no
-        N6,2500,20,B2,T2,A6,no
-        """,
-    )
-    write_file(
-      "designs.csv",
-      """
-        design,quantity,series,parallel,min_cell_mah,max_cell_mah,max_cell_mohm,cell_spread_mah,cell_spread_mohm,group_spread_mah
-        torch,2,3,1,2400,2700,25,50,3,10
-        {rows}
-        """,
-    )
-    check_printout("cells.csv designs.csv", exit_code, """
+  with_machine(() => {
+    write_cells("""
+      O1,2650,20,B1,T1,A1,no
+      O2,2650,20,B1,T1,A2,no
+      O3,2650,20,B1,T1,A3,no
+      O4,2650,20,B1,T1,A4,no
+      N1,2500,20,B2,T2,A1,no
+      N2,2500,20,B2,T2,A2,no
+      N3,2500,20,B2,T2,A3,no
+      N4,2500,20,B2,T2,A4,no
+      N5,2500,20,B2,T2,A5,no
+      N6,2500,20,B2,T2,A6,no
+      """)
+    write_designs("""
+      torch,2,3,1,2400,2700,25,50,3,10
+      {rows}
+      """)
+    check_printout(planning, exit_code, """
       ORDERS
       Design  Layout  Ordered  Issued  Short
       torch   3s1p          2       2      0

@@ -1,61 +1,23 @@
 // The owner's own cases for the record and repairs, each with its whole printout.
-import server/scenarios { read_file, run_command, write_file }
-import ./main
-
-pub fn check_printout(command: Str, exit_code: Int, printout: Str) {
-  outcome = run_command(command)
-  expect outcome.stdout == "{printout}\n"
-  expect outcome.exit_code == exit_code
+import server/scenarios { read_file, run_command }
+import ./runs/machine {
+  check_printout, check_refusal, planning, reading, saving, with_machine, write_cells,
+  write_designs, write_record,
 }
 
 test "a pack is saved on Monday, repaired on Tuesday, and then left alone" with scenarios {
-  scenarios.run(main.main, autostart: false, () => {
-    write_file(
-      "monday.csv",
-      """
-        id,capacity_mah,resistance_mohm,batch,tray,slot,quarantined
-        C01,2512,18.2,B10,T1,A1,no
-        C02,2488,19,B10,T1,A2,no
-        C03,2530,18.7,B10,T1,A3,no
-        C04,2501,18.4,B10,T1,A4,no
-        C05,2515,19.6,B10,T1,A5,no
-        C06,2499,18.9,B10,T1,A6,no
-        C07,2210,21.5,B10,T1,A7,no
-        """,
-    )
-    write_file(
-      "tuesday.csv",
-      """
-        id,capacity_mah,resistance_mohm,batch,tray,slot,quarantined
-        C01,2512,18.2,B10,T1,A1,no
-        C02,2488,19,B10,T1,A2,no
-        C03,2530,18.7,B10,T1,A3,no
-        C04,2501,18.4,B10,T1,A4,no
-        C05,2515,19.6,B10,T1,A5,yes
-        C06,2499,18.9,B10,T1,A6,no
-        C07,2210,21.5,B10,T1,A7,no
-        C08,2515,23,B8,T2,A1,no
-        C09,2509,18.5,B9,T2,A2,no
-        C10,2488,19,B9,T2,A3,no
-        C11,2515,19,B11,T3,A1,no
-        C12,2600,18,B11,T3,A2,no
-        C13,2640,18.1,B11,T3,A3,no
-        C14,2610,18.2,B11,T3,A4,no
-        C15,2632,18.3,B11,T3,A5,no
-        C16,2618,18.4,B11,T3,A6,no
-        C17,2626,18.5,B11,T3,A7,no
-        """,
-    )
-    write_file(
-      "designs.csv",
-      """
-        design,quantity,series,parallel,min_cell_mah,max_cell_mah,max_cell_mohm,cell_spread_mah,cell_spread_mohm,group_spread_mah
-        drill,2,3,2,2400,2700,25,50,3,10
-        """,
-    )
-    write_file("packs.csv", "design,pack,group,cell\n")
-
-    check_printout("monday.csv designs.csv --record packs.csv --save", 1, """
+  with_machine(() => {
+    write_cells("""
+      C01,2512,18.2,B10,T1,A1,no
+      C02,2488,19,B10,T1,A2,no
+      C03,2530,18.7,B10,T1,A3,no
+      C04,2501,18.4,B10,T1,A4,no
+      C05,2515,19.6,B10,T1,A5,no
+      C06,2499,18.9,B10,T1,A6,no
+      C07,2210,21.5,B10,T1,A7,no
+      """)
+    write_designs("drill,2,3,2,2400,2700,25,50,3,10")
+    check_printout(saving, 1, """
       ORDERS
       Design  Layout  Ordered  Issued  Short
       drill   3s2p          2       1      1
@@ -94,7 +56,27 @@ test "a pack is saved on Monday, repaired on Tuesday, and then left alone" with 
       T1    A7    C07   B10    2210  21.5  capacity too low
       """)
 
-    check_printout("tuesday.csv designs.csv --record packs.csv --save", 0, """
+    // On Tuesday, C05 has failed and more cells have come.
+    write_cells("""
+      C01,2512,18.2,B10,T1,A1,no
+      C02,2488,19,B10,T1,A2,no
+      C03,2530,18.7,B10,T1,A3,no
+      C04,2501,18.4,B10,T1,A4,no
+      C05,2515,19.6,B10,T1,A5,yes
+      C06,2499,18.9,B10,T1,A6,no
+      C07,2210,21.5,B10,T1,A7,no
+      C08,2515,23,B8,T2,A1,no
+      C09,2509,18.5,B9,T2,A2,no
+      C10,2488,19,B9,T2,A3,no
+      C11,2515,19,B11,T3,A1,no
+      C12,2600,18,B11,T3,A2,no
+      C13,2640,18.1,B11,T3,A3,no
+      C14,2610,18.2,B11,T3,A4,no
+      C15,2632,18.3,B11,T3,A5,no
+      C16,2618,18.4,B11,T3,A6,no
+      C17,2626,18.5,B11,T3,A7,no
+      """)
+    check_printout(saving, 0, """
       ORDERS
       Design  Layout  Ordered  Issued  Short
       drill   3s2p          2       2      0
@@ -152,7 +134,7 @@ test "a pack is saved on Monday, repaired on Tuesday, and then left alone" with 
       T3    A1    C11   B11    2515    19  not needed
       """)
 
-    check_printout("tuesday.csv designs.csv --record packs.csv", 0, """
+    check_printout(reading, 0, """
       ORDERS
       Design  Layout  Ordered  Issued  Short
       drill   3s2p          2       2      0
@@ -190,43 +172,31 @@ test "a pack is saved on Monday, repaired on Tuesday, and then left alone" with 
 }
 
 test "repairs go by pack number, and before an earlier design's new packs" with scenarios {
-  scenarios.run(main.main, autostart: false, () => {
-    write_file(
-      "cells.csv",
-      """
-        id,capacity_mah,resistance_mohm,batch,tray,slot,quarantined
-        P1,2500,18,B1,T1,A1,no
-        P2,2504,18,B1,T1,A2,yes
-        P3,2500,18,B1,T1,A3,yes
-        P4,2500,18,B1,T1,A4,no
-        S1,2507,18,B2,T2,A1,no
-        S2,2502,18,B2,T2,A10,no
-        S3,2498,18,B2,T2,A2,no
-        S4,2500,18,B3,T3,A1,no
-        """,
-    )
-    write_file(
-      "designs.csv",
-      """
-        design,quantity,series,parallel,min_cell_mah,max_cell_mah,max_cell_mohm,cell_spread_mah,cell_spread_mohm,group_spread_mah
-        lamp,1,1,1,2502,2502,25,0,0,0
-        torch,4,2,1,2400,2700,25,20,2,10
-        """,
-    )
-    write_file(
-      "packs.csv",
-      """
-        design,pack,group,cell
-        Torch,10,2,p4
-        torch,2,2,P2
-        torch,11,1,X1
-        torch,10,1,P3
-        TORCH,2,1,p1
-        torch,11,2,X2
-        """,
-    )
+  with_machine(() => {
+    write_cells("""
+      P1,2500,18,B1,T1,A1,no
+      P2,2504,18,B1,T1,A2,yes
+      P3,2500,18,B1,T1,A3,yes
+      P4,2500,18,B1,T1,A4,no
+      S1,2507,18,B2,T2,A1,no
+      S2,2502,18,B2,T2,A10,no
+      S3,2498,18,B2,T2,A2,no
+      S4,2500,18,B3,T3,A1,no
+      """)
+    write_designs("""
+      lamp,1,1,1,2502,2502,25,0,0,0
+      torch,4,2,1,2400,2700,25,20,2,10
+      """)
+    write_record("""
+      Torch,10,2,p4
+      torch,2,2,P2
+      torch,11,1,X1
+      torch,10,1,P3
+      TORCH,2,1,p1
+      torch,11,2,X2
+      """)
 
-    check_printout("cells.csv designs.csv --record packs.csv", 1, """
+    check_printout(reading, 1, """
       ORDERS
       Design  Layout  Ordered  Issued  Short
       lamp    1s1p          1       0      1
@@ -287,59 +257,45 @@ test "repairs go by pack number, and before an earlier design's new packs" with 
 
 test "several failed cells are all replaced or none is, and no pack stands in for a held one"
     with scenarios {
-  scenarios.run(main.main, autostart: false, () => {
-    write_file(
-      "cells.csv",
-      """
-        id,capacity_mah,resistance_mohm,batch,tray,slot,quarantined
-        A1,2490,18,B1,T1,A1,no
-        A2,2510,18,B1,T1,A2,yes
-        A3,2520,18,B1,T1,A3,no
-        A4,2480,18,B1,T1,A4,yes
-        D1,2590,18,B1,T1,B1,yes
-        D2,2610,18,B1,T1,B2,no
-        D3,2620,18,B1,T1,B3,no
-        D4,2580,18,B1,T1,B4,yes
-        E1,2450,18,B1,T1,C1,no
-        E2,2450,18,B1,T1,C2,no
-        E3,2450,18,B1,T1,C3,no
-        E4,2444,18,B1,T1,C4,no
-        S1,2590,18,B2,T2,A1,no
-        S2,2493,18,B2,T2,A2,no
-        S3,2525,18,B2,T2,A3,no
-        S4,2690,18,B2,T2,A4,no
-        S5,2690,18,B2,T2,A5,no
-        S6,2690,18,B2,T2,A6,no
-        S7,2690,18,B2,T2,A7,no
-        """,
-    )
-    write_file(
-      "designs.csv",
-      """
-        design,quantity,series,parallel,min_cell_mah,max_cell_mah,max_cell_mohm,cell_spread_mah,cell_spread_mohm,group_spread_mah
-        saw,3,2,2,2400,2700,25,50,3,5
-        """,
-    )
-    write_file(
-      "packs.csv",
-      """
-        design,pack,group,cell
-        saw,1,1,D1
-        saw,1,1,D2
-        saw,1,2,D3
-        saw,1,2,D4
-        saw,2,1,A2
-        saw,2,1,A1
-        saw,2,2,A3
-        saw,2,2,A4
-        saw,3,1,E1
-        saw,3,1,E2
-        saw,3,2,E3
-        saw,3,2,E4
-        """,
-    )
+  with_machine(() => {
+    write_cells("""
+      A1,2490,18,B1,T1,A1,no
+      A2,2510,18,B1,T1,A2,yes
+      A3,2520,18,B1,T1,A3,no
+      A4,2480,18,B1,T1,A4,yes
+      D1,2590,18,B1,T1,B1,yes
+      D2,2610,18,B1,T1,B2,no
+      D3,2620,18,B1,T1,B3,no
+      D4,2580,18,B1,T1,B4,yes
+      E1,2450,18,B1,T1,C1,no
+      E2,2450,18,B1,T1,C2,no
+      E3,2450,18,B1,T1,C3,no
+      E4,2444,18,B1,T1,C4,no
+      S1,2590,18,B2,T2,A1,no
+      S2,2493,18,B2,T2,A2,no
+      S3,2525,18,B2,T2,A3,no
+      S4,2690,18,B2,T2,A4,no
+      S5,2690,18,B2,T2,A5,no
+      S6,2690,18,B2,T2,A6,no
+      S7,2690,18,B2,T2,A7,no
+      """)
+    write_designs("saw,3,2,2,2400,2700,25,50,3,5")
+    write_record("""
+      saw,1,1,D1
+      saw,1,1,D2
+      saw,1,2,D3
+      saw,1,2,D4
+      saw,2,1,A2
+      saw,2,1,A1
+      saw,2,2,A3
+      saw,2,2,A4
+      saw,3,1,E1
+      saw,3,1,E2
+      saw,3,2,E3
+      saw,3,2,E4
+      """)
 
-    check_printout("cells.csv designs.csv --record packs.csv", 1, """
+    check_printout(reading, 1, """
       ORDERS
       Design  Layout  Ordered  Issued  Short
       saw     2s2p          3       1      2
@@ -387,85 +343,59 @@ test "several failed cells are all replaced or none is, and no pack stands in fo
 }
 
 test "a mistake in the record is refused, and nothing is saved" with scenarios {
-  scenarios.run(main.main, autostart: false, () => {
+  with_machine(() => {
     (quantity, record, line) = each(
-      (2, "design,pack,group,cell\ntorch,1,1,C1\ntorch,1,2,C2\ntorch,2,1,C3\ntorch,2,2,c1\n", 5),
-      (2, "design,pack,group,cell\ntorch,1,1,C1\ntorch,1,2,C9\n", 3),
-      (1, "design,pack,group,cell\ntorch,1,1,X1\ntorch,1,2,X2\ntorch,2,1,C1\ntorch,2,2,C2\n", 4),
+      (2, "torch,1,1,C1\ntorch,1,2,C2\ntorch,2,1,C3\ntorch,2,2,c1\n", 5),
+      (2, "torch,1,1,C1\ntorch,1,2,C9\n", 3),
+      (1, "torch,1,1,X1\ntorch,1,2,X2\ntorch,2,1,C1\ntorch,2,2,C2\n", 4),
     )
-    write_file(
-      "cells.csv",
-      """
-        id,capacity_mah,resistance_mohm,batch,tray,slot,quarantined
-        C1,2501,18,B1,T1,A1,no
-        C2,2502,18,B1,T1,A2,no
-        C3,2503,18,B1,T1,A3,no
-        C4,2504,18,B1,T1,A4,no
-        """,
-    )
-    write_file(
-      "designs.csv",
-      """
-        design,quantity,series,parallel,min_cell_mah,max_cell_mah,max_cell_mohm,cell_spread_mah,cell_spread_mohm,group_spread_mah
-        torch,{quantity},2,1,2400,2700,25,20,2,10
-        """,
-    )
-    write_file("packs.csv", record)
-
-    outcome = run_command("cells.csv designs.csv --record packs.csv --save")
-    expect outcome.exit_code == 2 and outcome.stdout.is_empty()
-    expect outcome.stderr.contains("packs.csv: line {line}:")
-    expect read_file("packs.csv") == record
+    write_cells("""
+      C1,2501,18,B1,T1,A1,no
+      C2,2502,18,B1,T1,A2,no
+      C3,2503,18,B1,T1,A3,no
+      C4,2504,18,B1,T1,A4,no
+      """)
+    write_designs("torch,{quantity},2,1,2400,2700,25,20,2,10")
+    write_record(record)
+    check_refusal(saving, "packs.csv: line {line}:")
   })
 }
 
 test "packs keep their cells when the record loses its leading zeros" with scenarios {
-  scenarios.run(main.main, autostart: false, () => {
-    write_file(
-      "cells.csv",
-      """
-        id,capacity_mah,resistance_mohm,batch,tray,slot,quarantined
-        0001,2512,18.2,B9,T1,A1,no
-        0002,2488,19,B9,T1,A2,no
-        0003,2530,18.7,B9,T1,A3,no
-        0004,2501,18.4,B9,T1,A4,yes
-        0005,2495,19.6,B9,T1,A9,no
-        0006,2210,21.5,B9,T1,A10,no
-        0007,2521,18.9,B9,T1,B1,no
-        0008,2640,18.1,B9,T1,B2,no
-        0009,2507,17.8,B10,T2,A1,no
-        0010,2499,18.5,B10,T2,A2,no
-        0011,2516,34,B10,T2,A3,no
-        0012,2568,17.9,B10,T2,A4,no
-        0013,2574,18.3,B10,T2,A5,no
-        0014,2503,18.8,B10,T2,A6,no
-        """,
-    )
-    write_file(
-      "designs.csv",
-      """
-        design,quantity,series,parallel,min_cell_mah,max_cell_mah,max_cell_mohm,cell_spread_mah,cell_spread_mohm,group_spread_mah
-        drill,2,3,2,2400,2700,25,50,3,10
-        torch,2,2,1,2400,2700,25,20,2,10
-        """,
-    )
-    write_file(
-      "packs.csv",
-      """
-        design,pack,group,cell
-        drill,1,1,10
-        drill,1,1,1
-        drill,1,2,5
-        drill,1,2,7
-        drill,1,3,2
-        drill,1,3,3
-        torch,1,1,9
-        torch,1,2,14
-        torch,2,1,13
-        torch,2,2,12
-        """,
-    )
-    check_printout("cells.csv designs.csv --record packs.csv --save", 1, """
+  with_machine(() => {
+    write_cells("""
+      0001,2512,18.2,B9,T1,A1,no
+      0002,2488,19,B9,T1,A2,no
+      0003,2530,18.7,B9,T1,A3,no
+      0004,2501,18.4,B9,T1,A4,yes
+      0005,2495,19.6,B9,T1,A9,no
+      0006,2210,21.5,B9,T1,A10,no
+      0007,2521,18.9,B9,T1,B1,no
+      0008,2640,18.1,B9,T1,B2,no
+      0009,2507,17.8,B10,T2,A1,no
+      0010,2499,18.5,B10,T2,A2,no
+      0011,2516,34,B10,T2,A3,no
+      0012,2568,17.9,B10,T2,A4,no
+      0013,2574,18.3,B10,T2,A5,no
+      0014,2503,18.8,B10,T2,A6,no
+      """)
+    write_designs("""
+      drill,2,3,2,2400,2700,25,50,3,10
+      torch,2,2,1,2400,2700,25,20,2,10
+      """)
+    write_record("""
+      drill,1,1,10
+      drill,1,1,1
+      drill,1,2,5
+      drill,1,2,7
+      drill,1,3,2
+      drill,1,3,3
+      torch,1,1,9
+      torch,1,2,14
+      torch,2,1,13
+      torch,2,2,12
+      """)
+    check_printout(saving, 1, """
       ORDERS
       Design  Layout  Ordered  Issued  Short
       drill   3s2p          2       1      1
@@ -505,27 +435,19 @@ test "packs keep their cells when the record loses its leading zeros" with scena
 }
 
 test "007 and 7 are one cell, but C07 and C7 are two" with scenarios {
-  scenarios.run(main.main, autostart: false, () => {
-    write_file(
-      "cells.csv",
-      """
-        id,capacity_mah,resistance_mohm,batch,tray,slot,quarantined
-        C07,2500,20,B1,T1,A1,no
-        C7,2500,20,B1,T1,A2,no
-        007,2500,20,B1,T1,A3,no
-        70,2500,20,B1,T1,A4,no
-        7,2500,20,B1,T1,A5,no
-        """,
-    )
-    write_file(
-      "designs.csv",
-      """
-        design,quantity,series,parallel,min_cell_mah,max_cell_mah,max_cell_mohm,cell_spread_mah,cell_spread_mohm,group_spread_mah
-        drill,1,3,2,2400,2700,25,50,3,10
-        torch,2,2,1,2400,2700,25,20,2,10
-        """,
-    )
-    expect run_command("cells.csv designs.csv") == scenarios.CommandResult {
+  with_machine(() => {
+    write_cells("""
+      C07,2500,20,B1,T1,A1,no
+      C7,2500,20,B1,T1,A2,no
+      007,2500,20,B1,T1,A3,no
+      70,2500,20,B1,T1,A4,no
+      7,2500,20,B1,T1,A5,no
+      """)
+    write_designs("""
+      drill,1,3,2,2400,2700,25,50,3,10
+      torch,2,2,1,2400,2700,25,20,2,10
+      """)
+    expect run_command(planning) == scenarios.CommandResult {
       exit_code: 2,
       stderr: "cellmatch: cells.csv: line 6: cell 7 is already on line 4\n",
     }
@@ -534,41 +456,27 @@ test "007 and 7 are one cell, but C07 and C7 are two" with scenarios {
 
 test "a pack that has lost every cell is repaired, past older spares that don't fit"
     with scenarios {
-  scenarios.run(main.main, autostart: false, () => {
-    write_file(
-      "cells.csv",
-      """
-        id,capacity_mah,resistance_mohm,batch,tray,slot,quarantined
-        F1,2500,20,B1,T1,A1,yes
-        F2,2500,20,B1,T1,A2,yes
-        F3,2500,20,B1,T1,A3,yes
-        F4,2500,20,B1,T1,A4,yes
-        O1,2450,20,B2,T2,A1,no
-        O2,2460,20,B2,T2,A2,no
-        N1,2500,20,B3,T3,A1,no
-        N2,2500,20,B3,T3,A2,no
-        N3,2500,20,B3,T3,A3,no
-        N4,2500,20,B3,T3,A4,no
-        """,
-    )
-    write_file(
-      "designs.csv",
-      """
-        design,quantity,series,parallel,min_cell_mah,max_cell_mah,max_cell_mohm,cell_spread_mah,cell_spread_mohm,group_spread_mah
-        drill,2,2,2,2400,2700,25,50,3,5
-        """,
-    )
-    write_file(
-      "packs.csv",
-      """
-        design,pack,group,cell
-        drill,1,1,F1
-        drill,1,1,F2
-        drill,1,2,F3
-        drill,1,2,F4
-        """,
-    )
-    check_printout("cells.csv designs.csv --record packs.csv", 1, """
+  with_machine(() => {
+    write_cells("""
+      F1,2500,20,B1,T1,A1,yes
+      F2,2500,20,B1,T1,A2,yes
+      F3,2500,20,B1,T1,A3,yes
+      F4,2500,20,B1,T1,A4,yes
+      O1,2450,20,B2,T2,A1,no
+      O2,2460,20,B2,T2,A2,no
+      N1,2500,20,B3,T3,A1,no
+      N2,2500,20,B3,T3,A2,no
+      N3,2500,20,B3,T3,A3,no
+      N4,2500,20,B3,T3,A4,no
+      """)
+    write_designs("drill,2,2,2,2400,2700,25,50,3,5")
+    write_record("""
+      drill,1,1,F1
+      drill,1,1,F2
+      drill,1,2,F3
+      drill,1,2,F4
+      """)
+    check_printout(reading, 1, """
       ORDERS
       Design  Layout  Ordered  Issued  Short
       drill   2s2p          2       1      1
@@ -618,50 +526,36 @@ test "a pack that has lost every cell is repaired, past older spares that don't 
 }
 
 test "a pack that has lost a cell of each group is repaired, past older spares" with scenarios {
-  scenarios.run(main.main, autostart: false, () => {
-    write_file(
-      "cells.csv",
-      """
-        id,capacity_mah,resistance_mohm,batch,tray,slot,quarantined
-        K1,2482,20,B1,T1,A1,no
-        K2,2506,20,B1,T1,A2,no
-        K3,2488,20,B1,T1,A3,no
-        K4,2512,20,B1,T1,A4,no
-        F1,2518,20,B1,T1,B1,yes
-        F2,2494,20,B1,T1,B2,yes
-        F3,2512,20,B1,T1,B3,yes
-        F4,2488,20,B1,T1,B4,yes
-        O1,2479,20,B2,T2,A1,no
-        O2,2478,20,B2,T2,A2,no
-        O3,2479,20,B2,T2,A3,no
-        N1,2518,20,B3,T3,A1,no
-        N2,2494,20,B3,T3,A2,no
-        N3,2512,20,B3,T3,A3,no
-        N4,2488,20,B3,T3,A4,no
-        """,
-    )
-    write_file(
-      "designs.csv",
-      """
-        design,quantity,series,parallel,min_cell_mah,max_cell_mah,max_cell_mohm,cell_spread_mah,cell_spread_mohm,group_spread_mah
-        mower,1,4,2,2400,2700,25,50,3,5
-        """,
-    )
-    write_file(
-      "packs.csv",
-      """
-        design,pack,group,cell
-        mower,1,1,K1
-        mower,1,1,F1
-        mower,1,2,K2
-        mower,1,2,F2
-        mower,1,3,K3
-        mower,1,3,F3
-        mower,1,4,K4
-        mower,1,4,F4
-        """,
-    )
-    check_printout("cells.csv designs.csv --record packs.csv", 0, """
+  with_machine(() => {
+    write_cells("""
+      K1,2482,20,B1,T1,A1,no
+      K2,2506,20,B1,T1,A2,no
+      K3,2488,20,B1,T1,A3,no
+      K4,2512,20,B1,T1,A4,no
+      F1,2518,20,B1,T1,B1,yes
+      F2,2494,20,B1,T1,B2,yes
+      F3,2512,20,B1,T1,B3,yes
+      F4,2488,20,B1,T1,B4,yes
+      O1,2479,20,B2,T2,A1,no
+      O2,2478,20,B2,T2,A2,no
+      O3,2479,20,B2,T2,A3,no
+      N1,2518,20,B3,T3,A1,no
+      N2,2494,20,B3,T3,A2,no
+      N3,2512,20,B3,T3,A3,no
+      N4,2488,20,B3,T3,A4,no
+      """)
+    write_designs("mower,1,4,2,2400,2700,25,50,3,5")
+    write_record("""
+      mower,1,1,K1
+      mower,1,1,F1
+      mower,1,2,K2
+      mower,1,2,F2
+      mower,1,3,K3
+      mower,1,3,F3
+      mower,1,4,K4
+      mower,1,4,F4
+      """)
+    check_printout(reading, 0, """
       ORDERS
       Design  Layout  Ordered  Issued  Short
       mower   4s2p          1       1      0
