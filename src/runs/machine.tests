@@ -2,9 +2,9 @@
 import server/scenarios { read_file, run_command, write_file }
 import ../main
 
-pub const cell_headings = "id,capacity_mah,resistance_mohm,batch,tray,slot,quarantined\n"
+const cell_headings = "id,capacity_mah,resistance_mohm,batch,tray,slot,quarantined\n"
 
-pub const design_headings = "design,quantity,series,parallel,min_cell_mah,max_cell_mah,"
+const design_headings = "design,quantity,series,parallel,min_cell_mah,max_cell_mah,"
   + "max_cell_mohm,cell_spread_mah,cell_spread_mohm,group_spread_mah\n"
 
 pub const record_headings = "design,pack,group,cell\n"
