@@ -1,9 +1,9 @@
 #!/usr/bin/env python3
 """Runs the built program, $PROGRAM, on realistic stock, and checks the plans that it prints."""
 import collections
-import os
 import random
-import subprocess
+
+import cellmatch
 
 Cell = collections.namedtuple("Cell", "capacity resistance batch is_quarantined")
 Design = collections.namedtuple(
@@ -23,21 +23,12 @@ def make_stock(count):
 
 
 def run(cells, designs, *options):
-    with open("cells.csv", "w") as file:
-        print("id,capacity_mah,resistance_mohm,batch,tray,slot,quarantined", file=file)
-        for at, cell in enumerate(cells):
-            flag = "yes" if cell.is_quarantined else "no"
-            print(at, *cell[:3], at // 100, at % 100, flag, sep=",", file=file)
-    with open("designs.csv", "w") as file:
-        print(
-            "design,min_cell_mah,max_cell_mah,max_cell_mohm,quantity,series,parallel,"
-            "cell_spread_mah,cell_spread_mohm,group_spread_mah",
-            file=file,
-        )
-        for at, design in enumerate(designs):
-            print(at, 2000, 3000, 300, *design, sep=",", file=file)
-    command = [os.environ["PROGRAM"], "cells.csv", "designs.csv", *options]
-    return subprocess.run(command, capture_output=True, text=True, timeout=300)
+    cellmatch.write_cells(
+        (at, *cell[:3], at // 100, at % 100, "yes" if cell.is_quarantined else "no")
+        for at, cell in enumerate(cells)
+    )
+    cellmatch.write_designs((at, 2000, 3000, 300, *design) for at, design in enumerate(designs))
+    return cellmatch.run(*options, seconds_allowed=300)
 
 
 def spread(values):
@@ -105,8 +96,7 @@ def saved_run(cells, designs, *options):
 def test_a_large_record_is_repaired():
     designs = [Design(1, 96, 74, 100, 40, 10), Design(400, 13, 4, 50, 30, 5), Design(1500, 5, 2, 20, 10, 5)]
     cells = make_stock(100_000)
-    with open("packs.csv", "w") as file:
-        print("design,pack,group,cell", file=file)
+    cellmatch.start_record()
     before = saved_run(cells, designs)
     for at in range(0, len(cells), 20):
         cells[at] = cells[at]._replace(is_quarantined=True)
@@ -125,8 +115,7 @@ def test_a_large_record_is_repaired():
 def test_half_of_a_large_record_is_dismantled_and_made_again():
     designs = [Design(20_000, 2, 1, 20, 10, 5)]
     cells = make_stock(100_000)
-    with open("packs.csv", "w") as file:
-        print("design,pack,group,cell", file=file)
+    cellmatch.start_record()
     before = saved_run(cells, designs)
     named = range(2, 20_001, 2)
     after = saved_run(cells, designs, *(f"--dismantle=0-{pack}" for pack in named))
