@@ -4,8 +4,8 @@ import ./designs { Design }
 import ./dismantling
 import ./labels
 import ./plans { CellIndex, Number, Order, Pack, Recorded, State }
-import ./records { Listing, Member }
-import ./sheets { Mistake, Row }
+import ./records { Listing }
+import ./sheets { Mistake }
 import ./stock { Cell }
 
 // Returns an order for each design, with its recorded packs, of which the named ones are
@@ -66,11 +66,16 @@ fn order_of(
     )
   }
 
-  for listing in listings { refuse_damage(listing, design, indexes) }
+  for at, listing in listings {
+    refuse_wrong_shape(listing, design)
+    if order.recorded[at].state is :shipped(_) { refuse_partly_listed(listing, design, indexes) }
+  }
+
   order
 }
 
-// Takes the rows at their word. If they're wrong, `refuse_damage` says so.
+// Takes the rows at their word. Their shape is judged later, and so is a pack that only seems to
+// have shipped, because some of its cells aren't listed.
 fn state_of(
   listing: Listing,
   design: Design,
@@ -80,7 +85,8 @@ fn state_of(
   claim result is not :repaired(_, _)
 
   if listing.rows[0].record is none { return :dismantled }
-  members = listing.rows.filter_map(row => row.record).sorted_by(member => member.group)
+  var members = listing.rows.filter_map(row => row.record)
+  members.sort_by_int(member => member.group)
   ids = members.chunks_by(member => member.group).map(group => group.map(member => member.cell))
   pack = pack_of(ids, indexes) else return :shipped(ids)
   if pack.meets(design, cells) { :intact(pack) } else { :held(pack) }
@@ -102,28 +108,17 @@ fn may_run_out_of_numbers(order: Order, cells: [Cell]) -> Bool {
   order.highest_recorded().checked_add(most_new) is none
 }
 
-// Fails unless the pack is one dismantled row, or has its design's shape, with all of its cells
-// listed or none.
-fn refuse_damage(listing: Listing, design: Design, indexes: Map<Text, CellIndex>) {
+// Fails unless the pack is one dismantled row, or has its design's groups and cells.
+fn refuse_wrong_shape(listing: Listing, design: Design) {
   Listing { number, rows } = listing
   if rows.last_where(row => row.record is none) is some(row) {
     if rows.size == 1 { return }
     fail mistake_in_pack(design, number, row.line, "can't be dismantled and have another row")
   }
 
-  members = records.members_of(rows)
-  refuse_wrong_shape(members, design, number)
-  unlisted = members.filter(row => not indexes.has(labels.key_of_id(row.record.cell)))
-  if unlisted.size < members.size and unlisted.first() is some(row) {
-    problem = "has some cells in the cell list, but not {row.record.cell}"
-    fail mistake_in_pack(design, number, row.line, problem)
-  }
-}
-
-fn refuse_wrong_shape(rows: [Row<Member>], design: Design, number: Number) {
   var sizes = List.filled(design.series, 0)
   for row in rows {
-    group = row.record.group
+    group = row.record?.group else panic("no row is a dismantled one")
     edit size = sizes.get(group - 1)
       else fail mistake_in_pack(design, number, row.line, "can't have a group {group}")
     if size == design.parallel {
@@ -136,6 +131,24 @@ fn refuse_wrong_shape(rows: [Row<Member>], design: Design, number: Number) {
   if sizes.find_where(size => size < design.parallel) is some(at) {
     fail mistake_in_pack(design, number, rows[0].line, "has too few cells in group {at + 1}")
   }
+}
+
+// A pack has only shipped if none of its cells is listed.
+fn refuse_partly_listed(listing: Listing, design: Design, indexes: Map<Text, CellIndex>) {
+  if not listing.rows.any(row => row.record is some(member) and is_listed(member, indexes)) {
+    return
+  }
+
+  for row in listing.rows {
+    if row.record is some(member) and not is_listed(member, indexes) {
+      problem = "has some cells in the cell list, but not {member.cell}"
+      fail mistake_in_pack(design, listing.number, row.line, problem)
+    }
+  }
+}
+
+fn is_listed(member: records.Member, indexes: Map<Text, CellIndex>) -> Bool {
+  indexes.has(labels.key_of_id(member.cell))
 }
 
 // Fails at the first pack that's more than its design's quantity allows.

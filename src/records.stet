@@ -17,34 +17,29 @@ pub data Member { group: Number, cell: Label }
 // One pack's rows, in the order of the file. A row with no member says that it was dismantled.
 pub data Listing { number: Number, rows: List<Row<Member?>> }
 
-// Returns the rows that put a cell in a group.
-pub fn members_of(rows: [Row<Member?>]) -> List<Row<Member>> {
-  rows.filter_map(row => Row { line: row.line, record: try row.record })
-}
-
 // Returns each design's packs, in order of number. Fails if a row is incomplete, repeats a cell or
 // has an unknown design.
 pub fn read_listings(text: Str, wanted: [Design]) -> List<List<Listing>> {
   rows = sheets.read_rows<Entry>(text, allows_other_columns: false)
   contents = rows.map(row => Row { line: row.line, record: member_in(row) })
-  sheets.refuse_repeats(
-    members_of(contents),
-    member => labels.key_of_id(member.cell),
-    member => "cell {member.cell}",
-  )
+  ids = contents.filter_map(row => Row<Str> { line: row.line, record: try row.record?.cell })
+  sheets.refuse_repeats(ids, id => labels.key_of_id(id), id => "cell {id}")
 
   var design_positions = Map<Text, Size>()
   for at, design in wanted { design_positions[labels.key_of(design.name)] = at }
 
-  var by_design = List.filled(wanted.size, Map<Number, Listing>())
-  for row_at, row in rows {
-    Entry { design, pack: number, .. } = row.record
-    at = design_positions.get(labels.key_of(design))
-      else fail mistake_on(row.line, "design {design} isn't in the list of designs")
-    by_design[at].get_or_insert(number, Listing { number, rows: [] }).rows.push(contents[row_at])
+  var by_design = List.filled(wanted.size, List<(Number, Row<Member?>)>())
+  for row_at, content in take contents {
+    entry = rows[row_at].record
+    at = design_positions.get(labels.key_of(entry.design))
+      else fail mistake_on(content.line, "design {entry.design} isn't in the list of designs")
+    by_design[at].push((entry.pack, content))
   }
 
-  by_design.map(by_number => by_number.values().sorted_by(listing => listing.number))
+  for edit own in by_design { own.sort_by_int(((number, _)) => number) }
+  by_design.map(own => own
+    .chunks_by(((number, _)) => number)
+    .map(pack => Listing { number: pack[0].0, rows: pack.map(((_, row)) => row) }))
 }
 
 fn member_in(row: Row<Entry>) -> Member? {
