@@ -58,24 +58,22 @@ fn order_of(
   }
 
   if listings.last() is some(last) and may_run_out_of_numbers(order, cells) {
-    fail mistake_in_pack(
-      design,
-      last.number,
-      last.rows[0].line,
-      "leaves too few numbers for new packs",
-    )
+    problem = "leaves too few numbers for new packs"
+    fail mistake_in_pack(design, last.number, last.rows[0].line, problem)
   }
 
   for at, listing in listings {
     refuse_wrong_shape(listing, design)
-    if order.recorded[at].state is :shipped(_) { refuse_partly_listed(listing, design, indexes) }
+    if order.recorded[at].pack() is some(pack) {
+      refuse_unlisted_cell(listing, pack, design, indexes)
+    }
   }
 
   order
 }
 
-// Takes the rows at their word. Their shape is judged later, and so is a pack that only seems to
-// have shipped, because some of its cells aren't listed.
+// Takes the rows at their word, and leaves out of a pack any cell that isn't listed. Whether they
+// make a whole pack is judged afterward.
 fn state_of(
   listing: Listing,
   design: Design,
@@ -88,18 +86,12 @@ fn state_of(
   var members = listing.rows.filter_map(row => row.record)
   members.sort_by_int(member => member.group)
   ids = members.chunks_by(member => member.group).map(group => group.map(member => member.cell))
-  pack = pack_of(ids, indexes) else return :shipped(ids)
-  if pack.meets(design, cells) { :intact(pack) } else { :held(pack) }
-}
-
-// Returns none unless every cell is listed.
-fn pack_of(ids: [List<labels.Label>], indexes: Map<Text, CellIndex>) -> Pack? {
-  var groups = List.filled(ids.size, List<CellIndex>())
-  for at, group in ids {
-    for id in group { groups[at].push(try indexes.get(labels.key_of_id(id))) }
+  if not members.any(member => indexes.has(labels.key_of_id(member.cell))) { return :shipped(ids) }
+  pack = Pack {
+    groups: ids.map(group => group.filter_map(id => indexes.get(labels.key_of_id(id)))),
   }
 
-  Pack { groups }
+  if pack.meets(design, cells) { :intact(pack) } else { :held(pack) }
 }
 
 // Whether the new packs that the cells might make could need a number that an Int can't hold.
@@ -133,22 +125,20 @@ fn refuse_wrong_shape(listing: Listing, design: Design) {
   }
 }
 
-// A pack has only shipped if none of its cells is listed.
-fn refuse_partly_listed(listing: Listing, design: Design, indexes: Map<Text, CellIndex>) {
-  if not listing.rows.any(row => row.record is some(member) and is_listed(member, indexes)) {
-    return
-  }
-
+// Fails at the first cell that `state_of` had to leave out of the pack.
+fn refuse_unlisted_cell(
+  listing: Listing,
+  pack: Pack,
+  design: Design,
+  indexes: Map<Text, CellIndex>,
+) {
+  if pack.groups.sum(group => group.size) == listing.rows.size { return }
   for row in listing.rows {
-    if row.record is some(member) and not is_listed(member, indexes) {
+    if row.record is some(member) and not indexes.has(labels.key_of_id(member.cell)) {
       problem = "has some cells in the cell list, but not {member.cell}"
       fail mistake_in_pack(design, listing.number, row.line, problem)
     }
   }
-}
-
-fn is_listed(member: records.Member, indexes: Map<Text, CellIndex>) -> Bool {
-  indexes.has(labels.key_of_id(member.cell))
 }
 
 // Fails at the first pack that's more than its design's quantity allows.
