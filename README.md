@@ -59,6 +59,7 @@ A record starts as a line of headings. This makes one, and saves the example's p
 A recorded cell that's now quarantined has failed, and a free cell takes its exact place. Repairs come before all new packs, by design and then by number, and the plan lists them under REPAIRS. Maps show only repaired and new packs, and the picking order has only newly chosen cells.
 - A pack's only failed cell is replaced by the oldest that fits. Ties go by the smallest group spread, and then by tray and slot.
 - Several failed cells are all replaced, or none is.
+- If a pack has lost every cell, the first new pack that's found for its design repairs it instead of being issued.
 - An unshipped pack that still has a failed cell, or is outside its limits or spreads, is on hold. It keeps its cells and counts as short, and no new pack is made in its place.
 
 Only `--save` rewrites the record, whole or not at all, once the plan is printed. If the record has changed since it was read, as when two runs save at once, the run saves nothing and exits with 3. **Don't use the plan of a run that exits with 3,** since its packs may not be in the record.
@@ -93,7 +94,7 @@ Filling an order comes before using older stock. So if an order is left short, i
 - If the output is a pipe that has closed, a signal ends the run, with nothing saved and no exit code 3.
 
 ## What's proved, and what's only tested
-`stet prove` checks the proofs, and `stet test --scripts` runs the tests.
+`stet prove` checks the proofs, and `stet test --scripts` runs the tests. [NOTES.md](NOTES.md) has the rules in full.
 
 ### Checked on every run
 The search only proposes packs. A separate check then decides, and it's proved to accept a plan only if all of this is true:
@@ -104,15 +105,15 @@ The search only proposes packs. A separate check then decides, and it's proved t
 If the check refused a plan, the program would stop without printing it. That this never happens is only tested.
 
 ### Proved
-These hold for every plan that's made. They cover one run, from the rows that were read to the plan before it's written as text.
-- **The plan is for your input.** No cell or design is changed or left out, and cells are aged by their dates, or else their batches. Each recorded pack is kept, repaired, or dismantled because you named it, and a shipped one is never dismantled. No two packs of a design share a number.
+These hold for every plan that's made. They cover one run, from the cells, designs and recorded packs as they were read, to the plan before it's written as text.
+- **The plan is for your input.** No cell or design is changed or left out. A cell is quarantined just when it's marked so, and its age goes by its date, or else by its batch. Each recorded pack is kept, repaired, or dismantled because you named it, and a shipped one is never dismantled. No two packs of a design share a number.
 - **Every cell is accounted for.** Each free cell is either picked once, for the group that it's planned in, or left over with a true reason. The picking order goes by tray and slot, and the batches' counts are right.
 - **Older cells go first.** No leftover could simply take the place of a newer cell that this run chose.
 - **Earlier needs come first.** No new pack goes to a later design if, as it stands, it would serve an earlier one that still wants a new pack. No pack that has lost every cell is on hold while a new pack of its design is made.
 - **Nothing is saved by surprise.** A plan is saved only with `--save`, and only once that same plan has been printed.
 
 ### Only tested
-- **Reading and writing.** This covers the files and options, how names are compared, which recorded packs have shipped, the printed text and the exit codes. An audit that shares no code with the program checks every printed word, on generated stock of up to 360 cells.
-- **Saving, and later runs.** The audit follows four saved runs in a row, and checks that no cell or pack name is issued again. Saving is also tried with kills, power cuts, a failing disk and two runs at once.
-- **The order of choices.** Tests check that repairs come first, that a single replacement is the best one, and that no design loses a pack to a later one's new packs. They also check that a pack's worth of similar cells, all within the group spread of each other, is never left over while a new pack is wanted, or while the order has a new pack of only newer cells.
+- **Reading and writing.** This covers the files and options, how names are compared, which cells each recorded pack has, which packs have shipped or were dismantled earlier, the printed text and the exit codes. An audit that shares no code with the program checks every printed word, on generated stock of up to 360 cells.
+- **Saving, and later runs.** The audit follows four saved runs in a row, and checks that no cell or pack name is issued again. That `--save` saves whole or not at all, and never over a changed record, is tried with kills, power cuts, a failing disk and two runs at once.
+- **The order of choices.** Tests check that repairs come first, that a single replacement is the best one, that no design loses a pack to a later one's new packs, and that in a small run, ordering more of the last design never gets fewer. They also check that a pack's worth of similar cells, all within the group spread of each other, is never left over while a new pack is wanted, or while the order has a new pack of only newer cells.
 - **How well the search does.** Nothing proves that it ends, or that it makes or repairs any pack. In the tests, 518 of 600 small trays get the most packs possible, and the rest get one fewer. All of 1,195 small packs that can be repaired are, but only 81 of 100 large ones that have lost half their cells and have just enough spares. Scripts try the built program on 100,000 cells.
