@@ -80,6 +80,9 @@ fn repair_order(edit order: Order, free: [CellIndex], cells: [Cell]) {
     }
 
     recorded.state = :repaired(was, now)
+
+    // A free cell was either offered to this repair, or taken by an earlier one, or is refused by
+    // the design.
     prove every index in free {
       is_taken[index]
         or has_cell(recorded, index)

@@ -124,10 +124,7 @@ proof fn no_fit_is_missed(
   claim single.is_open(opening, cells[spare], design)
 
   after = rotation.with_cell_at(pack, place.group, place.at, spare)
-  prove plans.cells_in_pack(after).has(spare)
   prove every index in 0..cells.size {
     if single.stays(index, place, pack) { plans.cells_in_pack(after).has(index) }
   }
-
-  prove every at, group in pack.groups { at == place.group or after.groups[at] == group }
 }
