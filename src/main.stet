@@ -65,7 +65,7 @@ fn load<T: Owned>(file: cli.File, read: fn(Str) -> T fails Mistake | Refusal) ->
   (value, Snapshot { bytes })
 }
 
-fn print_plan(plan: Plan, has_record: Bool) {
+inline fn print_plan(plan: Plan, has_record: Bool) {
   io.with_stdout(add => add(report.text_of(plan, has_record))) catch e {
     fail Stop { exit_code: 3, message: "the plan is incomplete: {e.text()}" }
   }
@@ -80,8 +80,9 @@ fn save_record(file: cli.File, as_read: Snapshot, plan: Plan) {
   }
 }
 
-// Returns the plan once it has been printed, and saved if that's asked for.
-fn run(options: Options) -> Plan {
+// Returns the plan once it has been printed, and saved if that's asked for. This and `print_plan`
+// are inline so that main's claims are proved through them, which is several times as quick.
+inline fn run(options: Options) -> Plan {
   (cells, _) = load(options.cells, stock.read_cells)
   (wanted, _) = load(options.designs, designs.read_designs)
   file = options.record else {
@@ -92,6 +93,8 @@ fn run(options: Options) -> Plan {
 
   (orders, as_read) =
     load(file, text => judging.starting_orders(text, cells, wanted, options.dismantle))
+
+  // `load` has no claim of its own, so this repeats what `starting_orders` guarantees.
   prove plans.are_for(orders, wanted) and plans.are_untouched(orders)
   plan = planner.make_plan(cells, orders)
   print_plan(plan, has_record: true)
